@@ -1,0 +1,36 @@
+// What a caller describes: the screen, and the items to show on it.
+
+// Distances are whole numbers of any one unit, such as pixels. They have to fit in 32 bits.
+pub type Distance = Int where 0 <= it < 1 << 31
+pub type Length = Int where 1 <= it < 1 << 31
+
+// About 10,000 years. An arrival, a delay and a time on screen of this size add up to less than the
+// largest Duration, so no sum of times is ever clamped.
+pub const longest_time = 87_660_000h
+
+// Times count from any starting point, such as the start of a video.
+pub type Time = Duration where -longest_time <= it <= longest_time
+pub type Delay = Duration where 0s <= it <= longest_time
+pub type Lifetime = Duration where 0s < it <= longest_time
+
+pub data Screen {
+  width: Length,
+  height: Length,
+  lane_height: Length,
+  gap: Distance = 0,  // The least space between two items in one lane.
+}
+
+// A gliding item crosses the screen from right to left. The others stand in the middle of a lane,
+// which is as near to the top or the bottom as it can be.
+pub type Motion = glide | top | bottom
+
+pub data Item {
+  arrival: Time,
+  width: Length,
+  height: Length,
+  priority: Int = 0,  // A higher number is more important.
+  motion: Motion = :glide,
+  // How long it's on screen. Of two gliding items with the same duration, the wider is the faster.
+  duration: Lifetime = 8s,
+  max_delay: Delay = 2s,
+}
