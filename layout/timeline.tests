@@ -1,0 +1,24 @@
+fn timeline_of(stretches: [(u8, u8)]) -> Timeline {
+  var timeline = Timeline.new()
+  for id, (from, length) in stretches {
+    timeline.add(Span { from: Int(from) * 1s, until: (Int(from) + length) * 1s, id })
+  }
+
+  timeline
+}
+
+test "a long span is found after shorter ones that began later have ended" {
+  timeline = timeline_of([(20, 1), (30, 1), (10, 50), (0, 5)])
+  expect timeline.spans.map(span => span.id) == [3, 2, 0, 1]
+  expect timeline.first_unfinished(40s) == 1
+  expect timeline.first_unfinished(60s) == 4
+}
+
+test "the search agrees with a scan from the start" (stretches: List<(u8, u8)>, second: u8) {
+  timeline = timeline_of(stretches)
+  time = Int(second) * 1s
+  expect timeline.spans.size == stretches.size
+  expect timeline.spans.map(span => span.from).is_sorted()
+  expected = timeline.spans.find_where(span => span.until > time) else timeline.spans.size
+  expect timeline.first_unfinished(time) == expected
+}
