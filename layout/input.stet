@@ -34,3 +34,9 @@ pub data Item {
   duration: Lifetime = 8s,
   max_delay: Delay = 2s,
 }
+
+// Lanes are numbered from 0 at the top. A strip at the bottom that's too low for one isn't used.
+pub fn Screen.lane_count(self) -> Size { @height / @lane_height }
+
+// How many neighboring lanes an item takes up.
+pub fn Screen.lanes_for(self, item: Item) -> Length { item.height.ceil_div(@lane_height) }

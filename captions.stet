@@ -1,0 +1,55 @@
+// Assigns comments or headlines that glide across a screen to lanes, so that faster ones never
+// catch slower ones and crowded moments shed the least important.
+
+pub module
+
+import ./layout/board { Board }
+import ./layout/input
+
+pub type Screen = input.Screen
+pub type Item = input.Item
+pub type Motion = input.Motion
+pub type Distance = input.Distance
+pub type Length = input.Length
+pub type Time = input.Time
+pub type Delay = input.Delay
+pub type Lifetime = input.Lifetime
+
+// The largest time that an item can have. As a `max_delay`, it means "as long as it takes".
+pub const longest_time: Duration = input.longest_time
+
+// Where and when an item is shown. It's on screen from `enters` until just before `leaves`.
+pub data Placement {
+  lane: Size,  // Counted from 0 at the top. A tall item also takes up lanes below this one.
+  enters: Duration,
+  leaves: Duration,
+}
+
+// Says where every item is at any moment. An item's id is its position in the list of items.
+pub type Schedule { board: Board }
+
+// Schedules the items, which may be in any order.
+pub fn plan(screen: Screen, items: [Item]) -> Schedule {
+  var board = Board.new(screen), waiting = List<Size>()
+  for item in items { waiting.push(board.add(item)) }
+
+  // The most important items choose first. ~ reverses the order of priorities without overflowing.
+  waiting.sort_by(id => (~items[id].priority, items[id].arrival))
+  for id in waiting { board.place(id) }
+  Schedule { board }
+}
+
+// The number of items, including those that were dropped.
+pub fn Schedule.size(self) -> Size { @board.items.size }
+
+// Returns where and when an item is shown, or none if it was dropped.
+pub fn Schedule.placement(self, id: Size) -> Placement? {
+  require id < @size()
+
+  slot = try @board.slots[id]
+  Placement {
+    lane: slot.lane,
+    enters: slot.enters,
+    leaves: slot.enters + @board.items[id].duration,
+  }
+}

@@ -1,0 +1,96 @@
+// Records which item is in which lane at what time, and finds room for one more.
+import ./input { Item, Screen }
+import ./motion
+import ./timeline { Span, Timeline }
+
+// An item's place. A tall item also takes up the lanes below `lane`.
+pub data Slot { lane: Size, enters: Duration }
+
+pub type Board {
+  pub readonly screen: Screen,
+  pub readonly items: List<Item>,
+  pub readonly slots: List<Slot?>,  // There's one for each item.
+  traffic: List<Timeline>,  // For each lane, when each item is in it. A span's id is the item's.
+}
+
+pub fn Board.new(screen: Screen) -> Board {
+  Board { screen, items: [], slots: [], traffic: List.filled(screen.lane_count(), Timeline.new()) }
+}
+
+// Adds an item without placing it, and returns its id.
+pub fn Board.add(edit self, item: Item) -> Size {
+  @items.push(item)
+  @slots.push(none)
+  @items.size - 1
+}
+
+// Gives an item the earliest safe slot that's within its limit, if there is one.
+pub fn Board.place(edit self, id: Size) {
+  require id < @items.size
+
+  item = @items[id]
+  slot = @find_slot(item) else return
+  span = Span { from: slot.enters, until: slot.enters + item.duration, id }
+  for lane in slot.lane..slot.lane + @screen.lanes_for(item) { @traffic[lane].add(span) }
+  @slots[id] = slot
+}
+
+fn Board.find_slot(self, item: Item) -> Slot? {
+  choices = @screen.lane_count() - @screen.lanes_for(item) + 1
+  var best: Slot? = none, latest: Duration = item.arrival + item.max_delay
+  for choice in 0..choices {
+    lane = if item.motion == :bottom { choices - 1 - choice } else { choice }
+    enters = @first_safe_time(item, lane, item.arrival, latest) else continue
+    best = Slot { lane, enters }
+    if enters == item.arrival { break }
+    latest = enters - 1us  // Another lane is only better if it's safe sooner.
+  }
+
+  best
+}
+
+// Returns the first time from `earliest` to `latest` at which the item can safely enter a lane.
+fn Board.first_safe_time(
+  self,
+  item: Item,
+  first_lane: Size,
+  earliest: Duration,
+  latest: Duration,
+) -> Duration? {
+  var time = earliest
+  while time <= latest {
+    // Waiting for one thing can put the item in the way of another, so this goes on until a whole
+    // round finds nothing to wait for.
+    tried = time
+    for lane in first_lane..first_lane + @screen.lanes_for(item) {
+      time = @wait_for_traffic(item, lane, time, latest)
+    }
+
+    if time == tried { return time }
+  }
+
+  none
+}
+
+// Returns `earliest` if the item can enter then without a clash in this lane. Otherwise it returns
+// a later time, before which the item can't. It gives up once that time is past `latest`.
+fn Board.wait_for_traffic(
+  self,
+  item: Item,
+  lane: Size,
+  earliest: Duration,
+  latest: Duration,
+) -> Duration {
+  traffic = @traffic[lane]
+  var time = earliest
+  for at in traffic.first_unfinished(earliest)..traffic.spans.size {
+    span = traffic.spans[at]
+    if time > latest or span.from >= time + item.duration { break }
+    other = @items[span.id]
+    if motion.clashes(@screen, other, span.from, item, time) {
+      time = span.from + motion.headway(@screen, other, item)
+    }
+  }
+
+  time
+}
