@@ -14,7 +14,9 @@ pub fn left_edge(screen: Screen, item: Item, elapsed: Duration) -> Int {
   screen.width - moved
 }
 
-// Returns the least time by which `follower` has to enter a lane after `leader`.
+// Returns the least time by which `follower` has to enter a lane after `leader`, if it's to stay
+// behind it. That's negative if the leader is stationary and can come and go before the follower
+// gets there.
 pub fn headway(screen: Screen, leader: Item, follower: Item) -> Duration {
   match (leader.motion == :glide, follower.motion == :glide) {
     // Both speeds are steady, so the two are closest when the follower enters or the leader leaves.
@@ -33,11 +35,8 @@ pub fn headway(screen: Screen, leader: Item, follower: Item) -> Duration {
 
 // Whether two items that enter one lane at these times would come closer than the screen's gap.
 pub fn clashes(screen: Screen, a: Item, a_enters: Duration, b: Item, b_enters: Duration) -> Bool {
-  if a_enters <= b_enters {
-    b_enters - a_enters < headway(screen, a, b)
-  } else {
-    a_enters - b_enters < headway(screen, b, a)
-  }
+  // Either may lead, whichever of them enters first.
+  b_enters - a_enters < headway(screen, a, b) and a_enters - b_enters < headway(screen, b, a)
 }
 
 fn centered_left(screen: Screen, item: Item) -> Int { (screen.width - item.width).floor_div(2) }

@@ -75,6 +75,11 @@ test "a gliding item doesn't run through a stationary one" {
     == ["0 at 0s", "0 at 8s"]
 }
 
+test "a stationary item can come and go before an earlier gliding one reaches it" {
+  flash = Item { ..comment(1s, 500), motion: :top, duration: 1s }
+  expect outcomes(plan(screen_with(1), [comment(0s), flash])) == ["0 at 0s", "0 at 1s"]
+}
+
 test "the extreme times are exact" {
   arrival = each(-longest_time, longest_time)
   still = Item { ..comment(arrival), motion: :top, duration: longest_time, max_delay: longest_time }

@@ -1,0 +1,78 @@
+// A slow scheduler, written from the spec's words, which tries every lane at every microsecond. It
+// calls none of the package's code.
+import captions { Item, Placement, Screen }
+
+pub type Model {
+  screen: Screen,
+  items: List<Item> = [],
+  pub readonly placements: List<Placement?> = [],
+}
+
+pub fn Model.new(screen: Screen) -> Model { Model { screen } }
+
+pub fn Model.add(edit self, items: [Item]) {
+  @items.extend(items)
+  @placements.grow_by(items.size, none)
+  var waiting = List.filled_by(@items.size, id => id)
+  while not waiting.is_empty() {
+    var best = 0
+    for at, id in waiting {
+      if goes_before(@items[id], @items[waiting[best]]) { best = at }
+    }
+
+    id = waiting.remove(best)
+    @placements[id] = @first_safe_placement(@items[id])
+  }
+}
+
+fn goes_before(a: Item, b: Item) -> Bool {
+  a.priority > b.priority or (a.priority == b.priority and a.arrival < b.arrival)
+}
+
+fn Model.first_safe_placement(self, item: Item) -> Placement? {
+  var lanes = List.filled_by(@screen.height / @screen.lane_height, lane => lane)
+  if item.motion == :bottom { lanes.reverse() }
+  for delay in 0..=item.max_delay.micros() {
+    enters = item.arrival + delay * 1us
+    for lane in lanes {
+      placement = Placement { lane, enters, leaves: enters + item.duration }
+      if @is_safe(item, placement) { return placement }
+    }
+  }
+
+  none
+}
+
+fn Model.is_safe(self, item: Item, placement: Placement) -> Bool {
+  top = placement.lane * @screen.lane_height
+  if top + item.height > @screen.height - @screen.height % @screen.lane_height { return false }
+  for id, other in @items {
+    theirs = @placements[id] else continue
+    their_top = theirs.lane * @screen.lane_height
+    if top >= their_top + other.height or their_top >= top + item.height { continue }
+    if placement.enters >= theirs.leaves or theirs.enters >= placement.leaves { continue }
+    if not @stays_left_of(item, placement, other, theirs)
+        and not @stays_left_of(other, theirs, item, placement) {
+      return false
+    }
+  }
+
+  true
+}
+
+fn Model.stays_left_of(self, a: Item, of_a: Placement, b: Item, of_b: Placement) -> Bool {
+  for time in max(of_a.enters, of_b.enters).micros()..=min(of_a.leaves, of_b.leaves).micros() {
+    (a_left, a_parts) = @exact_left(a, time - of_a.enters.micros())
+    (b_left, b_parts) = @exact_left(b, time - of_b.enters.micros())
+    if (a_left + (a.width + @screen.gap) * a_parts) * b_parts > b_left * a_parts { return false }
+  }
+
+  true
+}
+
+// An item's left edge, as a numerator and a denominator.
+fn Model.exact_left(self, item: Item, elapsed: Int) -> (Int, Int) {
+  if item.motion != :glide { return ((@screen.width - item.width) >> 1, 1) }
+  duration = item.duration.micros()
+  (@screen.width * (duration - elapsed) - item.width * elapsed, duration)
+}
