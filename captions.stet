@@ -7,6 +7,7 @@ import ./layout/board { Board }
 import ./layout/input
 
 pub type Screen = input.Screen
+pub type Band = input.Band
 pub type Item = input.Item
 pub type Motion = input.Motion
 pub type Distance = input.Distance
@@ -28,9 +29,9 @@ pub data Placement {
 // Says where every item is at any moment. An item's id is its position in the list of items.
 pub type Schedule { board: Board }
 
-// Schedules the items, which may be in any order.
-pub fn plan(screen: Screen, items: [Item]) -> Schedule {
-  var board = Board.new(screen), waiting = List<Size>()
+// Schedules the items around the bands. Both may be in any order.
+pub fn plan(screen: Screen, items: [Item], bands: [Band] = []) -> Schedule {
+  var board = Board.new(screen, bands), waiting = List<Size>()
   for item in items { waiting.push(board.add(item)) }
 
   // The most important items choose first. ~ reverses the order of priorities without overflowing.

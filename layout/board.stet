@@ -1,5 +1,6 @@
 // Records which item is in which lane at what time, and finds room for one more.
-import ./input { Item, Screen }
+import ./closures { Closures }
+import ./input { Band, Item, Screen }
 import ./motion
 import ./timeline { Span, Timeline }
 
@@ -8,13 +9,15 @@ pub data Slot { lane: Size, enters: Duration }
 
 pub type Board {
   pub readonly screen: Screen,
+  closures: Closures,
   pub readonly items: List<Item>,
   pub readonly slots: List<Slot?>,  // There's one for each item.
   traffic: List<Timeline>,  // For each lane, when each item is in it. A span's id is the item's.
 }
 
-pub fn Board.new(screen: Screen) -> Board {
-  Board { screen, items: [], slots: [], traffic: List.filled(screen.lane_count(), Timeline.new()) }
+pub fn Board.new(screen: Screen, bands: [Band]) -> Board {
+  traffic = List.filled(screen.lane_count(), Timeline.new())
+  Board { screen, closures: Closures.new(screen, bands), items: [], slots: [], traffic }
 }
 
 // Adds an item without placing it, and returns its id.
@@ -63,6 +66,7 @@ fn Board.first_safe_time(
     // round finds nothing to wait for.
     tried = time
     for lane in first_lane..first_lane + @screen.lanes_for(item) {
+      time = @closures.wait_until_open(lane, item.duration, time, latest)
       time = @wait_for_traffic(item, lane, time, latest)
     }
 

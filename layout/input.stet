@@ -1,4 +1,4 @@
-// What a caller describes: the screen, and the items to show on it.
+// What a caller describes: the screen, the bands to keep clear, and the items to show.
 
 // Distances are whole numbers of any one unit, such as pixels. They have to fit in 32 bits.
 pub type Distance = Int where 0 <= it < 1 << 31
@@ -19,6 +19,15 @@ pub data Screen {
   lane_height: Length,
   gap: Distance = 0,  // The least space between two items in one lane.
 }
+
+// A strip across the whole screen that's kept clear from `from` until just before `until`. By
+// default, that's always.
+pub data Band {
+  top: Distance,
+  height: Length,
+  from: Duration = -3 * longest_time,
+  until: Duration = 3 * longest_time,
+} where from <= until
 
 // A gliding item crosses the screen from right to left. The others stand in the middle of a lane,
 // which is as near to the top or the bottom as it can be.

@@ -1,14 +1,15 @@
 // A slow scheduler, written from the spec's words, which tries every lane at every microsecond. It
 // calls none of the package's code.
-import captions { Item, Placement, Screen }
+import captions { Band, Item, Placement, Screen }
 
 pub type Model {
   screen: Screen,
+  bands: List<Band>,
   items: List<Item> = [],
   pub readonly placements: List<Placement?> = [],
 }
 
-pub fn Model.new(screen: Screen) -> Model { Model { screen } }
+pub fn Model.new(screen: Screen, bands: [Band]) -> Model { Model { screen, bands } }
 
 pub fn Model.add(edit self, items: [Item]) {
   @items.extend(items)
@@ -46,6 +47,7 @@ fn Model.first_safe_placement(self, item: Item) -> Placement? {
 fn Model.is_safe(self, item: Item, placement: Placement) -> Bool {
   top = placement.lane * @screen.lane_height
   if top + item.height > @screen.height - @screen.height % @screen.lane_height { return false }
+  if @bands.any(band => @meets(band, item, placement)) { return false }
   for id, other in @items {
     theirs = @placements[id] else continue
     their_top = theirs.lane * @screen.lane_height
@@ -58,6 +60,17 @@ fn Model.is_safe(self, item: Item, placement: Placement) -> Bool {
   }
 
   true
+}
+
+// Whether any row of the band is in one of the item's lanes while both are there.
+fn Model.meets(self, band: Band, item: Item, placement: Placement) -> Bool {
+  if max(band.from, placement.enters) >= min(band.until, placement.leaves) { return false }
+  last_lane = (placement.lane * @screen.lane_height + item.height - 1) / @screen.lane_height
+  for y in band.top..band.top + band.height {
+    if placement.lane <= y / @screen.lane_height <= last_lane { return true }
+  }
+
+  false
 }
 
 fn Model.stays_left_of(self, a: Item, of_a: Placement, b: Item, of_b: Placement) -> Bool {

@@ -1,6 +1,6 @@
 // Compares the package with the model, in worlds so small that every microsecond can be tried and
 // most roundings matter.
-import captions { Item, Motion, Screen, plan }
+import captions { Band, Item, Motion, Screen, plan }
 import random
 import ./model { Model }
 
@@ -13,6 +13,13 @@ fn any_screen(edit rng: random.Rng) -> Screen {
     lane_height: between(edit rng, 2, 4),
     gap: if rng.below(10) == 0 { rng.below(50) } else { rng.below(3) },
   }
+}
+
+fn any_band(edit rng: random.Rng) -> Band {
+  always = Band { top: rng.below(16), height: between(edit rng, 1, 4) }
+  if rng.below(6) == 0 { return always }
+  from = between(edit rng, -20, 80) * 1us
+  Band { ..always, from, until: from + rng.below(if rng.below(4) == 0 { 60 } else { 6 }) * 1us }
 }
 
 fn any_item(edit rng: random.Rng, earliest: Int, latest: Int) -> Item {
@@ -30,10 +37,11 @@ fn any_item(edit rng: random.Rng, earliest: Int, latest: Int) -> Item {
 test "a plan agrees with the model" (seed: Int) {
   var rng = random.new(seed)
   screen = any_screen(edit rng)
+  bands = List.filled_by(rng.below(6), _ => any_band(edit rng))
   items = List.filled_by(rng.below(40), _ => any_item(edit rng, -20, 60))
-  var model = Model.new(screen)
+  var model = Model.new(screen, bands)
   model.add(items)
 
-  schedule = plan(screen, items)
+  schedule = plan(screen, items, bands)
   expect List.filled_by(schedule.size(), id => schedule.placement(id)) == model.placements
 }
