@@ -10,6 +10,7 @@ pub type Screen = input.Screen
 pub type Band = input.Band
 pub type Item = input.Item
 pub type Motion = input.Motion
+pub type Position = board.Position
 pub type Distance = input.Distance
 pub type Length = input.Length
 pub type Time = input.Time
@@ -31,13 +32,13 @@ pub type Schedule { board: Board }
 
 // Schedules the items around the bands. Both may be in any order.
 pub fn plan(screen: Screen, items: [Item], bands: [Band] = []) -> Schedule {
-  var board = Board.new(screen, bands), waiting = List<Size>()
-  for item in items { waiting.push(board.add(item)) }
+  var planned = Board.new(screen, bands), waiting = List<Size>()
+  for item in items { waiting.push(planned.add(item)) }
 
   // The most important items choose first. ~ reverses the order of priorities without overflowing.
   waiting.sort_by(id => (~items[id].priority, items[id].arrival))
-  for id in waiting { board.place(id) }
-  Schedule { board }
+  for id in waiting { planned.place(id) }
+  Schedule { board: planned }
 }
 
 // The number of items, including those that were dropped.
@@ -53,4 +54,15 @@ pub fn Schedule.placement(self, id: Size) -> Placement? {
     enters: slot.enters,
     leaves: slot.enters + @board.items[id].duration,
   }
+}
+
+// Returns everything that's on screen at a time, from the top lane down. Nothing is remembered from
+// one call to the next, so playing, seeking and rewinding are all the same.
+pub fn Schedule.positions_at(self, time: Duration) -> List<Position> { @board.positions_at(time) }
+
+// Returns where one item is at a time, or none if it isn't on screen then.
+pub fn Schedule.position(self, id: Size, time: Duration) -> Position? {
+  require id < @size()
+
+  @board.position(id, time)
 }

@@ -7,6 +7,9 @@ import ./timeline { Span, Timeline }
 // An item's place. A tall item also takes up the lanes below `lane`.
 pub data Slot { lane: Size, enters: Duration }
 
+// The top left corner of an item that's on screen.
+pub data Position { id: Size, x: Int, y: Int }
+
 pub type Board {
   pub readonly screen: Screen,
   closures: Closures,
@@ -97,4 +100,32 @@ fn Board.wait_for_traffic(
   }
 
   time
+}
+
+// Returns where an item is at a time, or none if it isn't on screen then.
+pub fn Board.position(self, id: Size, time: Duration) -> Position? {
+  require id < @items.size
+
+  slot = try @slots[id]
+  item = @items[id]
+  if time < slot.enters or time >= slot.enters + item.duration { return none }
+  x = motion.left_edge(@screen, item, time - slot.enters)
+  Position { id, x, y: slot.lane * @screen.lane_height }
+}
+
+// Returns every item that's on screen at a time, lane by lane.
+pub fn Board.positions_at(self, time: Duration) -> List<Position> {
+  var positions = List<Position>()
+  for lane, traffic in @traffic {
+    for at in traffic.first_unfinished(time)..traffic.spans.size {
+      span = traffic.spans[at]
+      if span.from > time { break }
+
+      // A tall item is in several lanes, and is listed under the first.
+      if @slots[span.id]?.lane != lane { continue }
+      if @position(span.id, time) is some(position) { positions.push(position) }
+    }
+  }
+
+  positions
 }

@@ -1,8 +1,13 @@
 // Compares the package with the model, in worlds so small that every microsecond can be tried and
 // most roundings matter.
-import captions { Band, Item, Motion, Screen, plan }
+import captions { Band, Item, Motion, Placement, Schedule, Screen, plan }
 import random
 import ./model { Model }
+import ./player
+
+// Everything in a world happens between these microseconds.
+const first_moment = -21
+const last_moment = 220
 
 fn between(edit rng: random.Rng, low: Int, high: Int) -> Int { low + rng.below(high - low + 1) }
 
@@ -34,14 +39,61 @@ fn any_item(edit rng: random.Rng, earliest: Int, latest: Int) -> Item {
   }
 }
 
+data World { screen: Screen, bands: List<Band>, items: List<Item> }
+
+fn any_world(edit rng: random.Rng) -> World {
+  World {
+    screen: any_screen(edit rng),
+    bands: List.filled_by(rng.below(6), _ => any_band(edit rng)),
+    items: List.filled_by(rng.below(40), _ => any_item(edit rng, -20, 60)),
+  }
+}
+
+fn placements(schedule: Schedule) -> List<Placement?> {
+  List.filled_by(schedule.size(), id => schedule.placement(id))
+}
+
 test "a plan agrees with the model" (seed: Int) {
   var rng = random.new(seed)
-  screen = any_screen(edit rng)
-  bands = List.filled_by(rng.below(6), _ => any_band(edit rng))
-  items = List.filled_by(rng.below(40), _ => any_item(edit rng, -20, 60))
+  World { screen, bands, items } = any_world(edit rng)
   var model = Model.new(screen, bands)
   model.add(items)
+  expect placements(plan(screen, items, bands)) == model.placements
+}
 
+test "seeking in any order gives the frames that playing through does" (seed: Int) {
+  var rng = random.new(seed)
+  World { screen, bands, items } = any_world(edit rng)
   schedule = plan(screen, items, bands)
-  expect List.filled_by(schedule.size(), id => schedule.placement(id)) == model.placements
+  frames = player.play(screen, items, placements(schedule), first_moment, last_moment)
+
+  var moments = List.filled_by(frames.size, at => at)
+  rng.shuffle(edit moments)
+  for at in moments {
+    seen = schedule.positions_at((first_moment + at) * 1us)
+    expect seen.sorted_by(position => position.id) == frames[at]
+  }
+}
+
+test "no pixel is ever drawn twice, in a band, or above or below the screen" (seed: Int) {
+  var rng = random.new(seed)
+  World { screen, bands, items } = any_world(edit rng)
+  schedule = plan(screen, items, bands)
+  for moment in first_moment..last_moment {
+    time = moment * 1us
+    var drawn = Set<(Int, Int)>()
+    for position in schedule.positions_at(time) {
+      item = items[position.id]
+      for y in position.y..position.y + item.height {
+        expect 0 <= y < screen.height
+        expect not bands.any(
+          band => band.from <= time < band.until and 0 <= y - band.top < band.height
+        )
+        for x in position.x..position.x + item.width + screen.gap {
+          expect not drawn.has((x, y))
+          drawn.add((x, y))
+        }
+      }
+    }
+  }
 }
