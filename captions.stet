@@ -27,24 +27,52 @@ pub data Placement {
   leaves: Duration,
 }
 
-// Says where every item is at any moment. An item's id is its position in the list of items.
-pub type Schedule { board: Board }
+// Says where every item is at any moment. Items have ids from 0, in the order they were given.
+pub type Schedule {
+  board: Board,
+  now: Time,              // Nothing before this time can change any more.
+  undecided: List<Size>,  // The items that the next `add` may still have to place.
+}
+
+// `add` was given an earlier time than it had been before.
+pub data ClockWentBack { from: Duration, to: Duration }
+
+ClockWentBack is Shown {
+  fn text(self) -> Text { "the schedule's clock can't go back from {@from} to {@to}" }
+}
 
 // Schedules the items around the bands. Both may be in any order.
 pub fn plan(screen: Screen, items: [Item], bands: [Band] = []) -> Schedule {
-  var planned = Board.new(screen, bands), waiting = List<Size>()
-  for item in items { waiting.push(planned.add(item)) }
+  var schedule = Schedule { board: Board.new(screen, bands), now: -longest_time, undecided: [] }
+  schedule.replan(items)
+  schedule
+}
+
+// Adds items to a schedule that has been played up to just before `now`. Whatever has entered by
+// then keeps its place. All the rest is planned again, so an important newcomer goes ahead of
+// lesser items that are still waiting.
+pub fn Schedule.add(edit self, items: [Item], now: Time) fails ClockWentBack {
+  // Going back could change what has already been shown.
+  if now < @now { fail ClockWentBack { from: @now, to: now } }
+  @now = now
+  @replan(items)
+}
+
+fn Schedule.replan(edit self, newcomers: [Item]) {
+  @board.withdraw(@now)
+  for item in newcomers { @undecided.push(@board.add(item)) }
+  @undecided.retain(id => @board.slots[id] is none and @board.items[id].deadline() >= @now)
 
   // The most important items choose first. ~ reverses the order of priorities without overflowing.
-  waiting.sort_by(id => (~items[id].priority, items[id].arrival))
-  for id in waiting { planned.place(id) }
-  Schedule { board: planned }
+  @undecided.sort_by(id => (~@board.items[id].priority, @board.items[id].arrival, id))
+  for id in @undecided { @board.place(id, @now) }
 }
 
 // The number of items, including those that were dropped.
 pub fn Schedule.size(self) -> Size { @board.items.size }
 
-// Returns where and when an item is shown, or none if it was dropped.
+// Returns where and when an item is shown, or none if it was dropped. Until the item has entered or
+// its limit has passed, a later `add` may change the answer.
 pub fn Schedule.placement(self, id: Size) -> Placement? {
   require id < @size()
 

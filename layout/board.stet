@@ -1,6 +1,6 @@
 // Records which item is in which lane at what time, and finds room for one more.
 import ./closures { Closures }
-import ./input { Band, Item, Screen }
+import ./input { Band, Item, Screen, Time }
 import ./motion
 import ./timeline { Span, Timeline }
 
@@ -30,25 +30,32 @@ pub fn Board.add(edit self, item: Item) -> Size {
   @items.size - 1
 }
 
-// Gives an item the earliest safe slot that's within its limit, if there is one.
-pub fn Board.place(edit self, id: Size) {
+// Gives an item the earliest safe slot from `now` until its deadline, if there is one.
+pub fn Board.place(edit self, id: Size, now: Time) {
   require id < @items.size
 
   item = @items[id]
-  slot = @find_slot(item) else return
+  slot = @find_slot(item, max(item.arrival, now)) else return
   span = Span { from: slot.enters, until: slot.enters + item.duration, id }
   for lane in slot.lane..slot.lane + @screen.lanes_for(item) { @traffic[lane].add(span) }
   @slots[id] = slot
 }
 
-fn Board.find_slot(self, item: Item) -> Slot? {
+// Takes back the slots of all the items that haven't entered before `now`.
+pub fn Board.withdraw(edit self, now: Time) {
+  for edit traffic in @traffic {
+    for span in traffic.split_off(now) { @slots[span.id] = none }
+  }
+}
+
+fn Board.find_slot(self, item: Item, earliest: Duration) -> Slot? {
   choices = @screen.lane_count() - @screen.lanes_for(item) + 1
-  var best: Slot? = none, latest: Duration = item.arrival + item.max_delay
+  var best: Slot? = none, latest = item.deadline()
   for choice in 0..choices {
     lane = if item.motion == :bottom { choices - 1 - choice } else { choice }
-    enters = @first_safe_time(item, lane, item.arrival, latest) else continue
+    enters = @first_safe_time(item, lane, earliest, latest) else continue
     best = Slot { lane, enters }
-    if enters == item.arrival { break }
+    if enters == earliest { break }
     latest = enters - 1us  // Another lane is only better if it's safe sooner.
   }
 

@@ -44,6 +44,9 @@ pub data Item {
   max_delay: Delay = 2s,
 }
 
+// The last moment at which an item may enter.
+pub fn Item.deadline(self) -> Duration { @arrival + @max_delay }
+
 // Lanes are numbered from 0 at the top. A strip at the bottom that's too low for one isn't used.
 pub fn Screen.lane_count(self) -> Size { @height / @lane_height }
 

@@ -26,3 +26,10 @@ pub fn Timeline.add(edit self, span: Span) {
 pub fn Timeline.first_unfinished(self, time: Duration) -> Size {
   @ended_by.partition_point(end => end <= time)
 }
+
+// Removes the spans that begin at `time` or later, and returns them.
+pub fn Timeline.split_off(edit self, time: Duration) -> List<Span> {
+  at = @spans.partition_point(span => span.from < time)
+  @ended_by.truncate(at)
+  @spans.split_off(at)
+}

@@ -11,10 +11,16 @@ pub type Model {
 
 pub fn Model.new(screen: Screen, bands: [Band]) -> Model { Model { screen, bands } }
 
-pub fn Model.add(edit self, items: [Item]) {
+pub fn Model.add(edit self, items: [Item], now: Duration) {
   @items.extend(items)
   @placements.grow_by(items.size, none)
-  var waiting = List.filled_by(@items.size, id => id)
+  var waiting = List<Int>()
+  for id in 0..@items.size {
+    if @placements[id] is some(placement) and placement.enters < now { continue }
+    @placements[id] = none
+    waiting.push(id)
+  }
+
   while not waiting.is_empty() {
     var best = 0
     for at, id in waiting {
@@ -22,7 +28,7 @@ pub fn Model.add(edit self, items: [Item]) {
     }
 
     id = waiting.remove(best)
-    @placements[id] = @first_safe_placement(@items[id])
+    @placements[id] = @first_safe_placement(@items[id], now)
   }
 }
 
@@ -30,11 +36,12 @@ fn goes_before(a: Item, b: Item) -> Bool {
   a.priority > b.priority or (a.priority == b.priority and a.arrival < b.arrival)
 }
 
-fn Model.first_safe_placement(self, item: Item) -> Placement? {
+fn Model.first_safe_placement(self, item: Item, now: Duration) -> Placement? {
   var lanes = List.filled_by(@screen.height / @screen.lane_height, lane => lane)
   if item.motion == :bottom { lanes.reverse() }
   for delay in 0..=item.max_delay.micros() {
     enters = item.arrival + delay * 1us
+    if enters < now { continue }
     for lane in lanes {
       placement = Placement { lane, enters, leaves: enters + item.duration }
       if @is_safe(item, placement) { return placement }

@@ -1,6 +1,6 @@
 // Compares the package with the model, in worlds so small that every microsecond can be tried and
 // most roundings matter.
-import captions { Band, Item, Motion, Placement, Schedule, Screen, plan }
+import captions { Band, Item, Motion, Placement, Position, Schedule, Screen, plan }
 import random
 import ./model { Model }
 import ./player
@@ -57,7 +57,7 @@ test "a plan agrees with the model" (seed: Int) {
   var rng = random.new(seed)
   World { screen, bands, items } = any_world(edit rng)
   var model = Model.new(screen, bands)
-  model.add(items)
+  model.add(items, first_moment * 1us)
   expect placements(plan(screen, items, bands)) == model.placements
 }
 
@@ -96,4 +96,33 @@ test "no pixel is ever drawn twice, in a band, or above or below the screen" (se
       }
     }
   }
+}
+
+test "a live schedule agrees with the model, and can be replayed as it was seen" (seed: Int) {
+  var rng = random.new(seed)
+  World { screen, bands, .. } = any_world(edit rng)
+  var schedule = plan(screen, [], bands), model = Model.new(screen, bands)
+  var seen = List<List<Position>>()
+  for moment in 0..50 {
+    now = moment * 1us
+    if rng.below(3) == 0 {
+      items = List.filled_by(rng.below(5), _ => any_item(edit rng, moment - 4, moment + 8))
+      schedule.add(items, now)
+      model.add(items, now)
+      expect placements(schedule) == model.placements
+    }
+
+    seen.push(schedule.positions_at(now))
+  }
+
+  for moment, frame in seen { expect schedule.positions_at(moment * 1us) == frame }
+}
+
+test "adding no items changes no placement" (seed: Int) {
+  var rng = random.new(seed)
+  World { screen, bands, items } = any_world(edit rng)
+  var schedule = plan(screen, items, bands)
+  before = placements(schedule)
+  schedule.add([], between(edit rng, -20, 80) * 1us)
+  expect placements(schedule) == before
 }

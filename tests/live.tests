@@ -1,0 +1,39 @@
+import captions { ClockWentBack, plan }
+import ./helpers { comment, outcomes, screen_with }
+
+test "an item that has entered keeps its lane from a more important one" {
+  var schedule = plan(screen_with(1), [comment(0s)])
+  schedule.add([comment(1s, max_delay: 5s, priority: 9)], now: 1s)
+  expect outcomes(schedule) == ["0 at 0s", "0 at 2s"]
+}
+
+test "an important newcomer goes ahead of a lesser item that's waiting" {
+  var schedule =
+    plan(screen_with(1), [comment(0s), comment(0s, max_delay: 3s), comment(0s, max_delay: 5s)])
+  expect outcomes(schedule) == ["0 at 0s", "0 at 2s", "0 at 4s"]
+  schedule.add([comment(2s, priority: 1)], now: 2s)
+  expect outcomes(schedule) == ["0 at 0s", "dropped", "0 at 4s", "0 at 2s"]
+}
+
+test "an item gets another chance if what crowded it out is displaced in time" {
+  var schedule = plan(screen_with(1), [comment(1s), comment(2.5s, priority: 1)])
+  expect outcomes(schedule) == ["dropped", "0 at 2.5s"]
+  schedule.add([comment(4s, priority: 2)], now: 1s)
+  expect outcomes(schedule) == ["0 at 1s", "dropped", "0 at 4s"]
+}
+
+test "an item that's added late enters now, if its limit allows" {
+  var schedule = plan(screen_with(2), [])
+  schedule.add([comment(0s, max_delay: 1s), comment(0s, max_delay: 1s - 1us)], now: 1s)
+  expect outcomes(schedule) == ["0 at 1s", "dropped"]
+}
+
+test "the clock can stand still but not go back" {
+  var schedule = plan(screen_with(2), [])
+  schedule.add([comment(5s)], now: 5s)
+  expect schedule.add([comment(4s)], now: 4s) fails ClockWentBack { from: 5s, to: 4s }
+  schedule.add([comment(5s)], now: 5s)
+  expect outcomes(schedule) == ["0 at 5s", "1 at 5s"]
+  expect "{ClockWentBack { from: 5s, to: 4s }}"
+    == "the schedule's clock can't go back from 5s to 4s"
+}
