@@ -1,12 +1,17 @@
 // Where an item is along its lane, and how closely one item can follow another.
 //
 // Everything is worked out in whole numbers, so no rounding error can let two items touch.
+import ./geometry { collide, is_ahead, scaled_left, share_time, stays_ahead }
 import ./input { Item, Screen }
+
+part proofs/motion
 
 // Returns the item's left edge, rounded down, when it has been on screen for `elapsed`. A gliding
 // item starts just beyond the right edge of the screen, and ends just beyond the left.
 pub fn left_edge(screen: Screen, item: Item, elapsed: Duration) -> Int {
   require 0s <= elapsed <= item.duration
+  spec exact = scaled_left(screen, item, elapsed.micros())
+  claim result * item.duration.micros() <= exact < (result + 1) * item.duration.micros()
 
   if item.motion != :glide { return centered_left(screen, item) }
   moved =
@@ -18,6 +23,8 @@ pub fn left_edge(screen: Screen, item: Item, elapsed: Duration) -> Int {
 // behind it. That's negative if the leader is stationary and can come and go before the follower
 // gets there.
 pub fn headway(screen: Screen, leader: Item, follower: Item) -> Duration {
+  claim -follower.duration <= result <= leader.duration
+
   match (leader.motion == :glide, follower.motion == :glide) {
     // Both speeds are steady, so the two are closest when the follower enters or the leader leaves.
     (true, true) => max(
@@ -35,6 +42,10 @@ pub fn headway(screen: Screen, leader: Item, follower: Item) -> Duration {
 
 // Whether two items that enter one lane at these times would come closer than the screen's gap.
 pub fn clashes(screen: Screen, a: Item, a_enters: Duration, b: Item, b_enters: Duration) -> Bool {
+  claim result == collide(screen, a, a_enters.micros(), b, b_enters.micros())
+
+  proof headways_decide_collisions(screen, a, a_enters.micros(), b, b_enters.micros())
+
   // Either may lead, whichever of them enters first.
   b_enters - a_enters < headway(screen, a, b) and a_enters - b_enters < headway(screen, b, a)
 }

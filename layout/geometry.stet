@@ -1,0 +1,40 @@
+// The definitions that the claims about motion are written in. They say where items are exactly,
+// and know nothing of how the package works that out. Times here are in microseconds.
+import ./input { Item, Screen }
+
+// An item's exact left edge multiplied by its duration, which makes it a whole number.
+pub spec fn scaled_left(screen: Screen, item: Item, elapsed: Int) -> Int {
+  if item.motion == :glide {
+    screen.width * item.duration.micros() - (screen.width + item.width) * elapsed
+  } else {
+    (screen.width - item.width).floor_div(2) * item.duration.micros()
+  }
+}
+
+// Whether all of `a` is at least the screen's gap to the left of `b`.
+pub spec fn is_ahead(screen: Screen, a: Item, a_elapsed: Int, b: Item, b_elapsed: Int) -> Bool {
+  a_end = scaled_left(screen, a, a_elapsed) + (a.width + screen.gap) * a.duration.micros()
+  a_end * b.duration.micros() <= scaled_left(screen, b, b_elapsed) * a.duration.micros()
+}
+
+// Whether that's so for all the time that they share, up to and including the moment when one
+// leaves.
+pub spec fn stays_ahead(screen: Screen, a: Item, a_enters: Int, b: Item, b_enters: Int) -> Bool {
+  last = min(a_enters + a.duration.micros(), b_enters + b.duration.micros())
+  every time in max(a_enters, b_enters)..=last {
+    is_ahead(screen, a, time - a_enters, b, time - b_enters)
+  }
+}
+
+pub spec fn share_time(a: Item, a_enters: Int, b: Item, b_enters: Int) -> Bool {
+  a_enters < b_enters + b.duration.micros() and b_enters < a_enters + a.duration.micros()
+}
+
+// Whether two items in one lane would come closer than the gap, or pass through each other.
+pub spec fn collide(screen: Screen, a: Item, a_enters: Int, b: Item, b_enters: Int) -> Bool {
+  opaque
+
+  share_time(a, a_enters, b, b_enters)
+    and not stays_ahead(screen, a, a_enters, b, b_enters)
+    and not stays_ahead(screen, b, b_enters, a, a_enters)
+}
