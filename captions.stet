@@ -33,6 +33,8 @@ pub type Schedule {
   now: Time,              // Nothing before this time can change any more.
   undecided: List<Size>,  // The items that the next `add` may still have to place.
 }
+  claim every id in @undecided { id < @board.items.size }
+  claim every id in @undecided { @undecided.count_of(id) == 1 }
 
 // `add` was given an earlier time than it had been before.
 pub data ClockWentBack { from: Duration, to: Duration }
@@ -65,7 +67,11 @@ fn Schedule.replan(edit self, newcomers: [Item]) {
 
   // The most important items choose first. ~ reverses the order of priorities without overflowing.
   @undecided.sort_by(id => (~@board.items[id].priority, @board.items[id].arrival, id))
-  for id in @undecided { @board.place(id, @now) }
+  for at, id in @undecided {
+    invariant every later in at..@undecided.size { @board.slots[@undecided[later]] is none }
+
+    @board.place(id, @now)
+  }
 }
 
 // The number of items, including those that were dropped.

@@ -1,5 +1,6 @@
 // Records which item is in which lane at what time, and finds room for one more.
 import ./closures { Closures }
+import ./geometry { collide, is_closed }
 import ./input { Band, Item, Screen, Time }
 import ./motion
 import ./timeline { Span, Timeline }
@@ -12,19 +13,121 @@ pub data Position { id: Size, x: Int, y: Int }
 
 pub type Board {
   pub readonly screen: Screen,
-  closures: Closures,
+  pub readonly closures: Closures,
   pub readonly items: List<Item>,
   pub readonly slots: List<Slot?>,  // There's one for each item.
   traffic: List<Timeline>,  // For each lane, when each item is in it. A span's id is the item's.
 }
+  claim @slots.size == @items.size and @traffic.size == @screen.lane_count()
+  claim @closures.screen == @screen
+
+  // Each item is in time, on the screen and clear of the bands.
+  claim every id, place in @slots {
+    if place is some(slot) { is_allowed(@screen, @closures.bands, @items[id], slot) }
+  }
+
+  // No two items collide.
+  claim every a in 0..@slots.size {
+    every b in 0..@slots.size {
+      if a != b and @slots[a] is some(of_a) and @slots[b] is some(of_b) {
+        not is_in_the_way(@screen, @items[a], of_a, @items[b], of_b.lane, of_b.enters.micros())
+      }
+    }
+  }
+
+  // The traffic says the same as the slots.
+  claim every lane, traffic in @traffic { lists_traffic(traffic, @screen, @items, @slots, lane) }
+
+spec fn takes_lane(screen: Screen, item: Item, slot: Slot, lane: Int) -> Bool {
+  slot.lane <= lane < slot.lane + screen.lanes_for(item)
+}
+
+spec fn meets_band(
+  screen: Screen,
+  bands: [Band],
+  item: Item,
+  first_lane: Int,
+  enters: Int,
+) -> Bool {
+  any lane in first_lane..first_lane + screen.lanes_for(item) {
+    is_closed(screen, bands, lane, enters, item.duration.micros())
+  }
+}
+
+spec fn is_allowed(screen: Screen, bands: [Band], item: Item, slot: Slot) -> Bool {
+  item.arrival <= slot.enters <= item.arrival + item.max_delay
+    and slot.lane + screen.lanes_for(item) <= screen.lane_count()
+    and not meets_band(screen, bands, item, slot.lane, slot.enters.micros())
+}
+
+// Whether `other`, in its slot, would collide with an item that entered a lane at a time.
+spec fn is_in_the_way(
+  screen: Screen,
+  other: Item,
+  slot: Slot,
+  item: Item,
+  lane: Int,
+  enters: Int,
+) -> Bool {
+  lane < slot.lane + screen.lanes_for(other)
+    and slot.lane < lane + screen.lanes_for(item)
+    and collide(screen, other, slot.enters.micros(), item, enters)
+}
+
+spec fn lists_traffic(
+  traffic: Timeline,
+  screen: Screen,
+  items: [Item],
+  slots: [Slot?],
+  lane: Int,
+) -> Bool {
+  items.size == slots.size
+    and (every id, place in slots {
+      if place is some(slot) and takes_lane(screen, items[id], slot, lane) {
+        traffic.spans.has(span_of(id, items[id], slot))
+      }
+    })
+    and every span in traffic.spans {
+      span.id < slots.size
+        and slots[span.id] is some(slot)
+        and takes_lane(screen, items[span.id], slot, lane)
+        and span == span_of(span.id, items[span.id], slot)
+    }
+}
+
+// Whether a band, or an item that has been placed, keeps an item from entering a lane at a time.
+spec fn Board.is_blocked(self, item: Item, lane: Int, enters: Int) -> Bool {
+  meets_band(@screen, @closures.bands, item, lane, enters) or any id, place in @slots {
+    place is some(slot) and is_in_the_way(@screen, @items[id], slot, item, lane, enters)
+  }
+}
+
+// Whether an item would collide with one that takes up this lane.
+spec fn Board.meets_traffic(self, item: Item, lane: Int, enters: Int) -> Bool {
+  any id, place in @slots {
+    place is some(slot)
+      and takes_lane(@screen, @items[id], slot, lane)
+      and collide(@screen, @items[id], slot.enters.micros(), item, enters)
+  }
+}
+
+fn span_of(id: Size, item: Item, slot: Slot) -> Span {
+  Span { from: slot.enters, until: slot.enters + item.duration, id }
+}
 
 pub fn Board.new(screen: Screen, bands: [Band]) -> Board {
+  claim result.screen == screen and result.closures.bands == bands and result.items.is_empty()
+
   traffic = List.filled(screen.lane_count(), Timeline.new())
   Board { screen, closures: Closures.new(screen, bands), items: [], slots: [], traffic }
 }
 
 // Adds an item without placing it, and returns its id.
 pub fn Board.add(edit self, item: Item) -> Size {
+  claim result == old @items.size
+  claim @items == old @items + [item] and @slots == old @slots + [none]
+  claim @screen == old @screen and @closures.bands == old @closures.bands
+
   @items.push(item)
   @slots.push(none)
   @items.size - 1
@@ -33,25 +136,83 @@ pub fn Board.add(edit self, item: Item) -> Size {
 // Gives an item the earliest safe slot from `now` until its deadline, if there is one.
 pub fn Board.place(edit self, id: Size, now: Time) {
   require id < @items.size
+  proved require @slots[id] is none
+  claim @screen == old @screen and @closures.bands == old @closures.bands and @items == old @items
+  claim every other in 0..@slots.size { other == id or @slots[other] == (old @slots)[other] }
+  claim if @slots[id] is some(slot) { slot.enters >= now }
 
   item = @items[id]
   slot = @find_slot(item, max(item.arrival, now)) else return
-  span = Span { from: slot.enters, until: slot.enters + item.duration, id }
-  for lane in slot.lane..slot.lane + @screen.lanes_for(item) { @traffic[lane].add(span) }
   @slots[id] = slot
+  for lane in slot.lane..slot.lane + @screen.lanes_for(item) {
+    invariant @traffic.size == old @traffic.size
+    invariant every at, traffic in @traffic {
+      lists_traffic(
+        traffic,
+        @screen,
+        @items,
+        if slot.lane <= at < lane { @slots } else { old @slots },
+        at,
+      )
+    }
+
+    @traffic[lane].add(span_of(id, item, slot))
+  }
 }
 
 // Takes back the slots of all the items that haven't entered before `now`.
 pub fn Board.withdraw(edit self, now: Time) {
-  for edit traffic in @traffic {
-    for span in traffic.split_off(now) { @slots[span.id] = none }
+  claim @screen == old @screen and @closures.bands == old @closures.bands and @items == old @items
+  claim every id, place in old @slots { @slots[id] == if_entered(place, now) }
+
+  for lane in 0..@traffic.size {
+    invariant @traffic.size == old @traffic.size and @slots.size == old @slots.size
+    invariant every at in lane..@traffic.size { identical(@traffic[at], (old @traffic)[at]) }
+    invariant every at in 0..lane {
+      every span: Span {
+        @traffic[at].spans.has(span) == ((old @traffic)[at].spans.has(span) and span.from < now)
+      }
+    }
+
+    invariant every id, place in old @slots {
+      @slots[id]
+        == if place is some(slot) and slot.lane < lane { if_entered(place, now) } else { place }
+    }
+
+    spec before = @slots
+    withdrawn = @traffic[lane].split_off(now)
+    for at, span in withdrawn {
+      invariant @slots.size == before.size
+      invariant every id in 0..before.size {
+        @slots[id] == if withdrawn[..at].any(done => done.id == id) { none } else { before[id] }
+      }
+
+      @slots[span.id] = none
+    }
   }
 }
 
+spec fn if_entered(place: Slot?, now: Duration) -> Slot? {
+  if place is some(slot) and slot.enters < now { place } else { none }
+}
+
 fn Board.find_slot(self, item: Item, earliest: Duration) -> Slot? {
+  claim if result is some(slot) {
+    earliest <= slot.enters <= item.deadline()
+      and slot.lane + @screen.lanes_for(item) <= @screen.lane_count()
+      and not @is_blocked(item, slot.lane, slot.enters.micros())
+  }
+
   choices = @screen.lane_count() - @screen.lanes_for(item) + 1
   var best: Slot? = none, latest = item.deadline()
   for choice in 0..choices {
+    invariant latest <= item.deadline()
+    invariant if best is some(slot) {
+      earliest <= slot.enters <= item.deadline()
+        and slot.lane < choices
+        and not @is_blocked(item, slot.lane, slot.enters.micros())
+    }
+
     lane = if item.motion == :bottom { choices - 1 - choice } else { choice }
     enters = @first_safe_time(item, lane, earliest, latest) else continue
     best = Slot { lane, enters }
@@ -70,12 +231,27 @@ fn Board.first_safe_time(
   earliest: Duration,
   latest: Duration,
 ) -> Duration? {
+  require first_lane + @screen.lanes_for(item) <= @screen.lane_count(), latest <= item.deadline()
+  claim if result is some(time) {
+    earliest <= time <= latest and not @is_blocked(item, first_lane, time.micros())
+  }
+
   var time = earliest
   while time <= latest {
+    invariant time >= earliest
+
     // Waiting for one thing can put the item in the way of another, so this goes on until a whole
     // round finds nothing to wait for.
     tried = time
     for lane in first_lane..first_lane + @screen.lanes_for(item) {
+      invariant time >= tried
+      invariant if time == tried {
+        every done in first_lane..lane {
+          not is_closed(@screen, @closures.bands, done, time.micros(), item.duration.micros())
+            and not @meets_traffic(item, done, time.micros())
+        }
+      }
+
       time = @closures.wait_until_open(lane, item.duration, time, latest)
       time = @wait_for_traffic(item, lane, time, latest)
     }
@@ -95,9 +271,28 @@ fn Board.wait_for_traffic(
   earliest: Duration,
   latest: Duration,
 ) -> Duration {
+  require lane < @screen.lane_count(), latest <= item.deadline()
+  claim result >= earliest
+  claim if result == earliest and earliest <= latest {
+    not @meets_traffic(item, lane, earliest.micros())
+  }
+
   traffic = @traffic[lane]
   var time = earliest
   for at in traffic.first_unfinished(earliest)..traffic.spans.size {
+    invariant time >= earliest
+    invariant if time == earliest {
+      every i in 0..at {
+        not collide(
+          @screen,
+          @items[traffic.spans[i].id],
+          traffic.spans[i].from.micros(),
+          item,
+          time.micros(),
+        )
+      }
+    }
+
     span = traffic.spans[at]
     if time > latest or span.from >= time + item.duration { break }
     other = @items[span.id]

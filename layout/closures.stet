@@ -1,25 +1,55 @@
 // When each lane is closed because a protected band touches it.
-import ./input { Band, Screen }
+import ./geometry { is_closed, touches }
+import ./input { Band, Lifetime, Screen, longest_time }
 import ./timeline { Span, Timeline }
 
 pub type Closures {
+  pub readonly screen: Screen,
+  pub readonly bands: List<Band>,
   lanes: List<Timeline>,  // A span's id is its band's position in the list of bands.
 }
+  claim @lanes.size == @screen.lane_count()
+  claim every lane, timeline in @lanes { lists_closures(timeline, @screen, @bands, lane) }
+
+spec fn lists_closures(timeline: Timeline, screen: Screen, bands: [Band], lane: Int) -> Bool {
+  (every id, band in bands {
+    if band.from < band.until and touches(screen, band, lane) {
+      timeline.spans.has(span_of(band, id))
+    }
+  })
+    and every span in timeline.spans {
+      span.id < bands.size
+        and span == span_of(bands[span.id], span.id)
+        and span.from < span.until
+        and touches(screen, bands[span.id], lane)
+    }
+}
+
+fn span_of(band: Band, id: Size) -> Span { Span { from: band.from, until: band.until, id } }
 
 pub fn Closures.new(screen: Screen, bands: [Band]) -> Closures {
+  claim result.screen == screen and result.bands == bands
+
   var lanes = List<Timeline>()
-  for lane in 0..screen.lane_count() { lanes.push(closures_of(screen, bands, lane)) }
-  Closures { lanes }
+  for lane in 0..screen.lane_count() {
+    invariant lanes.size == lane
+    invariant every done, timeline in lanes { lists_closures(timeline, screen, bands, done) }
+
+    lanes.push(closures_of(screen, bands, lane))
+  }
+
+  Closures { screen, bands, lanes }
 }
 
 fn closures_of(screen: Screen, bands: [Band], lane: Size) -> Timeline {
   require lane < screen.lane_count()
+  claim lists_closures(result, screen, bands, lane)
 
   var timeline = Timeline.new()
   for id, band in bands {
-    if closes(screen, band, lane) {
-      timeline.add(Span { from: band.from, until: band.until, id })
-    }
+    invariant lists_closures(timeline, screen, bands[..id], lane)
+
+    if closes(screen, band, lane) { timeline.add(span_of(band, id)) }
   }
 
   timeline
@@ -27,6 +57,7 @@ fn closures_of(screen: Screen, bands: [Band], lane: Size) -> Timeline {
 
 fn closes(screen: Screen, band: Band, lane: Size) -> Bool {
   require lane < screen.lane_count()
+  claim result == (band.from < band.until and touches(screen, band, lane))
 
   top = lane * screen.lane_height
   band.from < band.until and band.top < top + screen.lane_height and top < band.top + band.height
@@ -37,15 +68,32 @@ fn closes(screen: Screen, band: Band, lane: Size) -> Bool {
 pub fn Closures.wait_until_open(
   self,
   lane: Size,
-  duration: Duration,
+  duration: Lifetime,
   earliest: Duration,
   latest: Duration,
 ) -> Duration {
-  require lane < @lanes.size
+  require lane < @screen.lane_count(), latest <= 2 * longest_time
+  claim result >= earliest
+  claim if result == earliest and earliest <= latest {
+    not is_closed(@screen, @bands, lane, earliest.micros(), duration.micros())
+  }
+
+  claim every time in earliest.micros()..result.micros() {
+    is_closed(@screen, @bands, lane, time, duration.micros())
+  }
 
   closures = @lanes[lane]
   var time = earliest
   for at in closures.first_unfinished(earliest)..closures.spans.size {
+    invariant time >= earliest
+    invariant if time == earliest {
+      every i in 0..at { closures.spans[i].until <= time }
+    }
+
+    invariant every past in earliest.micros()..time.micros() {
+      is_closed(@screen, @bands, lane, past, duration.micros())
+    }
+
     span = closures.spans[at]
     if time > latest or span.from >= time + duration { break }
     time = max(time, span.until)

@@ -1,6 +1,6 @@
-// The definitions that the claims about motion are written in. They say where items are exactly,
+// The definitions that the package's claims are written in. They say where items are exactly,
 // and know nothing of how the package works that out. Times here are in microseconds.
-import ./input { Item, Screen }
+import ./input { Band, Item, Screen }
 
 // An item's exact left edge multiplied by its duration, which makes it a whole number.
 pub spec fn scaled_left(screen: Screen, item: Item, elapsed: Int) -> Int {
@@ -37,4 +37,16 @@ pub spec fn collide(screen: Screen, a: Item, a_enters: Int, b: Item, b_enters: I
   share_time(a, a_enters, b, b_enters)
     and not stays_ahead(screen, a, a_enters, b, b_enters)
     and not stays_ahead(screen, b, b_enters, a, a_enters)
+}
+
+pub spec fn touches(screen: Screen, band: Band, lane: Int) -> Bool {
+  band.top < (lane + 1) * screen.lane_height and lane * screen.lane_height < band.top + band.height
+}
+
+// Whether a band touches the lane at any moment of the `duration` that begins at `from`.
+pub spec fn is_closed(screen: Screen, bands: [Band], lane: Int, from: Int, duration: Int) -> Bool {
+  any band in bands {
+    touches(screen, band, lane)
+      and max(from, band.from.micros()) < min(from + duration, band.until.micros())
+  }
 }

@@ -4,19 +4,45 @@
 pub data Span { from: Duration, until: Duration, id: Size }
 
 pub type Timeline {
-  pub readonly spans: List<Span> = [],  // These are in order of `from`.
+  pub readonly spans: List<Span> = [],
   // ended_by[i] is the latest end of spans[..=i]. A long span may outlast later ones, so the ends
   // themselves aren't in order and can't be searched.
   ended_by: List<Duration> = [],
 }
+  claim every j in 0..@spans.size {
+    every i in 0..j {
+      @spans[i].from <= @spans[j].from and @spans[i].id != @spans[j].id
+    }
+  }
 
-pub fn Timeline.new() -> Timeline { Timeline {} }
+  claim @ended_by.size == @spans.size
+  claim every i, span in @spans { span.until <= @ended_by[i] }
+  claim every j in 0..@ended_by.size {
+    every i in 0..j { @ended_by[i] <= @ended_by[j] }
+  }
+
+pub fn Timeline.new() -> Timeline {
+  claim result.spans.is_empty()
+
+  Timeline {}
+}
 
 pub fn Timeline.add(edit self, span: Span) {
+  proved require every other in @spans { other.id != span.id }
+  claim every other: Span {
+    @spans.has(other) == (other == span or (old @spans).has(other))
+  }
+
   at = @spans.partition_point(other => other.from <= span.from)
   @spans.insert(at, span)
   @ended_by.insert(at, if at == 0 { span.until } else { max(@ended_by[at - 1], span.until) })
+  spec before = @ended_by
   for later in at + 1..@ended_by.size {
+    invariant @ended_by.size == before.size
+    invariant every i in 0..before.size {
+      @ended_by[i] == if at < i < later { max(before[i], span.until) } else { before[i] }
+    }
+
     if @ended_by[later] >= span.until { break }
     @ended_by[later] = span.until
   }
@@ -24,11 +50,21 @@ pub fn Timeline.add(edit self, span: Span) {
 
 // Returns the position of the first span that hasn't ended by `time`.
 pub fn Timeline.first_unfinished(self, time: Duration) -> Size {
+  claim result <= @spans.size and every i in 0..result { @spans[i].until <= time }
+
   @ended_by.partition_point(end => end <= time)
 }
 
 // Removes the spans that begin at `time` or later, and returns them.
 pub fn Timeline.split_off(edit self, time: Duration) -> List<Span> {
+  claim every span: Span {
+    @spans.has(span) == ((old @spans).has(span) and span.from < time)
+  }
+
+  claim every span: Span {
+    result.has(span) == ((old @spans).has(span) and span.from >= time)
+  }
+
   at = @spans.partition_point(span => span.from < time)
   @ended_by.truncate(at)
   @spans.split_off(at)
