@@ -34,7 +34,12 @@ pub type Schedule {
   undecided: List<Size>,  // The items that the next `add` may still have to place.
 }
   claim every id in @undecided { id < @board.items.size }
-  claim every id in @undecided { @undecided.count_of(id) == 1 }
+  claim are_distinct(@undecided)
+  claim every id in 0..@board.items.size { @undecided.has(id) or @board.is_settled(id, @now) }
+
+  // An item is delayed or dropped only if no lane is safe, and never for the sake of a lesser one
+  // that could still have been moved.
+  claim every id in 0..@board.items.size { @board.waits_only_as_needed(id, @now) }
 
 // `add` was given an earlier time than it had been before.
 pub data ClockWentBack { from: Duration, to: Duration }
@@ -45,8 +50,11 @@ ClockWentBack is Shown {
 
 // Schedules the items around the bands. Both may be in any order.
 pub fn plan(screen: Screen, items: [Item], bands: [Band] = []) -> Schedule {
+  claim result.board.screen == screen and result.board.closures.bands == bands
+  claim result.board.items == items and result.now == -longest_time
+
   var schedule = Schedule { board: Board.new(screen, bands), now: -longest_time, undecided: [] }
-  schedule.replan(items)
+  schedule.replan(items, -longest_time)
   schedule
 }
 
@@ -56,21 +64,80 @@ pub fn plan(screen: Screen, items: [Item], bands: [Band] = []) -> Schedule {
 pub fn Schedule.add(edit self, items: [Item], now: Time) fails ClockWentBack {
   // Going back could change what has already been shown.
   if now < @now { fail ClockWentBack { from: @now, to: now } }
-  @now = now
-  @replan(items)
+  @replan(items, now)
 }
 
-fn Schedule.replan(edit self, newcomers: [Item]) {
-  @board.withdraw(@now)
-  for item in newcomers { @undecided.push(@board.add(item)) }
-  @undecided.retain(id => @board.slots[id] is none and @board.items[id].deadline() >= @now)
+fn Schedule.replan(edit self, newcomers: [Item], now: Time) {
+  require now >= @now
+  claim @now == now and @board.items == old @board.items + newcomers
+  claim @board.screen == old @board.screen and @board.closures.bands == old @board.closures.bands
 
-  // The most important items choose first. ~ reverses the order of priorities without overflowing.
-  @undecided.sort_by(id => (~@board.items[id].priority, @board.items[id].arrival, id))
-  for at, id in @undecided {
-    invariant every later in at..@undecided.size { @board.slots[@undecided[later]] is none }
+  @now = now
+  @board.withdraw(now)
+  for at, item in newcomers {
+    invariant @board.items == old @board.items + newcomers[..at]
+    invariant are_distinct(@undecided) and every id in @undecided { id < @board.items.size }
+    invariant every id in 0..@board.items.size { @undecided.has(id) or @board.is_settled(id, now) }
+    invariant every place in @board.slots {
+      if place is some(slot) { slot.enters < now }
+    }
 
-    @board.place(id, @now)
+    @undecided.push(@board.add(item))
+  }
+
+  @undecided = turn_order(@board, @undecided, now)
+  place_in_turn(edit @board, @undecided, now)
+}
+
+// Returns those of the items that aren't settled, in the order in which they choose their slots.
+fn turn_order(board: Board, take ids: List<Size>, now: Time) -> List<Size> {
+  proved require are_distinct(ids) and every id in ids { id < board.items.size }
+  claim are_distinct(result) and is_by_priority(board.items, result)
+  claim every id: Size {
+    result.has(id) == ((old ids).has(id) and not board.is_settled(id, now))
+  }
+
+  ids.retain(id => not board.is_settled(id, now))
+
+  // ~ reverses the order of priorities without overflowing.
+  ids.sort_by(id => (~board.items[id].priority, board.items[id].arrival, id))
+  ids
+}
+
+fn place_in_turn(edit board: Board, ids: [Size], now: Time) {
+  proved require are_distinct(ids) and is_by_priority(board.items, ids)
+  proved require every id in ids { board.slots[id] is none }
+  proved require every place in board.slots {
+    if place is some(slot) { slot.enters < now }
+  }
+
+  claim board.items == old board.items and board.screen == old board.screen
+  claim board.closures.bands == old board.closures.bands
+  claim every id in ids { board.waits_only_as_needed(id, now) }
+  claim every id in 0..board.items.size { ids.has(id) or board.slots[id] == (old board.slots)[id] }
+
+  for at, id in ids {
+    invariant board.items == old board.items
+    invariant every other in 0..board.items.size {
+      ids[..at].has(other) or board.slots[other] == (old board.slots)[other]
+    }
+
+    invariant every later in at..ids.size { board.slots[ids[later]] is none }
+    invariant every done in 0..at { board.waits_only_as_needed(ids[done], now) }
+
+    board.place(id, now)
+  }
+}
+
+spec fn are_distinct(ids: [Size]) -> Bool {
+  every j in 0..ids.size {
+    every i in 0..j { ids[i] != ids[j] }
+  }
+}
+
+spec fn is_by_priority(items: [Item], ids: [Size]) -> Bool {
+  (every id in ids { id < items.size }) and every j in 0..ids.size {
+    every i in 0..j { items[ids[i]].priority >= items[ids[j]].priority }
   }
 }
 

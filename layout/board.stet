@@ -111,6 +111,44 @@ spec fn Board.meets_traffic(self, item: Item, lane: Int, enters: Int) -> Bool {
   }
 }
 
+// Whether an item has to make way for another, which is as important or is already on its way.
+pub spec fn Board.yields_to(self, id: Int, other: Int, now: Duration) -> Bool {
+  0 <= id < @items.size
+    and 0 <= other < @items.size
+    and other != id
+    and @slots[other] is some(slot)
+    and (@items[other].priority >= @items[id].priority or slot.enters < now)
+}
+
+// Whether a band, or an item that it yields to, keeps an item from entering a lane at a time.
+spec fn Board.is_kept_out(self, id: Int, lane: Int, enters: Int, now: Duration) -> Bool {
+  0 <= id < @items.size
+    and (meets_band(@screen, @closures.bands, @items[id], lane, enters)
+      or any other, place in @slots {
+        place is some(slot)
+          and @yields_to(id, other, now)
+          and is_in_the_way(@screen, @items[other], slot, @items[id], lane, enters)
+      })
+}
+
+// Whether an item is kept out of every lane from when it arrives, or from `now` if that's later,
+// until it enters. If it never does, that has to hold right up to its deadline.
+pub spec fn Board.waits_only_as_needed(self, id: Int, now: Duration) -> Bool {
+  if id < 0 or id >= @items.size { return false }
+  item = @items[id]
+  end = if @slots[id] is some(slot) {
+    slot.enters.micros()
+  } else {
+    item.arrival.micros() + item.max_delay.micros() + 1
+  }
+
+  every time in max(item.arrival, now).micros()..end {
+    every lane in 0..=@screen.lane_count() - @screen.lanes_for(item) {
+      @is_kept_out(id, lane, time, now)
+    }
+  }
+}
+
 fn span_of(id: Size, item: Item, slot: Slot) -> Span {
   Span { from: slot.enters, until: slot.enters + item.duration, id }
 }
@@ -140,6 +178,17 @@ pub fn Board.place(edit self, id: Size, now: Time) {
   claim @screen == old @screen and @closures.bands == old @closures.bands and @items == old @items
   claim every other in 0..@slots.size { other == id or @slots[other] == (old @slots)[other] }
   claim if @slots[id] is some(slot) { slot.enters >= now }
+  claim if every other in 0..@items.size {
+    (old @slots)[other] is none or (old self).yields_to(id, other, now)
+  } {
+    @waits_only_as_needed(id, now)
+  }
+
+  claim every other in 0..@items.size {
+    if other != id and (old self).waits_only_as_needed(other, now) {
+      @waits_only_as_needed(other, now)
+    }
+  }
 
   item = @items[id]
   slot = @find_slot(item, max(item.arrival, now)) else return
@@ -158,6 +207,13 @@ pub fn Board.place(edit self, id: Size, now: Time) {
 
     @traffic[lane].add(span_of(id, item, slot))
   }
+}
+
+// Whether it's too late to change what happens to an item, which has either entered or timed out.
+pub fn Board.is_settled(self, id: Size, now: Time) -> Bool {
+  require id < @items.size
+
+  if @slots[id] is some(slot) { slot.enters < now } else { @items[id].deadline() < now }
 }
 
 // Takes back the slots of all the items that haven't entered before `now`.
@@ -197,6 +253,11 @@ spec fn if_entered(place: Slot?, now: Duration) -> Slot? {
 }
 
 fn Board.find_slot(self, item: Item, earliest: Duration) -> Slot? {
+  spec end = if result is some(slot) { slot.enters.micros() } else { item.deadline().micros() + 1 }
+  claim every lane in 0..=@screen.lane_count() - @screen.lanes_for(item) {
+    every time in earliest.micros()..end { @is_blocked(item, lane, time) }
+  }
+
   claim if result is some(slot) {
     earliest <= slot.enters <= item.deadline()
       and slot.lane + @screen.lanes_for(item) <= @screen.lane_count()
@@ -206,7 +267,14 @@ fn Board.find_slot(self, item: Item, earliest: Duration) -> Slot? {
   choices = @screen.lane_count() - @screen.lanes_for(item) + 1
   var best: Slot? = none, latest = item.deadline()
   for choice in 0..choices {
-    invariant latest <= item.deadline()
+    invariant latest.micros()
+      == if best is some(slot) { slot.enters.micros() - 1 } else { item.deadline().micros() }
+    invariant every lane in 0..choices {
+      if (if item.motion == :bottom { lane >= choices - choice } else { lane < choice }) {
+        every time in earliest.micros()..=latest.micros() { @is_blocked(item, lane, time) }
+      }
+    }
+
     invariant if best is some(slot) {
       earliest <= slot.enters <= item.deadline()
         and slot.lane < choices
@@ -232,12 +300,15 @@ fn Board.first_safe_time(
   latest: Duration,
 ) -> Duration? {
   require first_lane + @screen.lanes_for(item) <= @screen.lane_count(), latest <= item.deadline()
+  spec end = if result is some(time) { time.micros() } else { latest.micros() + 1 }
+  claim every time in earliest.micros()..end { @is_blocked(item, first_lane, time) }
   claim if result is some(time) {
     earliest <= time <= latest and not @is_blocked(item, first_lane, time.micros())
   }
 
   var time = earliest
   while time <= latest {
+    invariant every past in earliest.micros()..time.micros() { @is_blocked(item, first_lane, past) }
     invariant time >= earliest
 
     // Waiting for one thing can put the item in the way of another, so this goes on until a whole
@@ -245,6 +316,10 @@ fn Board.first_safe_time(
     tried = time
     for lane in first_lane..first_lane + @screen.lanes_for(item) {
       invariant time >= tried
+      invariant every past in earliest.micros()..time.micros() {
+        @is_blocked(item, first_lane, past)
+      }
+
       invariant if time == tried {
         every done in first_lane..lane {
           not is_closed(@screen, @closures.bands, done, time.micros(), item.duration.micros())
@@ -273,6 +348,7 @@ fn Board.wait_for_traffic(
 ) -> Duration {
   require lane < @screen.lane_count(), latest <= item.deadline()
   claim result >= earliest
+  claim every time in earliest.micros()..result.micros() { @meets_traffic(item, lane, time) }
   claim if result == earliest and earliest <= latest {
     not @meets_traffic(item, lane, earliest.micros())
   }
@@ -281,6 +357,7 @@ fn Board.wait_for_traffic(
   var time = earliest
   for at in traffic.first_unfinished(earliest)..traffic.spans.size {
     invariant time >= earliest
+    invariant every past in earliest.micros()..time.micros() { @meets_traffic(item, lane, past) }
     invariant if time == earliest {
       every i in 0..at {
         not collide(
@@ -297,6 +374,7 @@ fn Board.wait_for_traffic(
     if time > latest or span.from >= time + item.duration { break }
     other = @items[span.id]
     if motion.clashes(@screen, other, span.from, item, time) {
+      proof motion.collides_until_headway(@screen, other, span.from.micros(), item, time.micros())
       time = span.from + motion.headway(@screen, other, item)
     }
   }

@@ -178,3 +178,21 @@ pub proof fn headways_decide_collisions(
     headway_is_exact(screen, b, b_enters, a, a_enters)
   }
 }
+
+pub proof fn collides_until_headway(
+  screen: Screen,
+  a: Item,
+  a_enters: Int,
+  b: Item,
+  b_enters: Int,
+) {
+  require collide(screen, a, a_enters, b, b_enters)
+
+  spec end = a_enters + headway(screen, a, b).micros()
+  claim b_enters < end and every time in b_enters..end { collide(screen, a, a_enters, b, time) }
+
+  headways_decide_collisions(screen, a, a_enters, b, b_enters)
+  prove every time in b_enters..end { collide(screen, a, a_enters, b, time) } by {
+    headways_decide_collisions(screen, a, a_enters, b, time)
+  }
+}
