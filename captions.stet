@@ -148,6 +148,15 @@ pub fn Schedule.size(self) -> Size { @board.items.size }
 // its limit has passed, a later `add` may change the answer.
 pub fn Schedule.placement(self, id: Size) -> Placement? {
   require id < @size()
+  spec item = @board.items[id]
+  claim (result is none) == (@board.slots[id] is none)
+  claim if result is some(placement) {
+    @board.slots[id] == board.Slot { lane: placement.lane, enters: placement.enters }
+      and placement.leaves.micros() == placement.enters.micros() + item.duration.micros()
+  }
+
+  // It doesn't appear before it arrives, or wait beyond its limit.
+  claim if result is some(placement) { 0s <= placement.enters - item.arrival <= item.max_delay }
 
   slot = try @board.slots[id]
   Placement {
@@ -159,11 +168,44 @@ pub fn Schedule.placement(self, id: Size) -> Placement? {
 
 // Returns everything that's on screen at a time, from the top lane down. Nothing is remembered from
 // one call to the next, so playing, seeking and rewinding are all the same.
-pub fn Schedule.positions_at(self, time: Duration) -> List<Position> { @board.positions_at(time) }
+pub fn Schedule.positions_at(self, time: Duration) -> List<Position> {
+  // It lists each item that's on screen once, and where the item's placement puts it.
+  claim every position in result { @board.is_true_to_slot(position, time) }
+  claim every id in 0..@size() {
+    if @board.is_on_screen(id, time) {
+      any position in result { position.id == id }
+    }
+  }
+
+  claim every j in 0..result.size {
+    every i in 0..j { result[i].id != result[j].id }
+  }
+
+  claim every a in result {
+    every b in result { a.id == b.id or @board.are_apart(a, b) }
+  }
+
+  claim every position in result { @board.is_in_bounds(position, time) }
+
+  positions = @board.positions_at(time)
+  prove every a in positions {
+    every b in positions { a.id == b.id or @board.are_apart(a, b) }
+  } by {
+    board.never_overlap(@board, a, b, time)
+  }
+
+  prove every a in positions { @board.is_in_bounds(a, time) } by {
+    board.stays_in_bounds(@board, a, time)
+  }
+
+  positions
+}
 
 // Returns where one item is at a time, or none if it isn't on screen then.
 pub fn Schedule.position(self, id: Size, time: Duration) -> Position? {
   require id < @size()
+  claim (result is not none) == @board.is_on_screen(id, time)
+  claim if result is some(position) { position.id == id and @board.is_true_to_slot(position, time) }
 
   @board.position(id, time)
 }

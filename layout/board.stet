@@ -1,9 +1,11 @@
 // Records which item is in which lane at what time, and finds room for one more.
 import ./closures { Closures }
-import ./geometry { collide, is_closed }
+import ./geometry { collide, is_closed, rounds_to, touches }
 import ./input { Band, Item, Screen, Time }
 import ./motion
 import ./timeline { Span, Timeline }
+
+part proofs/board
 
 // An item's place. A tall item also takes up the lanes below `lane`.
 pub data Slot { lane: Size, enters: Duration }
@@ -382,9 +384,45 @@ fn Board.wait_for_traffic(
   time
 }
 
+pub spec fn Board.is_on_screen(self, id: Int, time: Duration) -> Bool {
+  0 <= id < @items.size
+    and @slots[id] is some(slot)
+    and slot.enters <= time < slot.enters + @items[id].duration
+}
+
+// Whether a position is where its item's slot puts it, with x rounded down.
+pub spec fn Board.is_true_to_slot(self, position: Position, time: Duration) -> Bool {
+  if not @is_on_screen(position.id, time) { return false }
+  slot = @slots[position.id] else return false
+  item = @items[position.id]
+  position.y == slot.lane * @screen.lane_height
+    and rounds_to(@screen, item, time.micros() - slot.enters.micros(), position.x)
+}
+
+// Whether two items that are drawn at these positions have no point in common, and keep their gap.
+pub spec fn Board.are_apart(self, a: Position, b: Position) -> Bool {
+  a.id < @items.size
+    and b.id < @items.size
+    and (a.y + @items[a.id].height <= b.y
+      or b.y + @items[b.id].height <= a.y
+      or a.x + @items[a.id].width + @screen.gap <= b.x
+      or b.x + @items[b.id].width + @screen.gap <= a.x)
+}
+
+// Whether an item that's drawn at this position isn't above or below the screen, or in a band.
+pub spec fn Board.is_in_bounds(self, position: Position, time: Duration) -> Bool {
+  if position.id >= @items.size { return false }
+  bottom = position.y + @items[position.id].height
+  0 <= position.y and bottom <= @screen.height and every band in @closures.bands {
+    if band.from <= time < band.until { bottom <= band.top or band.top + band.height <= position.y }
+  }
+}
+
 // Returns where an item is at a time, or none if it isn't on screen then.
 pub fn Board.position(self, id: Size, time: Duration) -> Position? {
   require id < @items.size
+  claim (result is not none) == @is_on_screen(id, time)
+  claim if result is some(position) { position.id == id and @is_true_to_slot(position, time) }
 
   slot = try @slots[id]
   item = @items[id]
@@ -395,9 +433,60 @@ pub fn Board.position(self, id: Size, time: Duration) -> Position? {
 
 // Returns every item that's on screen at a time, lane by lane.
 pub fn Board.positions_at(self, time: Duration) -> List<Position> {
+  claim every position in result { @is_true_to_slot(position, time) }
+  claim every id in 0..@items.size {
+    if @is_on_screen(id, time) {
+      any position in result { position.id == id }
+    }
+  }
+
+  claim every j in 0..result.size {
+    every i in 0..j { result[i].id != result[j].id }
+  }
+
   var positions = List<Position>()
   for lane, traffic in @traffic {
+    invariant every position in positions {
+      @is_true_to_slot(position, time) and @slots[position.id] is some(slot) and slot.lane < lane
+    }
+
+    invariant every id in 0..@items.size {
+      if @is_on_screen(id, time) and @slots[id] is some(slot) and slot.lane < lane {
+        any position in positions { position.id == id }
+      }
+    }
+
+    invariant every j in 0..positions.size {
+      every i in 0..j { positions[i].id != positions[j].id }
+    }
+
     for at in traffic.first_unfinished(time)..traffic.spans.size {
+      invariant every position in positions {
+        @is_true_to_slot(position, time) and @slots[position.id] is some(slot) and slot.lane <= lane
+      }
+
+      invariant every position in positions {
+        every i in at..traffic.spans.size {
+          traffic.spans[i].id != position.id or @slots[position.id]?.lane != lane
+        }
+      }
+
+      invariant every id in 0..@items.size {
+        if @is_on_screen(id, time) and @slots[id] is some(slot) and slot.lane < lane {
+          any position in positions { position.id == id }
+        }
+      }
+
+      invariant every i in 0..at {
+        if @is_on_screen(traffic.spans[i].id, time) and @slots[traffic.spans[i].id]?.lane == lane {
+          any position in positions { position.id == traffic.spans[i].id }
+        }
+      }
+
+      invariant every j in 0..positions.size {
+        every i in 0..j { positions[i].id != positions[j].id }
+      }
+
       span = traffic.spans[at]
       if span.from > time { break }
 

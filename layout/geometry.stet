@@ -11,6 +11,15 @@ pub spec fn scaled_left(screen: Screen, item: Item, elapsed: Int) -> Int {
   }
 }
 
+// Whether an item's exact left edge rounds down to x.
+pub spec fn rounds_to(screen: Screen, item: Item, elapsed: Int, x: Int) -> Bool {
+  opaque
+
+  x * item.duration.micros()
+    <= scaled_left(screen, item, elapsed)
+    < (x + 1) * item.duration.micros()
+}
+
 // Whether all of `a` is at least the screen's gap to the left of `b`.
 pub spec fn is_ahead(screen: Screen, a: Item, a_elapsed: Int, b: Item, b_elapsed: Int) -> Bool {
   a_end = scaled_left(screen, a, a_elapsed) + (a.width + screen.gap) * a.duration.micros()

@@ -1,7 +1,7 @@
 // Where an item is along its lane, and how closely one item can follow another.
 //
 // Everything is worked out in whole numbers, so no rounding error can let two items touch.
-import ./geometry { collide, is_ahead, scaled_left, share_time, stays_ahead }
+import ./geometry { collide, is_ahead, rounds_to, scaled_left, share_time, stays_ahead }
 import ./input { Item, Screen }
 
 part proofs/motion
@@ -10,8 +10,7 @@ part proofs/motion
 // item starts just beyond the right edge of the screen, and ends just beyond the left.
 pub fn left_edge(screen: Screen, item: Item, elapsed: Duration) -> Int {
   require 0s <= elapsed <= item.duration
-  spec exact = scaled_left(screen, item, elapsed.micros())
-  claim result * item.duration.micros() <= exact < (result + 1) * item.duration.micros()
+  claim rounds_to(screen, item, elapsed.micros(), result)
 
   if item.motion != :glide { return centered_left(screen, item) }
   moved =

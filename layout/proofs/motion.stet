@@ -196,3 +196,49 @@ pub proof fn collides_until_headway(
     headways_decide_collisions(screen, a, a_enters, b, time)
   }
 }
+
+// Rounding both items down can't close the gap between them.
+proof fn drawn_ahead(
+  screen: Screen,
+  a: Item,
+  a_elapsed: Int,
+  a_x: Int,
+  b: Item,
+  b_elapsed: Int,
+  b_x: Int,
+) {
+  require rounds_to(screen, a, a_elapsed, a_x), rounds_to(screen, b, b_elapsed, b_x)
+  require is_ahead(screen, a, a_elapsed, b, b_elapsed)
+  claim a_x + a.width + screen.gap <= b_x
+
+  a_time = a.duration.micros()
+  b_time = b.duration.micros()
+  mul_monotonic(a_x * a_time, scaled_left(screen, a, a_elapsed), b_time)
+  mul_monotonic(scaled_left(screen, b, b_elapsed) + 1, (b_x + 1) * b_time, a_time)
+  if a_x + a.width + screen.gap > b_x {
+    mul_monotonic(b_x + 1, a_x + a.width + screen.gap, a_time * b_time)
+  }
+}
+
+pub proof fn drawn_apart(
+  screen: Screen,
+  a: Item,
+  a_enters: Int,
+  a_x: Int,
+  b: Item,
+  b_enters: Int,
+  b_x: Int,
+  time: Int,
+) {
+  require not collide(screen, a, a_enters, b, b_enters)
+  require 0 <= time - a_enters < a.duration.micros(), rounds_to(screen, a, time - a_enters, a_x)
+  require 0 <= time - b_enters < b.duration.micros(), rounds_to(screen, b, time - b_enters, b_x)
+  claim a_x + a.width + screen.gap <= b_x or b_x + b.width + screen.gap <= a_x
+
+  if stays_ahead(screen, a, a_enters, b, b_enters) {
+    drawn_ahead(screen, a, time - a_enters, a_x, b, time - b_enters, b_x)
+  } else {
+    prove stays_ahead(screen, b, b_enters, a, a_enters)
+    drawn_ahead(screen, b, time - b_enters, b_x, a, time - a_enters, a_x)
+  }
+}

@@ -1,0 +1,68 @@
+// What the claims about lanes mean for the rectangles that are drawn.
+part of board
+
+// An item ends above any lane that comes after its own.
+proof fn ends_above(screen: Screen, item: Item, lane: Int, later_lane: Int) {
+  require lane + screen.lanes_for(item) <= later_lane
+  claim lane * screen.lane_height + item.height <= later_lane * screen.lane_height
+
+  mul_monotonic(lane + screen.lanes_for(item), later_lane, screen.lane_height)
+}
+
+pub proof fn never_overlap(board: Board, a: Position, b: Position, time: Duration) {
+  require board.is_true_to_slot(a, time), board.is_true_to_slot(b, time)
+  claim a.id == b.id or board.are_apart(a, b)
+
+  if a.id != b.id and board.slots[a.id] is some(of_a) and board.slots[b.id] is some(of_b) {
+    screen = board.screen
+    a_item = board.items[a.id]
+    b_item = board.items[b.id]
+    if of_a.lane + screen.lanes_for(a_item) <= of_b.lane {
+      ends_above(screen, a_item, of_a.lane, of_b.lane)
+    } else if of_b.lane + screen.lanes_for(b_item) <= of_a.lane {
+      ends_above(screen, b_item, of_b.lane, of_a.lane)
+    } else {
+      motion.drawn_apart(
+        screen,
+        a_item,
+        of_a.enters.micros(),
+        a.x,
+        b_item,
+        of_b.enters.micros(),
+        b.x,
+        time.micros(),
+      )
+    }
+  }
+}
+
+// A band that overlaps an item touches one of its lanes.
+proof fn touches_a_lane(screen: Screen, band: Band, item: Item, first_lane: Int) {
+  spec top = first_lane * screen.lane_height
+
+  require band.top < top + item.height, top < band.top + band.height
+
+  claim any lane in first_lane..first_lane + screen.lanes_for(item) { touches(screen, band, lane) }
+
+  lane = max(first_lane, band.top / screen.lane_height)
+  if lane >= first_lane + screen.lanes_for(item) { ends_above(screen, item, first_lane, lane) }
+  mul_monotonic(band.top / screen.lane_height, lane, screen.lane_height)
+  prove touches(screen, band, lane)
+}
+
+pub proof fn stays_in_bounds(board: Board, position: Position, time: Duration) {
+  require board.is_true_to_slot(position, time)
+  claim board.is_in_bounds(position, time)
+
+  if board.slots[position.id] is some(slot) {
+    item = board.items[position.id]
+    ends_above(board.screen, item, slot.lane, board.screen.lane_count())
+    prove every band in board.closures.bands {
+      if band.top < position.y + item.height and position.y < band.top + band.height {
+        time < band.from or time >= band.until
+      }
+    } by {
+      touches_a_lane(board.screen, band, item, slot.lane)
+    }
+  }
+}
