@@ -3,6 +3,8 @@
 
 pub module
 
+must only panic explicitly
+
 import ./layout/board { Board }
 import ./layout/input
 
@@ -50,6 +52,7 @@ ClockWentBack is Shown {
 
 // Schedules the items around the bands. Both may be in any order.
 pub fn plan(screen: Screen, items: [Item], bands: [Band] = []) -> Schedule {
+  claim terminates
   claim result.board.screen == screen and result.board.closures.bands == bands
   claim result.board.items == items and result.now == -longest_time
 
@@ -62,6 +65,22 @@ pub fn plan(screen: Screen, items: [Item], bands: [Band] = []) -> Schedule {
 // then keeps its place. All the rest is planned again, so an important newcomer goes ahead of
 // lesser items that are still waiting.
 pub fn Schedule.add(edit self, items: [Item], now: Time) fails ClockWentBack {
+  claim terminates
+  claim fails == (now < old @now)
+  claim if fails { identical(self, old self) }
+  claim if succeeds { @now == now and @board.items == old @board.items + items }
+  claim @board.screen == old @board.screen and @board.closures.bands == old @board.closures.bands
+
+  // Every earlier frame shows the same items in the same places as it did.
+  claim every id in 0..@size() {
+    every time: Duration {
+      if time < now {
+        @board.position(id, time)
+          == if id < old @size() { (old @board).position(id, time) } else { none }
+      }
+    }
+  }
+
   // Going back could change what has already been shown.
   if now < @now { fail ClockWentBack { from: @now, to: now } }
   @replan(items, now)
@@ -69,6 +88,7 @@ pub fn Schedule.add(edit self, items: [Item], now: Time) fails ClockWentBack {
 
 fn Schedule.replan(edit self, newcomers: [Item], now: Time) {
   require now >= @now
+  claim @board.has_same_past(old @board, now)
   claim @now == now and @board.items == old @board.items + newcomers
   claim @board.screen == old @board.screen and @board.closures.bands == old @board.closures.bands
 
@@ -76,6 +96,7 @@ fn Schedule.replan(edit self, newcomers: [Item], now: Time) {
   @board.withdraw(now)
   for at, item in newcomers {
     invariant @board.items == old @board.items + newcomers[..at]
+    invariant @board.has_same_past(old @board, now)
     invariant are_distinct(@undecided) and every id in @undecided { id < @board.items.size }
     invariant every id in 0..@board.items.size { @undecided.has(id) or @board.is_settled(id, now) }
     invariant every place in @board.slots {
@@ -113,11 +134,12 @@ fn place_in_turn(edit board: Board, ids: [Size], now: Time) {
 
   claim board.items == old board.items and board.screen == old board.screen
   claim board.closures.bands == old board.closures.bands
+  claim board.has_same_past(old board, now)
   claim every id in ids { board.waits_only_as_needed(id, now) }
   claim every id in 0..board.items.size { ids.has(id) or board.slots[id] == (old board.slots)[id] }
 
   for at, id in ids {
-    invariant board.items == old board.items
+    invariant board.items == old board.items and board.has_same_past(old board, now)
     invariant every other in 0..board.items.size {
       ids[..at].has(other) or board.slots[other] == (old board.slots)[other]
     }

@@ -250,6 +250,14 @@ pub fn Board.withdraw(edit self, now: Time) {
   }
 }
 
+// Whether the same items enter before `now` on both boards, in the same slots.
+pub spec fn Board.has_same_past(self, before: Board, now: Duration) -> Bool {
+  before.slots.size <= @slots.size and every id, place in @slots {
+    if_entered(place, now)
+      == if id < before.slots.size { if_entered(before.slots[id], now) } else { none }
+  }
+}
+
 spec fn if_entered(place: Slot?, now: Duration) -> Slot? {
   if place is some(slot) and slot.enters < now { place } else { none }
 }
