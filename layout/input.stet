@@ -48,7 +48,15 @@ pub data Item {
 pub fn Item.deadline(self) -> Duration { @arrival + @max_delay }
 
 // Lanes are numbered from 0 at the top. A strip at the bottom that's too low for one isn't used.
-pub fn Screen.lane_count(self) -> Size { @height / @lane_height }
+pub fn Screen.lane_count(self) -> Size {
+  claim result * @lane_height <= @height < (result + 1) * @lane_height
+
+  @height / @lane_height
+}
 
 // How many neighboring lanes an item takes up.
-pub fn Screen.lanes_for(self, item: Item) -> Length { item.height.ceil_div(@lane_height) }
+pub fn Screen.lanes_for(self, item: Item) -> Length {
+  claim (result - 1) * @lane_height < item.height <= result * @lane_height
+
+  item.height.ceil_div(@lane_height)
+}
