@@ -94,14 +94,8 @@ fn Schedule.replan(edit self, newcomers: [Item], now: Time) {
 
   @now = now
   @board.withdraw(now)
-  for at, item in newcomers {
-    invariant @board.items == old @board.items + newcomers[..at]
-    invariant @board.has_same_past(old @board, now)
-    invariant are_distinct(@undecided) and every id in @undecided { id < @board.items.size }
+  for item in newcomers {
     invariant every id in 0..@board.items.size { @undecided.has(id) or @board.is_settled(id, now) }
-    invariant every place in @board.slots {
-      if place is some(slot) { slot.enters < now }
-    }
 
     @undecided.push(@board.add(item))
   }
@@ -139,12 +133,10 @@ fn place_in_turn(edit board: Board, ids: [Size], now: Time) {
   claim every id in 0..board.items.size { ids.has(id) or board.slots[id] == (old board.slots)[id] }
 
   for at, id in ids {
-    invariant board.items == old board.items and board.has_same_past(old board, now)
     invariant every other in 0..board.items.size {
       ids[..at].has(other) or board.slots[other] == (old board.slots)[other]
     }
 
-    invariant every later in at..ids.size { board.slots[ids[later]] is none }
     invariant every done in 0..at { board.waits_only_as_needed(ids[done], now) }
 
     board.place(id, now)

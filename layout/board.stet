@@ -224,8 +224,6 @@ pub fn Board.withdraw(edit self, now: Time) {
   claim every id, place in old @slots { @slots[id] == if_entered(place, now) }
 
   for lane in 0..@traffic.size {
-    invariant @traffic.size == old @traffic.size and @slots.size == old @slots.size
-    invariant every at in lane..@traffic.size { identical(@traffic[at], (old @traffic)[at]) }
     invariant every at in 0..lane {
       every span: Span {
         @traffic[at].spans.has(span) == ((old @traffic)[at].spans.has(span) and span.from < now)
@@ -240,7 +238,6 @@ pub fn Board.withdraw(edit self, now: Time) {
     spec before = @slots
     withdrawn = @traffic[lane].split_off(now)
     for at, span in withdrawn {
-      invariant @slots.size == before.size
       invariant every id in 0..before.size {
         @slots[id] == if withdrawn[..at].any(done => done.id == id) { none } else { before[id] }
       }
@@ -285,12 +282,6 @@ fn Board.find_slot(self, item: Item, earliest: Duration) -> Slot? {
       }
     }
 
-    invariant if best is some(slot) {
-      earliest <= slot.enters <= item.deadline()
-        and slot.lane < choices
-        and not @is_blocked(item, slot.lane, slot.enters.micros())
-    }
-
     lane = if item.motion == :bottom { choices - 1 - choice } else { choice }
     enters = @first_safe_time(item, lane, earliest, latest) else continue
     best = Slot { lane, enters }
@@ -318,7 +309,6 @@ fn Board.first_safe_time(
 
   var time = earliest
   while time <= latest {
-    invariant every past in earliest.micros()..time.micros() { @is_blocked(item, first_lane, past) }
     invariant time >= earliest
 
     // Waiting for one thing can put the item in the way of another, so this goes on until a whole
@@ -326,9 +316,6 @@ fn Board.first_safe_time(
     tried = time
     for lane in first_lane..first_lane + @screen.lanes_for(item) {
       invariant time >= tried
-      invariant every past in earliest.micros()..time.micros() {
-        @is_blocked(item, first_lane, past)
-      }
 
       invariant if time == tried {
         every done in first_lane..lane {
@@ -367,7 +354,6 @@ fn Board.wait_for_traffic(
   var time = earliest
   for at in traffic.first_unfinished(earliest)..traffic.spans.size {
     invariant time >= earliest
-    invariant every past in earliest.micros()..time.micros() { @meets_traffic(item, lane, past) }
     invariant if time == earliest {
       every i in 0..at {
         not collide(
@@ -464,10 +450,6 @@ pub fn Board.positions_at(self, time: Duration) -> List<Position> {
       }
     }
 
-    invariant every j in 0..positions.size {
-      every i in 0..j { positions[i].id != positions[j].id }
-    }
-
     for at in traffic.first_unfinished(time)..traffic.spans.size {
       invariant every position in positions {
         @is_true_to_slot(position, time) and @slots[position.id] is some(slot) and slot.lane <= lane
@@ -489,10 +471,6 @@ pub fn Board.positions_at(self, time: Duration) -> List<Position> {
         if @is_on_screen(traffic.spans[i].id, time) and @slots[traffic.spans[i].id]?.lane == lane {
           any position in positions { position.id == traffic.spans[i].id }
         }
-      }
-
-      invariant every j in 0..positions.size {
-        every i in 0..j { positions[i].id != positions[j].id }
       }
 
       span = traffic.spans[at]

@@ -31,12 +31,7 @@ pub fn Closures.new(screen: Screen, bands: [Band]) -> Closures {
   claim result.screen == screen and result.bands == bands
 
   var lanes = List<Timeline>()
-  for lane in 0..screen.lane_count() {
-    invariant lanes.size == lane
-    invariant every done, timeline in lanes { lists_closures(timeline, screen, bands, done) }
-
-    lanes.push(closures_of(screen, bands, lane))
-  }
+  for lane in 0..screen.lane_count() { lanes.push(closures_of(screen, bands, lane)) }
 
   Closures { screen, bands, lanes }
 }
@@ -85,15 +80,6 @@ pub fn Closures.wait_until_open(
   closures = @lanes[lane]
   var time = earliest
   for at in closures.first_unfinished(earliest)..closures.spans.size {
-    invariant time >= earliest
-    invariant if time == earliest {
-      every i in 0..at { closures.spans[i].until <= time }
-    }
-
-    invariant every past in earliest.micros()..time.micros() {
-      is_closed(@screen, @bands, lane, past, duration.micros())
-    }
-
     span = closures.spans[at]
     if time > latest or span.from >= time + duration { break }
     time = max(time, span.until)

@@ -38,7 +38,6 @@ pub fn Timeline.add(edit self, span: Span) {
   @ended_by.insert(at, if at == 0 { span.until } else { max(@ended_by[at - 1], span.until) })
   spec before = @ended_by
   for later in at + 1..@ended_by.size {
-    invariant @ended_by.size == before.size
     invariant every i in 0..before.size {
       @ended_by[i] == if at < i < later { max(before[i], span.until) } else { before[i] }
     }

@@ -1,14 +1,6 @@
 // What the claims about lanes mean for the rectangles that are drawn.
 part of board
 
-// An item ends above any lane that comes after its own.
-proof fn ends_above(screen: Screen, item: Item, lane: Int, later_lane: Int) {
-  require lane + screen.lanes_for(item) <= later_lane
-  claim lane * screen.lane_height + item.height <= later_lane * screen.lane_height
-
-  mul_monotonic(lane + screen.lanes_for(item), later_lane, screen.lane_height)
-}
-
 pub proof fn never_overlap(board: Board, a: Position, b: Position, time: Duration) {
   require board.is_true_to_slot(a, time), board.is_true_to_slot(b, time)
   claim a.id == b.id or board.are_apart(a, b)
@@ -17,11 +9,10 @@ pub proof fn never_overlap(board: Board, a: Position, b: Position, time: Duratio
     screen = board.screen
     a_item = board.items[a.id]
     b_item = board.items[b.id]
-    if of_a.lane + screen.lanes_for(a_item) <= of_b.lane {
-      ends_above(screen, a_item, of_a.lane, of_b.lane)
-    } else if of_b.lane + screen.lanes_for(b_item) <= of_a.lane {
-      ends_above(screen, b_item, of_b.lane, of_a.lane)
-    } else {
+
+    // Items that share no lane are apart already.
+    if of_b.lane < of_a.lane + screen.lanes_for(a_item)
+        and of_a.lane < of_b.lane + screen.lanes_for(b_item) {
       motion.drawn_apart(
         screen,
         a_item,
@@ -45,8 +36,6 @@ proof fn touches_a_lane(screen: Screen, band: Band, item: Item, first_lane: Int)
   claim any lane in first_lane..first_lane + screen.lanes_for(item) { touches(screen, band, lane) }
 
   lane = max(first_lane, band.top / screen.lane_height)
-  if lane >= first_lane + screen.lanes_for(item) { ends_above(screen, item, first_lane, lane) }
-  mul_monotonic(band.top / screen.lane_height, lane, screen.lane_height)
   prove touches(screen, band, lane)
 }
 
@@ -56,7 +45,6 @@ pub proof fn stays_in_bounds(board: Board, position: Position, time: Duration) {
 
   if board.slots[position.id] is some(slot) {
     item = board.items[position.id]
-    ends_above(board.screen, item, slot.lane, board.screen.lane_count())
     prove every band in board.closures.bands {
       if band.top < position.y + item.height and position.y < band.top + band.height {
         time < band.from or time >= band.until

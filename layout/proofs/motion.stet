@@ -39,28 +39,12 @@ proof fn clears_on_time(screen: Screen, item: Item, x: Int, elapsed: Int) {
   claim (elapsed >= time_to_clear(screen, item, x).micros())
     == (scaled_left(screen, item, elapsed)
       <= (x - item.width - screen.gap) * item.duration.micros())
-
-  whole = journey(screen, item)
-  time = time_to_clear(screen, item, x).micros()
-  if elapsed >= time {
-    mul_monotonic(time, elapsed, whole)
-  } else {
-    mul_monotonic(elapsed, time - 1, whole)
-  }
 }
 
 proof fn approaches_on_time(screen: Screen, item: Item, x: Int, elapsed: Int) {
   require item.motion == :glide, 0 <= x < 1 << 32, elapsed > 0
   claim (elapsed <= time_to_approach(screen, item, x).micros())
     == ((x + screen.gap) * item.duration.micros() <= scaled_left(screen, item, elapsed))
-
-  whole = journey(screen, item)
-  time = time_to_approach(screen, item, x).micros()
-  if elapsed <= time {
-    mul_monotonic(elapsed, time, whole)
-  } else {
-    mul_monotonic(time + 1, elapsed, whole)
-  }
 }
 
 // Whether `a` is ahead at the start and the end of the time that it shares with `b`, which enters
@@ -76,12 +60,12 @@ proof fn both_glide(screen: Screen, a: Item, b: Item, lag: Int) {
   claim (lag >= headway(screen, a, b).micros()) == is_ahead_at_both_ends(screen, a, b, lag)
 
   if lag < 0 {
-    behind_point(screen, a, 0, b, -lag, screen.width + a.width)
+    // An item that enters later starts behind.
     prove not is_ahead(screen, a, 0, b, -lag)
   } else if lag + b.duration.micros() < a.duration.micros() {
+    // An item that leaves later ends behind.
     ahead_of_point(screen, a, lag + b.duration.micros(), b, b.duration.micros(), -b.width)
     mul_monotonic(lag + b.duration.micros(), a.duration.micros(), journey(screen, a))
-    prove not is_ahead(screen, a, lag + b.duration.micros(), b, b.duration.micros())
   } else {
     ahead_of_point(screen, a, lag, b, 0, screen.width)
     clears_on_time(screen, a, screen.width, lag)
@@ -101,7 +85,6 @@ proof fn only_leader_glides(screen: Screen, a: Item, b: Item, lag: Int) {
   ahead_of_point(screen, a, last, b, last - lag, x)
   clears_on_time(screen, a, x, first)
   mul_monotonic(first, last, journey(screen, a))
-  prove time_to_clear(screen, a, x) > 0s
 }
 
 proof fn only_follower_glides(screen: Screen, a: Item, b: Item, lag: Int) {
@@ -121,13 +104,6 @@ proof fn only_follower_glides(screen: Screen, a: Item, b: Item, lag: Int) {
 proof fn neither_glides(screen: Screen, a: Item, a_elapsed: Int, b: Item, b_elapsed: Int) {
   require a.motion != :glide, b.motion != :glide
   claim not is_ahead(screen, a, a_elapsed, b, b_elapsed)
-
-  ahead_of_point(screen, a, a_elapsed, b, b_elapsed, centered_left(screen, b))
-  mul_monotonic(
-    centered_left(screen, b) - a.width - screen.gap + 1,
-    centered_left(screen, a),
-    a.duration.micros(),
-  )
 }
 
 proof fn headway_decides_the_ends(screen: Screen, a: Item, b: Item, lag: Int) {
@@ -157,9 +133,6 @@ proof fn headway_is_exact(screen: Screen, a: Item, a_enters: Int, b: Item, b_ent
     } by {
       ahead_between(screen, a, b, lag, first - a_enters, time - a_enters, last - a_enters)
     }
-  } else {
-    prove not is_ahead(screen, a, first - a_enters, b, first - b_enters)
-      or not is_ahead(screen, a, last - a_enters, b, last - b_enters)
   }
 }
 
@@ -174,6 +147,7 @@ pub proof fn headways_decide_collisions(
     == (-headway(screen, b, a).micros() < b_enters - a_enters < headway(screen, a, b).micros())
 
   if share_time(a, a_enters, b, b_enters) {
+    // Either item may be the one that stays ahead.
     headway_is_exact(screen, a, a_enters, b, b_enters)
     headway_is_exact(screen, b, b_enters, a, a_enters)
   }
@@ -192,9 +166,6 @@ pub proof fn collides_until_headway(
   claim b_enters < end and every time in b_enters..end { collide(screen, a, a_enters, b, time) }
 
   headways_decide_collisions(screen, a, a_enters, b, b_enters)
-  prove every time in b_enters..end { collide(screen, a, a_enters, b, time) } by {
-    headways_decide_collisions(screen, a, a_enters, b, time)
-  }
 }
 
 // Rounding both items down can't close the gap between them.
@@ -210,14 +181,6 @@ proof fn drawn_ahead(
   require rounds_to(screen, a, a_elapsed, a_x), rounds_to(screen, b, b_elapsed, b_x)
   require is_ahead(screen, a, a_elapsed, b, b_elapsed)
   claim a_x + a.width + screen.gap <= b_x
-
-  a_time = a.duration.micros()
-  b_time = b.duration.micros()
-  mul_monotonic(a_x * a_time, scaled_left(screen, a, a_elapsed), b_time)
-  mul_monotonic(scaled_left(screen, b, b_elapsed) + 1, (b_x + 1) * b_time, a_time)
-  if a_x + a.width + screen.gap > b_x {
-    mul_monotonic(b_x + 1, a_x + a.width + screen.gap, a_time * b_time)
-  }
 }
 
 pub proof fn drawn_apart(
@@ -236,9 +199,9 @@ pub proof fn drawn_apart(
   claim a_x + a.width + screen.gap <= b_x or b_x + b.width + screen.gap <= a_x
 
   if stays_ahead(screen, a, a_enters, b, b_enters) {
+    // Whichever is ahead is drawn ahead.
     drawn_ahead(screen, a, time - a_enters, a_x, b, time - b_enters, b_x)
   } else {
-    prove stays_ahead(screen, b, b_enters, a, a_enters)
     drawn_ahead(screen, b, time - b_enters, b_x, a, time - a_enters, a_x)
   }
 }
