@@ -1,0 +1,162 @@
+// The definitions that the board's claims are written in. A time that's an Int is in microseconds.
+part of board
+
+spec fn takes_lane(screen: Screen, item: Item, slot: Slot, lane: Int) -> Bool {
+  slot.lane <= lane < slot.lane + screen.lanes_for(item)
+}
+
+spec fn meets_band(
+  screen: Screen,
+  bands: [Band],
+  item: Item,
+  first_lane: Int,
+  enters: Int,
+) -> Bool {
+  any lane in first_lane..first_lane + screen.lanes_for(item) {
+    is_closed(screen, bands, lane, enters, item.duration.micros())
+  }
+}
+
+// Whether a slot is within its item's limit, on the screen, and clear of the bands.
+spec fn is_allowed(screen: Screen, bands: [Band], item: Item, slot: Slot) -> Bool {
+  item.arrival <= slot.enters <= item.arrival + item.max_delay
+    and slot.lane + screen.lanes_for(item) <= screen.lane_count()
+    and not meets_band(screen, bands, item, slot.lane, slot.enters.micros())
+}
+
+// Whether `other`, in its slot, would collide with an item that entered a lane at a time.
+spec fn is_in_the_way(
+  screen: Screen,
+  other: Item,
+  slot: Slot,
+  item: Item,
+  lane: Int,
+  enters: Int,
+) -> Bool {
+  lane < slot.lane + screen.lanes_for(other)
+    and slot.lane < lane + screen.lanes_for(item)
+    and collide(screen, other, slot.enters.micros(), item, enters)
+}
+
+// Whether a lane's timeline has a span for each item that takes up the lane, and no others.
+spec fn lists_traffic(
+  traffic: Timeline,
+  screen: Screen,
+  items: [Item],
+  slots: [Slot?],
+  lane: Int,
+) -> Bool {
+  items.size == slots.size
+    and (every id, place in slots {
+      if place is some(slot) and takes_lane(screen, items[id], slot, lane) {
+        traffic.spans.has(span_of(id, items[id], slot))
+      }
+    })
+    and every span in traffic.spans {
+      span.id < slots.size
+        and slots[span.id] is some(slot)
+        and takes_lane(screen, items[span.id], slot, lane)
+        and span == span_of(span.id, items[span.id], slot)
+    }
+}
+
+// Whether a band, or an item that has been placed, keeps an item from entering a lane at a time.
+spec fn Board.is_blocked(self, item: Item, lane: Int, enters: Int) -> Bool {
+  meets_band(@screen, @closures.bands, item, lane, enters) or any id, place in @slots {
+    place is some(slot) and is_in_the_way(@screen, @items[id], slot, item, lane, enters)
+  }
+}
+
+// Whether an item would collide with one that takes up this lane.
+spec fn Board.meets_traffic(self, item: Item, lane: Int, enters: Int) -> Bool {
+  any id, place in @slots {
+    place is some(slot)
+      and takes_lane(@screen, @items[id], slot, lane)
+      and collide(@screen, @items[id], slot.enters.micros(), item, enters)
+  }
+}
+
+// Whether an item has to make way for another, which is at least as important or entered before
+// `now`.
+spec fn Board.yields_to(self, id: Int, other: Int, now: Duration) -> Bool {
+  0 <= id < @items.size
+    and 0 <= other < @items.size
+    and other != id
+    and @slots[other] is some(slot)
+    and (@items[other].priority >= @items[id].priority or slot.enters < now)
+}
+
+// Whether a band, or an item that it yields to, keeps an item from entering a lane at a time.
+spec fn Board.is_kept_out(self, id: Int, lane: Int, enters: Int, now: Duration) -> Bool {
+  0 <= id < @items.size
+    and (meets_band(@screen, @closures.bands, @items[id], lane, enters)
+      or any other, place in @slots {
+        place is some(slot)
+          and @yields_to(id, other, now)
+          and is_in_the_way(@screen, @items[other], slot, @items[id], lane, enters)
+      })
+}
+
+// Whether an item is kept out of every lane from when it arrives, or from `now` if that's later,
+// until it enters. If it never does, that has to hold right up to its deadline.
+pub spec fn Board.waits_only_as_needed(self, id: Int, now: Duration) -> Bool {
+  if id < 0 or id >= @items.size { return false }
+  item = @items[id]
+  end = if @slots[id] is some(slot) {
+    slot.enters.micros()
+  } else {
+    item.arrival.micros() + item.max_delay.micros() + 1
+  }
+
+  every time in max(item.arrival, now).micros()..end {
+    every lane in 0..=@screen.lane_count() - @screen.lanes_for(item) {
+      @is_kept_out(id, lane, time, now)
+    }
+  }
+}
+
+// Whether the same items enter before `now` on both boards, in the same slots.
+pub spec fn Board.has_same_past(self, before: Board, now: Duration) -> Bool {
+  before.slots.size <= @slots.size and every id, place in @slots {
+    if_entered(place, now)
+      == if id < before.slots.size { if_entered(before.slots[id], now) } else { none }
+  }
+}
+
+spec fn if_entered(place: Slot?, now: Duration) -> Slot? {
+  if place is some(slot) and slot.enters < now { place } else { none }
+}
+
+pub spec fn Board.is_on_screen(self, id: Int, time: Duration) -> Bool {
+  0 <= id < @items.size
+    and @slots[id] is some(slot)
+    and slot.enters <= time < slot.enters + @items[id].duration
+}
+
+// Whether a position is where its item's slot puts it, with x rounded down.
+pub spec fn Board.is_true_to_slot(self, position: Position, time: Duration) -> Bool {
+  if not @is_on_screen(position.id, time) { return false }
+  slot = @slots[position.id] else return false
+  item = @items[position.id]
+  position.y == slot.lane * @screen.lane_height
+    and rounds_to(@screen, item, time.micros() - slot.enters.micros(), position.x)
+}
+
+// Whether two items that are drawn at these positions have no point in common, and keep their gap.
+pub spec fn Board.are_apart(self, a: Position, b: Position) -> Bool {
+  a.id < @items.size
+    and b.id < @items.size
+    and (a.y + @items[a.id].height <= b.y
+      or b.y + @items[b.id].height <= a.y
+      or a.x + @items[a.id].width + @screen.gap <= b.x
+      or b.x + @items[b.id].width + @screen.gap <= a.x)
+}
+
+// Whether an item that's drawn at this position isn't above or below the screen, or in a band.
+pub spec fn Board.is_in_bounds(self, position: Position, time: Duration) -> Bool {
+  if position.id >= @items.size { return false }
+  bottom = position.y + @items[position.id].height
+  0 <= position.y and bottom <= @screen.height and every band in @closures.bands {
+    if band.from <= time < band.until { bottom <= band.top or band.top + band.height <= position.y }
+  }
+}
