@@ -14,3 +14,12 @@
 5. An item never waits, or is dropped, for the sake of a less important one.
 6. Seeking to a time gives exactly the positions that playing through would.
 7. Adding live items never changes what has already been shown.
+
+## Other rules
+- Items choose in order of priority, then of arrival, then of id. Each takes the earliest safe time, and then the highest safe lane, or the lowest for a `:bottom` item.
+- An item is at the top of its first lane. A strip at the bottom of the screen that's lower than a lane isn't used.
+- An item is on screen, and a band is up, from its start until just before its end. So one can begin at the microsecond when another ends.
+- An item that's too tall for the lanes is dropped. A stationary one that's wider than the screen is shown, and sticks out on both sides.
+- An item that's added after its limit has passed is dropped.
+- `add` gives a crowded-out item another chance if its limit hasn't passed, so `placement` can change until an item has entered or timed out.
+- Times and limits can be up to 10,000 years, so that their sums fit in a Duration.
