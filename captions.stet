@@ -5,7 +5,7 @@ pub module
 
 must only panic explicitly
 
-import ./layout/board { Board }
+import ./layout/board { Board, goes_before }
 import ./layout/input
 
 pub type Screen = input.Screen
@@ -39,8 +39,8 @@ pub type Schedule {
   claim are_distinct(@undecided)
   claim every id in 0..@board.items.size { @undecided.has(id) or @board.is_settled(id, @now) }
 
-  // An item is delayed or dropped only if no lane is safe, and never for the sake of a lesser one
-  // that could still have been moved.
+  // An item is delayed or dropped only if no lane is safe, and never for the sake of a lesser one,
+  // or of an equal that came after it, that could still have been moved.
   claim every id in 0..@board.items.size { @board.waits_only_as_needed(id, @now) }
 
 // `add` was given an earlier time than it had been before.
@@ -107,7 +107,7 @@ fn Schedule.replan(edit self, newcomers: [Item], now: Time) {
 // Returns those of the items that aren't settled, in the order in which they choose their slots.
 fn turn_order(board: Board, take ids: List<Size>, now: Time) -> List<Size> {
   proved require are_distinct(ids) and every id in ids { id < board.items.size }
-  claim are_distinct(result) and is_by_priority(board.items, result)
+  claim are_distinct(result) and are_in_turn(board.items, result)
   claim every id: Size {
     result.has(id) == ((old ids).has(id) and not board.is_settled(id, now))
   }
@@ -120,7 +120,7 @@ fn turn_order(board: Board, take ids: List<Size>, now: Time) -> List<Size> {
 }
 
 fn place_in_turn(edit board: Board, ids: [Size], now: Time) {
-  proved require are_distinct(ids) and is_by_priority(board.items, ids)
+  proved require are_distinct(ids) and are_in_turn(board.items, ids)
   proved require every id in ids { board.slots[id] is none }
   proved require every place in board.slots {
     if place is some(slot) { slot.enters < now }
@@ -149,9 +149,9 @@ spec fn are_distinct(ids: [Size]) -> Bool {
   }
 }
 
-spec fn is_by_priority(items: [Item], ids: [Size]) -> Bool {
+spec fn are_in_turn(items: [Item], ids: [Size]) -> Bool {
   (every id in ids { id < items.size }) and every j in 0..ids.size {
-    every i in 0..j { items[ids[i]].priority >= items[ids[j]].priority }
+    every i in 0..j { goes_before(items, ids[i], ids[j]) }
   }
 }
 

@@ -76,14 +76,26 @@ spec fn Board.meets_traffic(self, item: Item, lane: Int, enters: Int) -> Bool {
   }
 }
 
-// Whether an item has to make way for another, which is at least as important or entered before
-// `now`.
+// Whether item `a` chooses before item `b`: by priority, then by arrival, and then by id.
+pub spec fn goes_before(items: [Item], a: Int, b: Int) -> Bool {
+  // However ties are broken, a lesser item never goes first.
+  claim if result {
+    0 <= a < items.size and 0 <= b < items.size and items[a].priority >= items[b].priority
+  }
+
+  if not (0 <= a < items.size and 0 <= b < items.size) { return false }
+  if items[a].priority != items[b].priority { return items[a].priority > items[b].priority }
+  if items[a].arrival != items[b].arrival { return items[a].arrival < items[b].arrival }
+  a < b
+}
+
+// Whether an item has to make way for another, which goes before it or entered before `now`.
 spec fn Board.yields_to(self, id: Int, other: Int, now: Duration) -> Bool {
   0 <= id < @items.size
     and 0 <= other < @items.size
     and other != id
     and @slots[other] is some(slot)
-    and (@items[other].priority >= @items[id].priority or slot.enters < now)
+    and (goes_before(@items, other, id) or slot.enters < now)
 }
 
 // Whether a band, or an item that it yields to, keeps an item from entering a lane at a time.
