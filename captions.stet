@@ -43,6 +43,9 @@ pub type Schedule {
   // or of an equal that came after it, that could still have been moved.
   claim every id in 0..@board.items.size { @board.waits_only_as_needed(id, @now) }
 
+  // Of the lanes that are safe when it enters, it has the highest, or for a `:bottom` the lowest.
+  claim every id in 0..@board.items.size { @board.has_best_lane(id, @now) }
+
 // `add` was given an earlier time than it had been before.
 pub data ClockWentBack { from: Duration, to: Duration }
 
@@ -130,6 +133,7 @@ fn place_in_turn(edit board: Board, ids: [Size], now: Time) {
   claim board.closures.bands == old board.closures.bands
   claim board.has_same_past(old board, now)
   claim every id in ids { board.waits_only_as_needed(id, now) }
+  claim every id in ids { board.has_best_lane(id, now) }
   claim every id in 0..board.items.size { ids.has(id) or board.slots[id] == (old board.slots)[id] }
 
   for at, id in ids {
@@ -138,6 +142,7 @@ fn place_in_turn(edit board: Board, ids: [Size], now: Time) {
     }
 
     invariant every done in 0..at { board.waits_only_as_needed(ids[done], now) }
+    invariant every done in 0..at { board.has_best_lane(ids[done], now) }
 
     board.place(id, now)
   }

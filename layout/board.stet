@@ -72,13 +72,17 @@ pub fn Board.place(edit self, id: Size, now: Time) {
   claim if every other in 0..@items.size {
     (old @slots)[other] is none or (old self).yields_to(id, other, now)
   } {
-    @waits_only_as_needed(id, now)
+    @waits_only_as_needed(id, now) and @has_best_lane(id, now)
   }
 
   claim every other in 0..@items.size {
     if other != id and (old self).waits_only_as_needed(other, now) {
       @waits_only_as_needed(other, now)
     }
+  }
+
+  claim every other in 0..@items.size {
+    if other != id and (old self).has_best_lane(other, now) { @has_best_lane(other, now) }
   }
 
   item = @items[id]
@@ -148,6 +152,8 @@ fn Board.find_slot(self, item: Item, earliest: Duration) -> Slot? {
       and not @is_blocked(item, slot.lane, slot.enters.micros())
   }
 
+  claim if result is some(slot) { @blocks_better_lanes(item, slot) }
+
   choices = @screen.lane_count() - @screen.lanes_for(item) + 1
   var best: Slot? = none, latest = item.deadline()
   for choice in 0..choices {
@@ -158,6 +164,8 @@ fn Board.find_slot(self, item: Item, earliest: Duration) -> Slot? {
         every time in earliest.micros()..=latest.micros() { @is_blocked(item, lane, time) }
       }
     }
+
+    invariant if best is some(slot) { @blocks_better_lanes(item, slot) }
 
     lane = if item.motion == :bottom { choices - 1 - choice } else { choice }
     enters = @first_safe_time(item, lane, earliest, latest) else continue

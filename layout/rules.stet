@@ -127,6 +127,31 @@ pub spec fn Board.waits_only_as_needed(self, id: Int, now: Duration) -> Bool {
   }
 }
 
+// Whether an item would rather have `lane` than `other`.
+spec fn prefers(item: Item, lane: Int, other: Int) -> Bool {
+  match item.motion {
+    :glide | :top => lane < other
+    :bottom => lane > other
+  }
+}
+
+// Whether every lane that an item would rather have than its slot's is blocked when it enters.
+spec fn Board.blocks_better_lanes(self, item: Item, slot: Slot) -> Bool {
+  every lane in 0..=@screen.lane_count() - @screen.lanes_for(item) {
+    if prefers(item, lane, slot.lane) { @is_blocked(item, lane, slot.enters.micros()) }
+  }
+}
+
+// Whether an item that enters at `now` or later is kept out of every lane that it would rather
+// have.
+pub spec fn Board.has_best_lane(self, id: Int, now: Duration) -> Bool {
+  if id < 0 or id >= @items.size { return false }
+  slot = @slots[id] else return true
+  slot.enters < now or every lane in 0..=@screen.lane_count() - @screen.lanes_for(@items[id]) {
+    if prefers(@items[id], lane, slot.lane) { @is_kept_out(id, lane, slot.enters.micros(), now) }
+  }
+}
+
 // Whether the same items enter before `now` on both boards, in the same slots.
 pub spec fn Board.has_same_past(self, before: Board, now: Duration) -> Bool {
   before.slots.size <= @slots.size and every id, place in @slots {
