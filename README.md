@@ -42,6 +42,8 @@ demo/main.stet is a whole program, which draws comments in a terminal.
 | `schedule.placement(id)` | The item's `lane`, and when it `enters` and `leaves`, or none if it was dropped. An id has to be below `schedule.size()`. |
 | `schedule.add(items, now)` | Adds live items, with ids that go on from `schedule.size()`. Call it before you draw the frame for `now`. |
 
+A frame's list goes from the top lane down, and a tall item is listed under its first lane. Within a lane, items are in the order in which they entered, which isn't always left to right. Two that entered together go by higher priority, then earlier arrival, then lower id.
+
 `add` leaves whatever has entered where it is, and plans the rest again from `now`. It fails with `ClockWentBack` if `now` is earlier than it was last time. To change the past, the screen or the bands, make a new plan.
 
 | An `Item`'s field | Default | Meaning |

@@ -185,8 +185,9 @@ pub fn Schedule.placement(self, id: Size) -> Placement? {
   }
 }
 
-// Returns everything that's on screen at a time, from the top lane down. Nothing is remembered from
-// one call to the next, so playing, seeking and rewinding are all the same.
+// Returns everything that's on screen at a time, from the top lane down, and within a lane in order
+// of entry. Nothing is remembered from one call to the next, so playing, seeking and rewinding are
+// all the same.
 pub fn Schedule.positions_at(self, time: Duration) -> List<Position> {
   // It lists each item that's on screen once, and where the item's placement puts it.
   claim every position in result { @board.is_true_to_slot(position, time) }
@@ -198,6 +199,10 @@ pub fn Schedule.positions_at(self, time: Duration) -> List<Position> {
 
   claim every j in 0..result.size {
     every i in 0..j { result[i].id != result[j].id }
+  }
+
+  claim every j in 0..result.size {
+    every i in 0..j { @board.is_listed_before(result[i].id, result[j].id) }
   }
 
   claim every a in result {

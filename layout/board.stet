@@ -39,6 +39,7 @@ pub type Board {
 
   // The traffic says the same as the slots.
   claim every lane, traffic in @traffic { lists_traffic(traffic, @screen, @items, @slots, lane) }
+  claim every traffic in @traffic { has_ties_in_turn(traffic, @items) }
 
 fn span_of(id: Size, item: Item, slot: Slot) -> Span {
   Span { from: slot.enters, until: slot.enters + item.duration, id }
@@ -62,18 +63,19 @@ pub fn Board.add(edit self, item: Item) -> Size {
   @items.size - 1
 }
 
-// Gives an item the earliest safe slot from `now` until its deadline, if there is one.
+// Gives an item the earliest safe slot from `now` until its deadline, if there is one. It has to be
+// that item's turn.
 pub fn Board.place(edit self, id: Size, now: Time) {
   require id < @items.size
   proved require @slots[id] is none
+  proved require every other in 0..@items.size {
+    @slots[other] is none or @yields_to(id, other, now)
+  }
+
   claim @screen == old @screen and @closures.bands == old @closures.bands and @items == old @items
   claim every other in 0..@slots.size { other == id or @slots[other] == (old @slots)[other] }
   claim if @slots[id] is some(slot) { slot.enters >= now }
-  claim if every other in 0..@items.size {
-    (old @slots)[other] is none or (old self).yields_to(id, other, now)
-  } {
-    @waits_only_as_needed(id, now) and @has_best_lane(id, now)
-  }
+  claim @waits_only_as_needed(id, now) and @has_best_lane(id, now)
 
   claim every other in 0..@items.size {
     if other != id and (old self).waits_only_as_needed(other, now) {
@@ -90,6 +92,7 @@ pub fn Board.place(edit self, id: Size, now: Time) {
   @slots[id] = slot
   for lane in slot.lane..slot.lane + @screen.lanes_for(item) {
     invariant @traffic.size == old @traffic.size
+    invariant every traffic in @traffic { has_ties_in_turn(traffic, @items) }
     invariant every at, traffic in @traffic {
       lists_traffic(
         traffic,
@@ -117,6 +120,7 @@ pub fn Board.withdraw(edit self, now: Time) {
   claim every id, place in old @slots { @slots[id] == if_entered(place, now) }
 
   for lane in 0..@traffic.size {
+    invariant every traffic in @traffic { has_ties_in_turn(traffic, @items) }
     invariant every at in 0..lane {
       every span: Span {
         @traffic[at].spans.has(span) == ((old @traffic)[at].spans.has(span) and span.from < now)
@@ -289,6 +293,10 @@ pub fn Board.positions_at(self, time: Duration) -> List<Position> {
     every i in 0..j { result[i].id != result[j].id }
   }
 
+  claim every j in 0..result.size {
+    every i in 0..j { @is_listed_before(result[i].id, result[j].id) }
+  }
+
   var positions = List<Position>()
   for lane, traffic in @traffic {
     invariant every position in positions {
@@ -321,6 +329,13 @@ pub fn Board.positions_at(self, time: Duration) -> List<Position> {
       invariant every i in 0..at {
         if @is_on_screen(traffic.spans[i].id, time) and @slots[traffic.spans[i].id]?.lane == lane {
           any position in positions { position.id == traffic.spans[i].id }
+        }
+      }
+
+      invariant every position in positions {
+        every i in at..traffic.spans.size {
+          @slots[traffic.spans[i].id]?.lane != lane
+            or @is_listed_before(position.id, traffic.spans[i].id)
         }
       }
 

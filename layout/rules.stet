@@ -60,6 +60,16 @@ spec fn lists_traffic(
     }
 }
 
+// Whether items that enter a lane together are in its timeline in the order in which they chose.
+spec fn has_ties_in_turn(traffic: Timeline, items: [Item]) -> Bool {
+  spans = traffic.spans
+  every j in 0..spans.size {
+    every i in 0..j {
+      spans[i].from < spans[j].from or goes_before(items, spans[i].id, spans[j].id)
+    }
+  }
+}
+
 // Whether a band, or an item that has been placed, keeps an item from entering a lane at a time.
 spec fn Board.is_blocked(self, item: Item, lane: Int, enters: Int) -> Bool {
   meets_band(@screen, @closures.bands, item, lane, enters) or any id, place in @slots {
@@ -177,6 +187,17 @@ pub spec fn Board.is_true_to_slot(self, position: Position, time: Duration) -> B
   item = @items[position.id]
   position.y == slot.lane * @screen.lane_height
     and rounds_to(@screen, item, time.micros() - slot.enters.micros(), position.x)
+}
+
+// Whether a frame lists item `a` before item `b`: by first lane from the top, then by when they
+// entered, and then by which chose first.
+pub spec fn Board.is_listed_before(self, a: Size, b: Size) -> Bool {
+  if a >= @slots.size or b >= @slots.size { return false }
+  of_a = @slots[a] else return false
+  of_b = @slots[b] else return false
+  if of_a.lane != of_b.lane { return of_a.lane < of_b.lane }
+  if of_a.enters != of_b.enters { return of_a.enters < of_b.enters }
+  goes_before(@items, a, b)
 }
 
 // Whether two items that are drawn at these positions have no point in common, and keep their gap.

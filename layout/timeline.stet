@@ -33,6 +33,10 @@ pub fn Timeline.add(edit self, span: Span) {
     @spans.has(other) == (other == span or (old @spans).has(other))
   }
 
+  // It goes after every span that begins no later, and the others keep their order.
+  spec place = (old @spans).partition_point(other => other.from <= span.from)
+  claim @spans == (old @spans)[..place] + [span] + (old @spans)[place..]
+
   at = @spans.partition_point(other => other.from <= span.from)
   @spans.insert(at, span)
   @ended_by.insert(at, if at == 0 { span.until } else { max(@ended_by[at - 1], span.until) })
@@ -63,6 +67,8 @@ pub fn Timeline.split_off(edit self, time: Duration) -> List<Span> {
   claim every span: Span {
     result.has(span) == ((old @spans).has(span) and span.from >= time)
   }
+
+  claim old @spans == @spans + result
 
   at = @spans.partition_point(span => span.from < time)
   @ended_by.truncate(at)

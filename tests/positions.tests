@@ -1,5 +1,5 @@
-import captions { Item, Position, longest_time, plan }
-import ./helpers { comment, screen_with }
+import captions { Item, Position, Schedule, longest_time, plan }
+import ./helpers { comment, outcomes, screen_with }
 
 test "an item is listed from when it enters until just before it leaves" {
   schedule = plan(screen_with(1), [comment(1s)])
@@ -15,6 +15,41 @@ test "stationary and tall items are listed once, from the top lane down" {
   schedule = plan(screen_with(4), [footer, comment(0s)])
   expect schedule.positions_at(4s)
     == [Position { id: 1, x: 500, y: 0 }, Position { id: 0, x: 300, y: 40 }]
+}
+
+fn ids_at(schedule: Schedule, time: Duration) -> List<Int> {
+  schedule.positions_at(time).map(position => Int(position.id))
+}
+
+test "a frame goes from the top lane down, and within a lane by entry" {
+  items = [
+    comment(0s, max_delay: 9s, priority: -1),
+    comment(2s, priority: 2),
+    comment(2s, priority: 3),
+    comment(0s),
+    comment(0s),
+  ]
+
+  schedule = plan(screen_with(2), items)
+  expect outcomes(schedule) == ["0 at 4s", "1 at 2s", "0 at 2s", "0 at 0s", "1 at 0s"]
+  expect ids_at(schedule, 5s) == [3, 2, 0, 4, 1]
+}
+
+test "the first to enter a lane is listed first, even if it isn't the leftmost" {
+  flash = Item { ..comment(1s, 500), motion: :top, duration: 1s }
+  expect plan(screen_with(1), [flash, comment(0s)]).positions_at(1s)
+    == [Position { id: 1, x: 875, y: 0 }, Position { id: 0, x: 250, y: 0 }]
+}
+
+test "two that enter a lane together are listed by priority, then arrival, then id" {
+  flash = Item { ..comment(1s, 500), motion: :top, duration: 1s }
+  expect ids_at(plan(screen_with(1), [flash, comment(1s, priority: 1)]), 1s) == [1, 0]
+  expect ids_at(plan(screen_with(1), [flash, comment(1s)]), 1s) == [0, 1]
+  expect ids_at(plan(screen_with(1), [comment(1s), flash]), 1s) == [0, 1]
+
+  var live = plan(screen_with(1), [flash])
+  live.add([comment(0s, max_delay: 1s)], now: 1s)
+  expect ids_at(live, 1s) == [1, 0]
 }
 
 test "an item that's waiting or was dropped has no position" {
