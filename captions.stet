@@ -56,6 +56,7 @@ ClockWentBack is Shown {
 // Schedules the items around the bands. Both may be in any order.
 pub fn plan(screen: Screen, items: [Item], bands: [Band] = []) -> Schedule {
   claim terminates
+  claim never panics
   claim result.board.screen == screen and result.board.closures.bands == bands
   claim result.board.items == items and result.now == -longest_time
 
@@ -69,10 +70,14 @@ pub fn plan(screen: Screen, items: [Item], bands: [Band] = []) -> Schedule {
 // lesser items that are still waiting.
 pub fn Schedule.add(edit self, items: [Item], now: Time) fails ClockWentBack {
   claim terminates
+  claim never panics
   claim fails == (now < old @now)
   claim if fails { identical(self, old self) }
   claim if succeeds { @now == now and @board.items == old @board.items + items }
   claim @board.screen == old @board.screen and @board.closures.bands == old @board.closures.bands
+
+  // Whatever has entered keeps its lane and its time, and nothing else is put in the past.
+  claim @board.has_same_past(old @board, now)
 
   // Every earlier frame shows the same items in the same places as it did.
   claim every id in 0..@size() {
@@ -161,12 +166,18 @@ spec fn are_in_turn(items: [Item], ids: [Size]) -> Bool {
 }
 
 // The number of items, including those that were dropped.
-pub fn Schedule.size(self) -> Size { @board.items.size }
+pub fn Schedule.size(self) -> Size {
+  claim result == @board.items.size  // Claims about every item count on this.
+
+  @board.items.size
+}
 
 // Returns where and when an item is shown, or none if it was dropped. Until the item has entered or
 // its limit has passed, a later `add` may change the answer.
 pub fn Schedule.placement(self, id: Size) -> Placement? {
   require id < @size()
+  claim terminates
+  claim never panics
   spec item = @board.items[id]
   claim (result is none) == (@board.slots[id] is none)
   claim if result is some(placement) {
@@ -189,6 +200,9 @@ pub fn Schedule.placement(self, id: Size) -> Placement? {
 // of entry. Nothing is remembered from one call to the next, so playing, seeking and rewinding are
 // all the same.
 pub fn Schedule.positions_at(self, time: Duration) -> List<Position> {
+  claim terminates
+  claim never panics
+
   // It lists each item that's on screen once, and where the item's placement puts it.
   claim every position in result { @board.is_true_to_slot(position, time) }
   claim every id in 0..@size() {
@@ -228,6 +242,8 @@ pub fn Schedule.positions_at(self, time: Duration) -> List<Position> {
 // Returns where one item is at a time, or none if it isn't on screen then.
 pub fn Schedule.position(self, id: Size, time: Duration) -> Position? {
   require id < @size()
+  claim terminates
+  claim never panics
   claim (result is not none) == @board.is_on_screen(id, time)
   claim if result is some(position) { position.id == id and @board.is_true_to_slot(position, time) }
 
