@@ -1,4 +1,4 @@
-import captions { Delay, Item, Length, Schedule, Screen, Time }
+import captions { Delay, Item, Length, Placement, Schedule, Screen, Time }
 
 // A screen that's 1,000 wide, with lanes that are 20 high.
 pub fn screen_with(lane_count: Length) -> Screen {
@@ -13,6 +13,10 @@ pub fn comment(
   priority: Int = 0,
 ) -> Item {
   Item { arrival, width, height: 20, duration: 10s, max_delay, priority }
+}
+
+pub fn placements(schedule: Schedule) -> List<Placement?> {
+  List.filled_by(schedule.size(), id => schedule.placement(id))
 }
 
 // Describes each item's lane and entry time, as in "0 at 2s" or "dropped".

@@ -2,8 +2,10 @@
 // most roundings matter.
 import captions { Band, Item, Motion, Placement, Position, Schedule, Screen, plan }
 import random
+import ./helpers { placements }
 import ./model { Model }
 import ./player
+import ./reference { Reference }
 
 // Everything in a world happens between these microseconds.
 const first_moment = -21
@@ -47,10 +49,6 @@ fn any_world(edit rng: random.Rng) -> World {
     bands: List.filled_by(rng.below(6), _ => any_band(edit rng)),
     items: List.filled_by(rng.below(40), _ => any_item(edit rng, -20, 60)),
   }
-}
-
-fn placements(schedule: Schedule) -> List<Placement?> {
-  List.filled_by(schedule.size(), id => schedule.placement(id))
 }
 
 test "a plan agrees with the model" (seed: Int) {
@@ -125,4 +123,17 @@ test "adding no items changes no placement" (seed: Int) {
   before = placements(schedule)
   schedule.add([], between(edit rng, -20, 80) * 1us)
   expect placements(schedule) == before
+}
+
+test "the reference that judges real sizes agrees with the model" (seed: Int) {
+  var rng = random.new(seed)
+  World { screen, bands, items } = any_world(edit rng)
+  var reference = Reference.new(screen, bands), model = Model.new(screen, bands)
+  var now = first_moment * 1us
+  for batch in items.chunks(15) {
+    reference.add(batch, now)
+    model.add(batch, now)
+    expect reference.placements == model.placements
+    now += rng.below(30) * 1us
+  }
 }

@@ -1,0 +1,158 @@
+// A plain scheduler for real sizes, where the model can't try every microsecond. It finds the end
+// of each wait by bisection, so it needs no formula for it. It calls none of the package's code.
+//
+// Its products fit in an i128 for any size of item, and up to a year on screen.
+import captions { Band, Item, Placement, Position, Screen }
+
+pub type Reference {
+  screen: Screen,
+  bands: List<Band>,
+  items: List<Item> = [],
+  pub readonly placements: List<Placement?> = [],
+  shown: List<Size> = [],    // In order of entry, and then of choosing.
+  dropped: List<Size> = [],  // Those that the last `add` found no room for.
+  longest_duration: Duration = 0s,
+}
+
+pub fn Reference.new(screen: Screen, bands: [Band]) -> Reference { Reference { screen, bands } }
+
+pub fn Reference.add(edit self, items: [Item], now: Duration) {
+  var waiting = replace(edit @dropped, [])
+  for item in items {
+    waiting.push(@items.size)
+    @items.push(item)
+    @placements.push(none)
+    @longest_duration = max(@longest_duration, item.duration)
+  }
+
+  while @shown.last() is some(id) and @placement(id).enters >= now {
+    waiting.push(id)
+    @placements[id] = none
+    _ = @shown.pop()
+  }
+
+  waiting.retain(id => now - @items[id].arrival <= @items[id].max_delay)
+  waiting.sort_with((a, b) => @chooses_before(a, b))
+  for id in waiting {
+    @placements[id] = @best_placement(@items[id], now)
+    if @placements[id] is some(placement) {
+      @shown.insert(@count_entered_by(placement.enters), id)
+    } else {
+      @dropped.push(id)
+    }
+  }
+}
+
+// Returns what's on screen at a time, in the order that README.md gives.
+pub fn Reference.frame(self, time: Duration) -> List<Position> {
+  positions = @shown_during(time, time).map(id => {
+    placement = @placement(id)
+    (left, parts) = @exact_left(@items[id], time - placement.enters)
+    Position { id, x: Int(left.floor_div(parts)), y: placement.lane * @screen.lane_height }
+  })
+
+  positions.sorted_by(position => position.y)
+}
+
+fn Reference.chooses_before(self, a: Size, b: Size) -> Bool {
+  if @items[a].priority != @items[b].priority { return @items[a].priority > @items[b].priority }
+  (@items[a].arrival, a) < (@items[b].arrival, b)
+}
+
+fn Reference.placement(self, id: Size) -> Placement {
+  @placements[id] else panic("an item that's shown has a placement")
+}
+
+fn Reference.count_entered_by(self, time: Duration) -> Size {
+  @shown.partition_point(id => @placement(id).enters <= time)
+}
+
+fn Reference.shown_during(self, first: Duration, last: Duration) -> List<Size> {
+  recent = @shown[@count_entered_by(first - @longest_duration)..@count_entered_by(last)]
+  recent.filter(id => @placement(id).leaves > first)
+}
+
+fn Reference.best_placement(self, item: Item, now: Duration) -> Placement? {
+  earliest = max(item.arrival, now)
+  gone = item.arrival + item.max_delay + item.duration
+  bands = @bands.filter(band => band.from < gone and earliest < band.until)
+  others = @shown_during(earliest, gone).map(id => (@items[id], @placement(id)))
+
+  var safe = List<Placement>()
+  lane_height = @screen.lane_height
+  for lane in 0..@screen.height / lane_height {
+    top = lane * lane_height
+    bottom = (top + item.height).round_up(lane_height)
+    if bottom > @screen.height { break }
+
+    var obstacles = List<Obstacle>()
+    for band in bands {
+      if band.top < bottom and top < band.top + band.height { obstacles.push(:band(band)) }
+    }
+
+    for (other, theirs) in others {
+      their_top = theirs.lane * lane_height
+      if their_top < bottom and top < their_top + other.height {
+        obstacles.push(:item(other, theirs))
+      }
+    }
+
+    enters = @first_safe_time(obstacles, item, earliest) else continue
+    safe.push(Placement { lane, enters, leaves: enters + item.duration })
+  }
+
+  if item.motion == :bottom { safe.reverse() }
+  safe.sorted_by(placement => placement.enters).first()
+}
+
+type Obstacle = band(Band) | item(Item, Placement)
+
+// One obstacle blocks a single stretch of entry times, so bisection finds where that ends.
+fn Reference.first_safe_time(
+  self,
+  obstacles: [Obstacle],
+  item: Item,
+  earliest: Duration,
+) -> Duration? {
+  var time = earliest
+  while obstacles.first_where(obstacle => @blocks(obstacle, item, time)) is some(blocker) {
+    var blocked = time, free = item.arrival + item.max_delay
+    if @blocks(blocker, item, free) { return none }
+    while free - blocked > 1us {
+      middle = blocked + (free - blocked) / 2
+      if @blocks(blocker, item, middle) { blocked = middle } else { free = middle }
+    }
+
+    time = free
+  }
+
+  time
+}
+
+fn Reference.blocks(self, obstacle: Obstacle, item: Item, enters: Duration) -> Bool {
+  leaves = enters + item.duration
+  match obstacle {
+    :band(band) => max(band.from, enters) < min(band.until, leaves)
+    :item(other, theirs) => {
+      // Speeds are steady, so one that's on the left at both ends of the shared time stays there.
+      ends = [max(enters, theirs.enters), min(leaves, theirs.leaves)]
+      ends[0] < ends[1]
+        and not ends.all(time => @is_left_of(item, time - enters, other, time - theirs.enters))
+        and not ends.all(time => @is_left_of(other, time - theirs.enters, item, time - enters))
+    }
+  }
+}
+
+fn Reference.is_left_of(self, a: Item, a_elapsed: Duration, b: Item, b_elapsed: Duration) -> Bool {
+  (a_left, a_parts) = @exact_left(a, a_elapsed)
+  (b_left, b_parts) = @exact_left(b, b_elapsed)
+  (a_left + a_parts * (a.width + @screen.gap)) * b_parts <= b_left * a_parts
+}
+
+// An item's left edge, as a numerator and a denominator.
+fn Reference.exact_left(self, item: Item, elapsed: Duration) -> (i128, i128) {
+  if item.motion != :glide { return (i128((@screen.width - item.width) >> 1), 1) }
+  duration = i128(item.duration.micros())
+  gone = i128(elapsed.micros())
+  ((duration - gone) * @screen.width - gone * item.width, duration)
+}
