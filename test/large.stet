@@ -1,9 +1,12 @@
-// Plans a crowded two-hour video at its real size, and looks for overlaps in frames all through it.
-import captions { Band, Item, Motion, Screen }
+// Plans a crowded two-hour video at its real size, and then feeds its first half hour to `add` as
+// it plays. Each time it checks every item's limit, wait and lane, and frames all the way through.
+import captions { Band, Item, Motion, Placement, Position, Schedule, Screen }
 import random
+import ../tests/reference { Reference }
 
 const screen = Screen { width: 1920, height: 1080, lane_height: 40, gap: 16 }
 const length = 2h
+const frame_interval = 377ms
 
 data Broken { rule: Text, time: Duration }
 
@@ -16,6 +19,7 @@ fn main() {
     priority: rng.below(1000),
     motion: if rng.below(5) == 0 { Motion.all[rng.below(3)] } else { :glide },
     duration: (3000 + rng.below(9000)) * 1ms,
+    max_delay: rng.below(41) * 100ms,
   })
 
   subtitles = List.filled_by(length / 30s, at => Band {
@@ -25,26 +29,103 @@ fn main() {
     until: at * 30s + 4s,
   })
 
+  check_planned(items, subtitles)
+  check_live(items.filter(item => item.arrival < 30m).sorted_by(item => item.arrival), subtitles)
+}
+
+fn check_planned(items: [Item], subtitles: [Band]) {
   schedule = captions.plan(screen, items, subtitles)
-  for step in 1..length / 377ms {
-    time = step * 377ms
-    frame = schedule.positions_at(time)
-    if time > 10s and frame.size < 10 { fail Broken { rule: "the screen is nearly empty", time } }
-    for at, a in frame {
-      right = a.x + items[a.id].width
-      bottom = a.y + items[a.id].height
-      if time % 30s < 4s and a.y < 1040 and bottom > 950 {
-        fail Broken { rule: "in a subtitle", time }
+  var reference = Reference.new(screen, subtitles)
+  reference.add(items, 0s)
+  check_placements(schedule, reference, items)
+  for step in 1..length / frame_interval {
+    _ = checked_frame(schedule, reference, items, step * frame_interval)
+  }
+
+  check_lesser_items_cost_nothing(schedule, items, subtitles)
+}
+
+// Before each frame, adds the items that have arrived since the last one.
+fn check_live(items: [Item], subtitles: [Band]) {
+  var schedule = captions.plan(screen, [], subtitles), reference = Reference.new(screen, subtitles)
+  var seen = List<List<Position>>()
+  while schedule.size() < items.size {
+    now = seen.size * frame_interval
+    batch = items[schedule.size()..items.partition_point(item => item.arrival <= now)]
+    schedule.add(batch, now)
+    reference.add(batch, now)
+    seen.push(checked_frame(schedule, reference, items, now))
+  }
+
+  check_placements(schedule, reference, items)
+  for step, frame in reverse seen {
+    time = step * frame_interval
+    if schedule.positions_at(time) != frame { fail Broken { rule: "the past changed", time } }
+  }
+}
+
+fn check_placements(schedule: Schedule, reference: Reference, items: [Item]) {
+  var delayed = 0, dropped = 0
+  for id, item in items {
+    if schedule.placement(id) is some(placement) {
+      wait = placement.enters - item.arrival
+      if wait < 0s or wait > item.max_delay {
+        fail Broken { rule: "item {id} enters early, or past its limit", time: placement.enters }
       }
 
-      for b in frame[..at] {
-        if b.x < right
-            and a.x < b.x + items[b.id].width
-            and b.y < bottom
-            and a.y < b.y + items[b.id].height {
-          fail Broken { rule: "two items overlap", time }
-        }
+      if wait > frame_interval { delayed += 1 }
+    } else {
+      dropped += 1
+    }
+
+    // The reference has it wait only while no lane is safe.
+    if schedule.placement(id) != reference.placements[id] {
+      fail Broken { rule: "item {id} isn't placed as the reference has it", time: item.arrival }
+    }
+  }
+
+  if min(delayed, dropped) < items.size / 50 {
+    fail Broken { rule: "too few items wait or are dropped for this to test much", time: length }
+  }
+}
+
+// The more important half of the items gets just what it would if the rest had never come.
+fn check_lesser_items_cost_nothing(schedule: Schedule, items: [Item], subtitles: [Band]) {
+  important = List.filled_by(items.size, id => id).filter(id => items[id].priority >= 500)
+  alone = captions.plan(screen, important.map(id => items[id]), subtitles)
+  for at, id in important {
+    if schedule.placement(id) != alone.placement(at) {
+      fail Broken { rule: "item {id} made way for a lesser one", time: items[id].arrival }
+    }
+  }
+}
+
+fn checked_frame(
+  schedule: Schedule,
+  reference: Reference,
+  items: [Item],
+  time: Duration,
+) -> List<Position> {
+  frame = schedule.positions_at(time)
+  if time > 10s and frame.size < 10 { fail Broken { rule: "the screen is nearly empty", time } }
+  for at, a in frame {
+    right = a.x + items[a.id].width
+    bottom = a.y + items[a.id].height
+    if a.y < 0 or bottom > screen.height { fail Broken { rule: "above or below the screen", time } }
+    if time % 30s < 4s and a.y < 1040 and bottom > 950 {
+      fail Broken { rule: "in a subtitle", time }
+    }
+
+    for b in frame[..at] {
+      if b.x < right + screen.gap
+          and a.x < b.x + items[b.id].width + screen.gap
+          and b.y < bottom
+          and a.y < b.y + items[b.id].height {
+        fail Broken { rule: "two items overlap, or are closer than the gap", time }
       }
     }
   }
+
+  if frame != reference.frame(time) { fail Broken { rule: "a frame isn't the reference's", time } }
+  frame
 }

@@ -114,9 +114,14 @@ fn Reference.first_safe_time(
   item: Item,
   earliest: Duration,
 ) -> Duration? {
+  deadline = item.arrival + item.max_delay
+  if obstacles.any(one => @blocks(one, item, deadline) and @blocks(one, item, earliest)) {
+    return none
+  }
+
   var time = earliest
   while obstacles.first_where(obstacle => @blocks(obstacle, item, time)) is some(blocker) {
-    var blocked = time, free = item.arrival + item.max_delay
+    var blocked = time, free = deadline
     if @blocks(blocker, item, free) { return none }
     while free - blocked > 1us {
       middle = blocked + (free - blocked) / 2
