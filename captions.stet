@@ -146,6 +146,7 @@ fn place_in_turn(edit board: Board, ids: [Size], now: Time) {
       ids[..at].has(other) or board.slots[other] == (old board.slots)[other]
     }
 
+    // Placing a later item frees no lane, so each earlier choice is still the best.
     invariant every done in 0..at { board.waits_only_as_needed(ids[done], now) }
     invariant every done in 0..at { board.has_best_lane(ids[done], now) }
 

@@ -91,7 +91,6 @@ pub fn Board.place(edit self, id: Size, now: Time) {
   slot = @find_slot(item, max(item.arrival, now)) else return
   @slots[id] = slot
   for lane in slot.lane..slot.lane + @screen.lanes_for(item) {
-    invariant @traffic.size == old @traffic.size
     invariant every traffic in @traffic { has_ties_in_turn(traffic, @items) }
     invariant every at, traffic in @traffic {
       lists_traffic(
@@ -120,7 +119,6 @@ pub fn Board.withdraw(edit self, now: Time) {
   claim every id, place in old @slots { @slots[id] == if_entered(place, now) }
 
   for lane in 0..@traffic.size {
-    invariant every traffic in @traffic { has_ties_in_turn(traffic, @items) }
     invariant every at in 0..lane {
       every span: Span {
         @traffic[at].spans.has(span) == ((old @traffic)[at].spans.has(span) and span.from < now)
@@ -168,8 +166,6 @@ fn Board.find_slot(self, item: Item, earliest: Duration) -> Slot? {
         every time in earliest.micros()..=latest.micros() { @is_blocked(item, lane, time) }
       }
     }
-
-    invariant if best is some(slot) { @blocks_better_lanes(item, slot) }
 
     lane = if item.motion == :bottom { choices - 1 - choice } else { choice }
     enters = @first_safe_time(item, lane, earliest, latest) else continue
@@ -329,13 +325,6 @@ pub fn Board.positions_at(self, time: Duration) -> List<Position> {
       invariant every i in 0..at {
         if @is_on_screen(traffic.spans[i].id, time) and @slots[traffic.spans[i].id]?.lane == lane {
           any position in positions { position.id == traffic.spans[i].id }
-        }
-      }
-
-      invariant every position in positions {
-        every i in at..traffic.spans.size {
-          @slots[traffic.spans[i].id]?.lane != lane
-            or @is_listed_before(position.id, traffic.spans[i].id)
         }
       }
 

@@ -42,8 +42,6 @@ fn closures_of(screen: Screen, bands: [Band], lane: Size) -> Timeline {
 
   var timeline = Timeline.new()
   for id, band in bands {
-    invariant lists_closures(timeline, screen, bands[..id], lane)
-
     if closes(screen, band, lane) { timeline.add(span_of(band, id)) }
   }
 

@@ -42,6 +42,7 @@ pub fn Timeline.add(edit self, span: Span) {
   @ended_by.insert(at, if at == 0 { span.until } else { max(@ended_by[at - 1], span.until) })
   spec before = @ended_by
   for later in at + 1..@ended_by.size {
+    // The entries that have been passed are raised to the new span's end.
     invariant every i in 0..before.size {
       @ended_by[i] == if at < i < later { max(before[i], span.until) } else { before[i] }
     }
