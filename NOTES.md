@@ -4,7 +4,7 @@
 - **May an important item make an earlier, less important one wait or be dropped?** Taken as yes, since otherwise a crowd would shed the latest items and not the least important. So a lane isn't "safe" for an item if a more important one needs it a moment later.
 - **Do stationary items share lanes with gliding ones?** Taken as yes, since no two items may overlap. Players that draw them on a layer of their own can make two schedules.
 - **What shape is a band?** Taken as a strip across the whole width, which may be limited to a stretch of time, as a subtitle is.
-- **What do the rules mean for live items, which aren't known in advance?** `add` judges rules 4 and 5 by what's known when it's called. It never moves an item that has entered, so that item keeps its lane even if a more important one then arrives.
+- **What do the rules mean for live items, which aren't known in advance?** `add` judges rules 4, 5 and 8 by what's known when it's called. It never moves an item that has entered, so that item keeps its lane even if a more important one then arrives.
 
 ## Rules that must always hold
 1. No two items overlap at any instant while they're on screen.
@@ -14,9 +14,10 @@
 5. An item never waits, or is dropped, for the sake of a less important one.
 6. Seeking to a time gives exactly the positions that playing through would.
 7. Adding live items never changes what has already been shown.
+8. Items choose in order of priority, then of arrival, then of id. Each takes the earliest safe time, and then the highest safe lane, or the lowest for a `:bottom` item.
+9. A frame lists items by first lane from the top, then by when they entered, and then in the order in which they chose.
 
 ## Other rules
-- Items choose in order of priority, then of arrival, then of id. Each takes the earliest safe time, and then the highest safe lane, or the lowest for a `:bottom` item.
 - An item is at the top of its first lane. A strip at the bottom of the screen that's lower than a lane isn't used.
 - An item is on screen, and a band is up, from its start until just before its end. So one can begin at the microsecond when another ends.
 - An item that's too tall for the lanes is dropped. A stationary one that's wider than the screen is shown, and sticks out on both sides.

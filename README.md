@@ -60,16 +60,28 @@ A `Screen`'s `gap` is the least space between two items in a lane, and is 0 by d
 Distances are whole numbers below 2^31, in any unit, and `x` is rounded down. For motion that's smoother than a pixel, measure in 64ths of one. To glide from left to right, draw at `screen.width - x - item.width`. A size or time that's out of its type's range panics where you build the Item, so check a measured one with `Length.of(width)`.
 
 ## What's proved
-For every screen, list of items and list of bands:
+For every screen, list of items and list of bands, and after any number of `add` calls:
 - No two items overlap at any instant, or come closer in a lane than the gap.
 - No item is in a band while the band is up, or above or below the screen.
 - No item enters before it arrives, or waits beyond its limit.
-- An item is delayed or dropped only if, at every microsecond that it waited, every lane was blocked by a band or by an item that's at least as important. After an `add`, that covers the waiting from `now` on, and an item that has already entered can block it too.
-- A frame lists each item that's on screen once, at the position that its placement and the time determine. So seeking gives what playing through would.
-- `add` changes no position before `now`. It fails only if the clock went back, and then changes nothing.
-- `plan` and `add` always finish, and no arithmetic overflows.
+- An item is delayed or dropped only if, at every microsecond that it waited, every lane was blocked by a band or by an item that goes before it. Items go by higher priority, then earlier arrival, then lower id.
+- Of the lanes that aren't blocked in that way when it enters, it has the highest, or the lowest if it's a `:bottom` item.
+- A frame lists each item that's on screen once, in the order given above, at the position that its placement and the time determine. So seeking gives what playing through would.
+- `add` changes no position before `now`, and no placement of an item that has entered. It fails only if the clock went back, and then changes nothing.
+- Each call in the table of calls finishes, with no panic and no overflow, provided that an id is below `size()`.
 
-Which of several safe lanes an item gets, which of two equally important items goes first, and the order of a frame's list are only tested. The tests compare the package with a model that tries every lane at every microsecond, and with a player that moves items step by step.
+Where the proofs stop:
+- After an `add`, the rules on waiting and on the choice of lane cover the time from its `now` on, and any item that has already entered can block another. An earlier wait was needed by the plan as it stood then, though the item that it was for may since have been displaced.
+- "Blocked" is judged in whole lanes, and over an item's whole path, including the part that's beyond the screen's edge. layout/geometry.stet and layout/rules.stet have the definitions.
+- They assume that Stet's own library does what it claims, and that memory doesn't run out. A schedule takes memory for each lane, even an empty one, so that can happen on a screen with hundreds of millions of lanes.
+
+## What's only tested
+- The defaults, and the ranges of sizes and times.
+- The example above. test/readme.sh runs it from this file, in a project of its own, and compares what it prints.
+- That the proofs' definitions say what this page does. In tiny worlds, the package is compared with a model that tries every lane at every microsecond, and with a player that moves items step by step. At real sizes, it's compared with a plain scheduler that finds each wait by bisection. test/large.stet does that for a plan of 200,000 items, and for about 50,000 that are added live.
+
+## What's checked at run time
+A size or a time that's out of range, a band that ends before it begins, and an id that isn't below `size()` each panic in the caller's code.
 
 ## Speed
 bench/main.stet measured these on one core, with 27 lanes.
