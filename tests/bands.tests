@@ -11,6 +11,14 @@ test "a band closes the lanes that it touches, and not those beside it" {
     == ["2 at 0s", "dropped", "dropped"]
 }
 
+test "a band that's in an item's lane, but below the item, doesn't keep it out" {
+  height = each(15, 35)
+  item = Item { ..comment(0s), height }
+  expect outcomes(plan(screen_with(2), [item], [Band { top: height, height: 40 }])) == ["0 at 0s"]
+  expect outcomes(plan(screen_with(2), [item], [Band { top: height - 1, height: 40 }]))
+    == ["dropped"]
+}
+
 test "a tall item doesn't reach into a band" {
   tall = Item { ..comment(0s), height: 40 }
   expect outcomes(plan(screen_with(4), [tall], [Band { top: 30, height: 1 }])) == ["2 at 0s"]

@@ -62,6 +62,14 @@ test "an item that's taller than all the lanes is dropped" {
   expect outcomes(plan(screen, [Item { ..comment(0s), height: 41 }])) == ["dropped"]
 }
 
+test "a tall item may reach into the strip below the last lane" {
+  screen = Screen { width: 1000, height: 50, lane_height: 20 }
+  expect outcomes(plan(screen, [Item { ..comment(0s), height: 50 }])) == ["0 at 0s"]
+  expect outcomes(plan(screen, [Item { ..comment(0s), height: 51 }])) == ["dropped"]
+  expect outcomes(plan(screen, [comment(0s), Item { ..comment(0s), height: 30 }]))
+    == ["0 at 0s", "1 at 0s"]
+}
+
 test "stationary items stack from the top and from the bottom" {
   top = Item { ..comment(0s), motion: :top }
   bottom = Item { ..comment(0s), motion: :bottom }
