@@ -1,6 +1,6 @@
 // Records which item is in which lane at what time, and finds room for one more.
 import ./closures { Closures }
-import ./geometry { collide, is_closed, rounds_to, touches }
+import ./geometry { collide, fits, is_closed, meets_band, rounds_to, touches }
 import ./input { Band, Item, Screen, Time }
 import ./motion
 import ./timeline { Span, Timeline }
@@ -144,13 +144,15 @@ pub fn Board.withdraw(edit self, now: Time) {
 
 fn Board.find_slot(self, item: Item, earliest: Duration) -> Slot? {
   spec end = if result is some(slot) { slot.enters.micros() } else { item.deadline().micros() + 1 }
-  claim every lane in 0..=@screen.lane_count() - @screen.lanes_for(item) {
-    every time in earliest.micros()..end { @is_blocked(item, lane, time) }
+  claim every lane in 0..@screen.lane_count() {
+    if fits(@screen, item, lane) {
+      every time in earliest.micros()..end { @is_blocked(item, lane, time) }
+    }
   }
 
   claim if result is some(slot) {
     earliest <= slot.enters <= item.deadline()
-      and slot.lane + @screen.lanes_for(item) <= @screen.lane_count()
+      and fits(@screen, item, slot.lane)
       and not @is_blocked(item, slot.lane, slot.enters.micros())
   }
 

@@ -48,6 +48,29 @@ pub spec fn collide(screen: Screen, a: Item, a_enters: Int, b: Item, b_enters: I
     and not stays_ahead(screen, b, b_enters, a, a_enters)
 }
 
+// Whether there's such a lane, and an item at the top of it doesn't stick out below the screen.
+pub spec fn fits(screen: Screen, item: Item, lane: Int) -> Bool {
+  0 <= lane < screen.lane_count() and lane * screen.lane_height + item.height <= screen.height
+}
+
+// Whether a band covers any of an item that's at the top of a lane.
+pub spec fn covers(screen: Screen, band: Band, item: Item, lane: Int) -> Bool {
+  top = lane * screen.lane_height
+  band.top < top + item.height and top < band.top + band.height
+}
+
+// Whether a band is up at any moment that an item is on screen.
+pub spec fn is_up_during(band: Band, item: Item, enters: Int) -> Bool {
+  max(enters, band.from.micros()) < min(enters + item.duration.micros(), band.until.micros())
+}
+
+// Whether an item that entered a lane at a time would ever be in a band.
+pub spec fn meets_band(screen: Screen, bands: [Band], item: Item, lane: Int, enters: Int) -> Bool {
+  any band in bands {
+    covers(screen, band, item, lane) and is_up_during(band, item, enters)
+  }
+}
+
 pub spec fn touches(screen: Screen, band: Band, lane: Int) -> Bool {
   band.top < (lane + 1) * screen.lane_height and lane * screen.lane_height < band.top + band.height
 }

@@ -5,22 +5,10 @@ spec fn takes_lane(screen: Screen, item: Item, slot: Slot, lane: Int) -> Bool {
   slot.lane <= lane < slot.lane + screen.lanes_for(item)
 }
 
-spec fn meets_band(
-  screen: Screen,
-  bands: [Band],
-  item: Item,
-  first_lane: Int,
-  enters: Int,
-) -> Bool {
-  any lane in first_lane..first_lane + screen.lanes_for(item) {
-    is_closed(screen, bands, lane, enters, item.duration.micros())
-  }
-}
-
 // Whether a slot is within its item's limit, on the screen, and clear of the bands.
 spec fn is_allowed(screen: Screen, bands: [Band], item: Item, slot: Slot) -> Bool {
   item.arrival <= slot.enters <= item.arrival + item.max_delay
-    and slot.lane + screen.lanes_for(item) <= screen.lane_count()
+    and fits(screen, item, slot.lane)
     and not meets_band(screen, bands, item, slot.lane, slot.enters.micros())
 }
 
@@ -131,8 +119,8 @@ pub spec fn Board.waits_only_as_needed(self, id: Int, now: Duration) -> Bool {
   }
 
   every time in max(item.arrival, now).micros()..end {
-    every lane in 0..=@screen.lane_count() - @screen.lanes_for(item) {
-      @is_kept_out(id, lane, time, now)
+    every lane in 0..@screen.lane_count() {
+      if fits(@screen, item, lane) { @is_kept_out(id, lane, time, now) }
     }
   }
 }
@@ -147,8 +135,10 @@ spec fn prefers(item: Item, lane: Int, other: Int) -> Bool {
 
 // Whether every lane that an item would rather have than its slot's is blocked when it enters.
 spec fn Board.blocks_better_lanes(self, item: Item, slot: Slot) -> Bool {
-  every lane in 0..=@screen.lane_count() - @screen.lanes_for(item) {
-    if prefers(item, lane, slot.lane) { @is_blocked(item, lane, slot.enters.micros()) }
+  every lane in 0..@screen.lane_count() {
+    if fits(@screen, item, lane) and prefers(item, lane, slot.lane) {
+      @is_blocked(item, lane, slot.enters.micros())
+    }
   }
 }
 
@@ -157,8 +147,10 @@ spec fn Board.blocks_better_lanes(self, item: Item, slot: Slot) -> Bool {
 pub spec fn Board.has_best_lane(self, id: Int, now: Duration) -> Bool {
   if id < 0 or id >= @items.size { return false }
   slot = @slots[id] else return true
-  slot.enters < now or every lane in 0..=@screen.lane_count() - @screen.lanes_for(@items[id]) {
-    if prefers(@items[id], lane, slot.lane) { @is_kept_out(id, lane, slot.enters.micros(), now) }
+  slot.enters < now or every lane in 0..@screen.lane_count() {
+    if fits(@screen, @items[id], lane) and prefers(@items[id], lane, slot.lane) {
+      @is_kept_out(id, lane, slot.enters.micros(), now)
+    }
   }
 }
 

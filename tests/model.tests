@@ -53,7 +53,7 @@ fn Model.first_safe_placement(self, item: Item, now: Duration) -> Placement? {
 
 fn Model.is_safe(self, item: Item, placement: Placement) -> Bool {
   top = placement.lane * @screen.lane_height
-  if top + item.height > @screen.height - @screen.height % @screen.lane_height { return false }
+  if top + item.height > @screen.height { return false }
   if @bands.any(band => @meets(band, item, placement)) { return false }
   for id, other in @items {
     theirs = @placements[id] else continue
@@ -69,12 +69,12 @@ fn Model.is_safe(self, item: Item, placement: Placement) -> Bool {
   true
 }
 
-// Whether any row of the band is in one of the item's lanes while both are there.
+// Whether any row of the band is one of the item's while both are there.
 fn Model.meets(self, band: Band, item: Item, placement: Placement) -> Bool {
   if max(band.from, placement.enters) >= min(band.until, placement.leaves) { return false }
-  last_lane = (placement.lane * @screen.lane_height + item.height - 1) / @screen.lane_height
+  top = placement.lane * @screen.lane_height
   for y in band.top..band.top + band.height {
-    if placement.lane <= y / @screen.lane_height <= last_lane { return true }
+    if top <= y < top + item.height { return true }
   }
 
   false

@@ -82,7 +82,7 @@ fn Reference.best_placement(self, item: Item, now: Duration) -> Placement? {
   lane_height = @screen.lane_height
   for lane in 0..@screen.height / lane_height {
     top = lane * lane_height
-    bottom = (top + item.height).round_up(lane_height)
+    bottom = top + item.height
     if bottom > @screen.height { break }
 
     var obstacles = List<Obstacle>()

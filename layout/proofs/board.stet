@@ -27,6 +27,17 @@ pub proof fn never_overlap(board: Board, a: Position, b: Position, time: Duratio
   }
 }
 
+// Counting in whole lanes keeps no two items apart that could have passed above one another.
+pub proof fn lanes_are_exact(screen: Screen, a: Item, of_a: Slot, b: Item, of_b: Slot) {
+  spec a_top = of_a.lane * screen.lane_height
+  spec b_top = of_b.lane * screen.lane_height
+
+  claim is_in_the_way(screen, a, of_a, b, of_b.lane, of_b.enters.micros())
+    == (a_top < b_top + b.height
+      and b_top < a_top + a.height
+      and collide(screen, a, of_a.enters.micros(), b, of_b.enters.micros()))
+}
+
 // A band that overlaps an item touches one of its lanes.
 proof fn touches_a_lane(screen: Screen, band: Band, item: Item, first_lane: Int) {
   spec top = first_lane * screen.lane_height
