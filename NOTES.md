@@ -10,7 +10,7 @@
 1. No two items overlap at any instant while they're on screen.
 2. No item enters a protected band, or sticks out above or below the screen.
 3. No item appears before it arrives, or waits longer than its limit.
-4. An item waits, or is dropped, only if no lane is safe.
+4. An item waits, or is dropped, only if no lane is safe. That's judged by its own height, and not by the whole lanes that it takes up.
 5. An item never waits, or is dropped, for the sake of a less important one.
 6. Seeking to a time gives exactly the positions that playing through would.
 7. Adding live items never changes what has already been shown.
@@ -18,9 +18,9 @@
 9. A frame lists items by first lane from the top, then by when they entered, and then in the order in which they chose.
 
 ## Other rules
-- An item is at the top of its first lane. A strip at the bottom of the screen that's lower than a lane isn't used.
+- An item is at the top of its first lane. A strip at the bottom of the screen that's lower than a lane isn't one, so no item starts there, but a tall item may reach into it.
 - An item is on screen, and a band is up, from its start until just before its end. So one can begin at the microsecond when another ends.
-- An item that's too tall for the lanes is dropped. A stationary one that's wider than the screen is shown, and sticks out on both sides.
+- An item that's taller than the screen is dropped, and so is every item on a screen that's lower than one lane. A stationary one that's wider than the screen is shown, and sticks out on both sides.
 - An item that's added after its limit has passed is dropped.
 - `add` gives a crowded-out item another chance if its limit hasn't passed, so `placement` can change until an item has entered or timed out.
 - Times and limits can be up to 10,000 years, so that their sums fit in a Duration.

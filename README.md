@@ -55,7 +55,7 @@ A frame's list goes from the top lane down, and a tall item is listed under its 
 | `duration` | `8s` | How long it's on screen. It glides the screen's width plus its own in that time, so wider is faster. |
 | `max_delay` | `2s` | How long it may wait before it's dropped. `captions.longest_time` means as long as it takes. |
 
-A `Screen`'s `gap` is the least space between two items in a lane, and is 0 by default. A `Band` is a strip across the screen, and closes every lane that it touches. Without `from` and `until`, it's always there.
+A `Screen`'s `gap` is the least space between two items in a lane, and is 0 by default. A `Band` is a strip across the screen, and keeps out any item that it would cover a part of. Without `from` and `until`, it's always there.
 
 Distances are whole numbers below 2^31, in any unit, and `x` is rounded down. For motion that's smoother than a pixel, measure in 64ths of one. To glide from left to right, draw at `screen.width - x - item.width`. A size or time that's out of its type's range panics where you build the Item, so check a measured one with `Length.of(width)`.
 
@@ -64,7 +64,7 @@ For every screen, list of items and list of bands, and after any number of `add`
 - No two items overlap at any instant, or come closer in a lane than the gap.
 - No item is in a band while the band is up, or above or below the screen.
 - No item enters before it arrives, or waits beyond its limit.
-- An item is delayed or dropped only if, at every microsecond that it waited, every lane was blocked by a band or by an item that goes before it. Items go by higher priority, then earlier arrival, then lower id.
+- An item is delayed or dropped only if, at every microsecond that it waited, every lane was blocked: there it would have stuck out below the screen, been in a band, or come closer than the gap to an item that goes before it. Items go by higher priority, then earlier arrival, then lower id.
 - Of the lanes that aren't blocked in that way when it enters, it has the highest, or the lowest if it's a `:bottom` item.
 - A frame lists each item that's on screen once, in the order given above, at the position that its placement and the time determine. So seeking gives what playing through would.
 - `add` changes no position before `now`, and no placement of an item that has entered. It fails only if the clock went back, and then changes nothing.
@@ -72,7 +72,7 @@ For every screen, list of items and list of bands, and after any number of `add`
 
 Where the proofs stop:
 - After an `add`, the rules on waiting and on the choice of lane cover the time from its `now` on, and any item that has already entered can block another. An earlier wait was needed by the plan as it stood then, though the item that it was for may since have been displaced.
-- "Blocked" is judged in whole lanes, and over an item's whole path, including the part that's beyond the screen's edge. layout/geometry.stet and layout/rules.stet have the definitions.
+- "Blocked" is judged by items' exact positions, before `x` is rounded, and over their whole paths, including the parts that are beyond the screen's edge. layout/geometry.stet and layout/rules.stet have the definitions.
 - They assume that Stet's own library does what it claims, and that memory doesn't run out. A schedule takes memory for each lane, even an empty one, so that can happen on a screen with hundreds of millions of lanes.
 
 ## What's only tested

@@ -1,6 +1,6 @@
 // Records which item is in which lane at what time, and finds room for one more.
 import ./closures { Closures }
-import ./geometry { collide, fits, is_closed, meets_band, rounds_to, touches }
+import ./geometry { collide, covers, fits, is_up_during, meets_band, rounds_to, touches }
 import ./input { Band, Item, Screen, Time }
 import ./motion
 import ./timeline { Span, Timeline }
@@ -20,7 +20,7 @@ pub type Board {
   pub readonly slots: List<Slot?>,  // There's one for each item.
   traffic: List<Timeline>,  // For each lane, when each item is in it. A span's id is the item's.
 }
-  claim @slots.size == @items.size and @traffic.size == @screen.lane_count()
+  claim @slots.size == @items.size and @traffic.size == @screen.lanes_with_strip()
   claim @closures.screen == @screen
 
   // Each item is in time, on the screen and clear of the bands.
@@ -48,7 +48,7 @@ fn span_of(id: Size, item: Item, slot: Slot) -> Span {
 pub fn Board.new(screen: Screen, bands: [Band]) -> Board {
   claim result.screen == screen and result.closures.bands == bands and result.items.is_empty()
 
-  traffic = List.filled(screen.lane_count(), Timeline.new())
+  traffic = List.filled(screen.lanes_with_strip(), Timeline.new())
   Board { screen, closures: Closures.new(screen, bands), items: [], slots: [], traffic }
 }
 
@@ -158,7 +158,7 @@ fn Board.find_slot(self, item: Item, earliest: Duration) -> Slot? {
 
   claim if result is some(slot) { @blocks_better_lanes(item, slot) }
 
-  choices = @screen.lane_count() - @screen.lanes_for(item) + 1
+  choices = @screen.choices_for(item)
   var best: Slot? = none, latest = item.deadline()
   for choice in 0..choices {
     invariant latest.micros()
@@ -187,7 +187,8 @@ fn Board.first_safe_time(
   earliest: Duration,
   latest: Duration,
 ) -> Duration? {
-  require first_lane + @screen.lanes_for(item) <= @screen.lane_count(), latest <= item.deadline()
+  require first_lane + @screen.lanes_for(item) <= @screen.lanes_with_strip()
+  require latest <= item.deadline()
   spec end = if result is some(time) { time.micros() } else { latest.micros() + 1 }
   claim every time in earliest.micros()..end { @is_blocked(item, first_lane, time) }
   claim if result is some(time) {
@@ -206,16 +207,19 @@ fn Board.first_safe_time(
 
       invariant if time == tried {
         every done in first_lane..lane {
-          not is_closed(@screen, @closures.bands, done, time.micros(), item.duration.micros())
+          @closures.is_clear(item, first_lane, done, time.micros())
             and not @meets_traffic(item, done, time.micros())
         }
       }
 
-      time = @closures.wait_until_open(lane, item.duration, time, latest)
+      time = @closures.wait_until_clear(item, first_lane, lane, time, latest)
       time = @wait_for_traffic(item, lane, time, latest)
     }
 
-    if time == tried { return time }
+    if time == tried {
+      proof safe_in_each_lane(self, item, first_lane, time.micros())
+      return time
+    }
   }
 
   none
@@ -230,7 +234,7 @@ fn Board.wait_for_traffic(
   earliest: Duration,
   latest: Duration,
 ) -> Duration {
-  require lane < @screen.lane_count(), latest <= item.deadline()
+  require lane < @screen.lanes_with_strip(), latest <= item.deadline()
   claim result >= earliest
   claim every time in earliest.micros()..result.micros() { @meets_traffic(item, lane, time) }
   claim if result == earliest and earliest <= latest {

@@ -1,6 +1,6 @@
-// When each lane is closed because a protected band touches it.
-import ./geometry { is_closed, touches }
-import ./input { Band, Lifetime, Screen, longest_time }
+// Which protected bands touch each lane, and when they keep an item out of it.
+import ./geometry { covers, is_up_during, meets_band, touches }
+import ./input { Band, Item, Screen, longest_time }
 import ./timeline { Span, Timeline }
 
 pub type Closures {
@@ -8,7 +8,7 @@ pub type Closures {
   pub readonly bands: List<Band>,
   lanes: List<Timeline>,  // A span's id is its band's position in the list of bands.
 }
-  claim @lanes.size == @screen.lane_count()
+  claim @lanes.size == @screen.lanes_with_strip()
   claim every lane, timeline in @lanes { lists_closures(timeline, @screen, @bands, lane) }
 
 spec fn lists_closures(timeline: Timeline, screen: Screen, bands: [Band], lane: Int) -> Bool {
@@ -31,13 +31,13 @@ pub fn Closures.new(screen: Screen, bands: [Band]) -> Closures {
   claim result.screen == screen and result.bands == bands
 
   var lanes = List<Timeline>()
-  for lane in 0..screen.lane_count() { lanes.push(closures_of(screen, bands, lane)) }
+  for lane in 0..screen.lanes_with_strip() { lanes.push(closures_of(screen, bands, lane)) }
 
   Closures { screen, bands, lanes }
 }
 
 fn closures_of(screen: Screen, bands: [Band], lane: Size) -> Timeline {
-  require lane < screen.lane_count()
+  require lane < screen.lanes_with_strip()
   claim lists_closures(result, screen, bands, lane)
 
   var timeline = Timeline.new()
@@ -49,39 +49,61 @@ fn closures_of(screen: Screen, bands: [Band], lane: Size) -> Timeline {
 }
 
 fn closes(screen: Screen, band: Band, lane: Size) -> Bool {
-  require lane < screen.lane_count()
+  require lane < screen.lanes_with_strip()
   claim result == (band.from < band.until and touches(screen, band, lane))
 
   top = lane * screen.lane_height
   band.from < band.until and band.top < top + screen.lane_height and top < band.top + band.height
 }
 
-// Returns `earliest` if the lane stays open for `duration` from then. Otherwise it returns a later
-// time, before which it doesn't. It gives up once that time is past `latest`.
-pub fn Closures.wait_until_open(
+// Looks at the bands that touch `lane`, which is one of those that an item would take up from
+// `first_lane` down. Returns `earliest` if the item can enter then and be in none of them.
+// Otherwise it returns a later time, before which the item can't. It gives up once that time is
+// past `latest`.
+pub fn Closures.wait_until_clear(
   self,
+  item: Item,
+  first_lane: Size,
   lane: Size,
-  duration: Lifetime,
   earliest: Duration,
   latest: Duration,
 ) -> Duration {
-  require lane < @screen.lane_count(), latest <= 2 * longest_time
+  require first_lane <= lane < @screen.lanes_with_strip(), latest <= 2 * longest_time
   claim result >= earliest
   claim if result == earliest and earliest <= latest {
-    not is_closed(@screen, @bands, lane, earliest.micros(), duration.micros())
+    @is_clear(item, first_lane, lane, earliest.micros())
   }
 
   claim every time in earliest.micros()..result.micros() {
-    is_closed(@screen, @bands, lane, time, duration.micros())
+    meets_band(@screen, @bands, item, first_lane, time)
   }
 
+  bottom = first_lane * @screen.lane_height + item.height
   closures = @lanes[lane]
   var time = earliest
   for at in closures.first_unfinished(earliest)..closures.spans.size {
+    invariant time >= earliest
+    invariant if time == earliest {
+      every i in 0..at {
+        closures.spans[i].until <= time or @bands[closures.spans[i].id].top >= bottom
+      }
+    }
+
     span = closures.spans[at]
-    if time > latest or span.from >= time + duration { break }
-    time = max(time, span.until)
+    if time > latest or span.from >= time + item.duration { break }
+
+    // An item may not fill its last lane, and then it can pass above a band that's in it.
+    if @bands[span.id].top < bottom { time = max(time, span.until) }
   }
 
   time
+}
+
+// Whether an item that entered `first_lane` at a time would be in no band that touches `lane`.
+pub spec fn Closures.is_clear(self, item: Item, first_lane: Int, lane: Int, enters: Int) -> Bool {
+  every band in @bands {
+    if touches(@screen, band, lane) and covers(@screen, band, item, first_lane) {
+      not is_up_during(band, item, enters)
+    }
+  }
 }

@@ -74,11 +74,3 @@ pub spec fn meets_band(screen: Screen, bands: [Band], item: Item, lane: Int, ent
 pub spec fn touches(screen: Screen, band: Band, lane: Int) -> Bool {
   band.top < (lane + 1) * screen.lane_height and lane * screen.lane_height < band.top + band.height
 }
-
-// Whether a band touches the lane at any moment of the `duration` that begins at `from`.
-pub spec fn is_closed(screen: Screen, bands: [Band], lane: Int, from: Int, duration: Int) -> Bool {
-  any band in bands {
-    touches(screen, band, lane)
-      and max(from, band.from.micros()) < min(from + duration, band.until.micros())
-  }
-}

@@ -1,4 +1,5 @@
 // What a caller describes: the screen, the bands to keep clear, and the items to show.
+import ./geometry { fits }
 
 // Distances are whole numbers of any one unit, such as pixels. They have to fit in 32 bits.
 pub type Distance = Int where 0 <= it < 1 << 31
@@ -47,11 +48,18 @@ pub data Item {
 // The last moment at which an item may enter.
 pub fn Item.deadline(self) -> Duration { @arrival + @max_delay }
 
-// Lanes are numbered from 0 at the top. A strip at the bottom that's too low for one isn't used.
+// Lanes are numbered from 0 at the top. A strip at the bottom that's too low for one isn't a lane.
 pub fn Screen.lane_count(self) -> Size {
   claim result * @lane_height <= @height < (result + 1) * @lane_height
 
   @height / @lane_height
+}
+
+// A tall item can reach into that strip, so whatever is kept for each lane is kept for it too.
+internal fn Screen.lanes_with_strip(self) -> Size {
+  claim (result - 1) * @lane_height < @height <= result * @lane_height
+
+  @height.ceil_div(@lane_height)
 }
 
 // How many neighboring lanes an item takes up.
@@ -59,4 +67,13 @@ pub fn Screen.lanes_for(self, item: Item) -> Length {
   claim (result - 1) * @lane_height < item.height <= result * @lane_height
 
   item.height.ceil_div(@lane_height)
+}
+
+// How many lanes, from the top, an item can have as its first without sticking out of the screen.
+internal fn Screen.choices_for(self, item: Item) -> Size {
+  claim every lane: Int { fits(self, item, lane) == (0 <= lane < result) }
+  claim result == 0 or result - 1 + @lanes_for(item) <= @lanes_with_strip()
+
+  if item.height > @height { return 0 }
+  min((@height - item.height) / @lane_height + 1, @lane_count())
 }

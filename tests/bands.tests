@@ -1,9 +1,9 @@
-import captions { Band, Item, longest_time, plan }
+import captions { Band, Item, Screen, longest_time, plan }
 import ./helpers { comment, outcomes, screen_with }
 
 const crowd = [comment(0s), comment(0s), comment(0s)]
 
-test "a band closes the lanes that it touches, and not those beside it" {
+test "a band keeps out the items that it would touch, and not those beside it" {
   expect outcomes(plan(screen_with(3), crowd, [Band { top: 20, height: 20 }]))
     == ["0 at 0s", "2 at 0s", "dropped"]
 
@@ -22,6 +22,13 @@ test "a band that's in an item's lane, but below the item, doesn't keep it out" 
 test "a tall item doesn't reach into a band" {
   tall = Item { ..comment(0s), height: 40 }
   expect outcomes(plan(screen_with(4), [tall], [Band { top: 30, height: 1 }])) == ["2 at 0s"]
+}
+
+test "a tall item doesn't reach into a band that's in the strip below the last lane" {
+  screen = Screen { width: 1000, height: 50, lane_height: 20 }
+  tall = Item { ..comment(0s), height: 30, motion: :bottom }
+  expect outcomes(plan(screen, [tall], [Band { top: 49, height: 1 }])) == ["0 at 0s"]
+  expect outcomes(plan(screen, [tall], [Band { top: 50, height: 1 }])) == ["1 at 0s"]
 }
 
 test "an item leaves before a subtitle appears, or waits until it has gone" {

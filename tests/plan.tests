@@ -57,8 +57,8 @@ test "a tall item needs all of its lanes at once" {
   expect outcomes(plan(screen_with(2), [comment(0s), tall])) == ["0 at 0s", "0 at 2s"]
 }
 
-test "an item that's taller than all the lanes is dropped" {
-  screen = Screen { width: 1000, height: each(19, 59), lane_height: 20 }
+test "an item that's taller than the screen is dropped" {
+  screen = Screen { width: 1000, height: each(19, 40), lane_height: 20 }
   expect outcomes(plan(screen, [Item { ..comment(0s), height: 41 }])) == ["dropped"]
 }
 
@@ -68,6 +68,12 @@ test "a tall item may reach into the strip below the last lane" {
   expect outcomes(plan(screen, [Item { ..comment(0s), height: 51 }])) == ["dropped"]
   expect outcomes(plan(screen, [comment(0s), Item { ..comment(0s), height: 30 }]))
     == ["0 at 0s", "1 at 0s"]
+}
+
+test "the strip below the last lane isn't a lane, even for an item that would fit in it" {
+  low = Item { ..comment(0s), height: 10, motion: each(:glide, :bottom) }
+  expect outcomes(plan(Screen { width: 1000, height: 39, lane_height: 20 }, [low, low]))
+    == ["0 at 0s", "dropped"]
 }
 
 test "stationary items stack from the top and from the bottom" {

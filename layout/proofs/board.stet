@@ -38,30 +38,42 @@ pub proof fn lanes_are_exact(screen: Screen, a: Item, of_a: Slot, b: Item, of_b:
       and collide(screen, a, of_a.enters.micros(), b, of_b.enters.micros()))
 }
 
-// A band that overlaps an item touches one of its lanes.
+// A band that covers any of an item touches one of its lanes.
 proof fn touches_a_lane(screen: Screen, band: Band, item: Item, first_lane: Int) {
-  spec top = first_lane * screen.lane_height
-
-  require band.top < top + item.height, top < band.top + band.height
-
+  require covers(screen, band, item, first_lane)
   claim any lane in first_lane..first_lane + screen.lanes_for(item) { touches(screen, band, lane) }
 
   lane = max(first_lane, band.top / screen.lane_height)
   prove touches(screen, band, lane)
 }
 
+// Whatever blocks an item is found in one of its lanes.
+proof fn safe_in_each_lane(board: Board, item: Item, first_lane: Int, enters: Int) {
+  require every lane in first_lane..first_lane + board.screen.lanes_for(item) {
+    board.closures.is_clear(item, first_lane, lane, enters)
+      and not board.meets_traffic(item, lane, enters)
+  }
+
+  claim not board.is_blocked(item, first_lane, enters)
+
+  prove every band in board.closures.bands {
+    if covers(board.screen, band, item, first_lane) { not is_up_during(band, item, enters) }
+  } by {
+    touches_a_lane(board.screen, band, item, first_lane)
+  }
+
+  prove every id, place in board.slots {
+    if place is some(slot) {
+      not is_in_the_way(board.screen, board.items[id], slot, item, first_lane, enters)
+    }
+  } by {
+    if place is some(slot) and slot.lane < first_lane + board.screen.lanes_for(item) {
+      prove not board.meets_traffic(item, max(first_lane, slot.lane), enters)
+    }
+  }
+}
+
 pub proof fn stays_in_bounds(board: Board, position: Position, time: Duration) {
   require board.is_true_to_slot(position, time)
   claim board.is_in_bounds(position, time)
-
-  if board.slots[position.id] is some(slot) {
-    item = board.items[position.id]
-    prove every band in board.closures.bands {
-      if band.top < position.y + item.height and position.y < band.top + band.height {
-        time < band.from or time >= band.until
-      }
-    } by {
-      touches_a_lane(board.screen, band, item, slot.lane)
-    }
-  }
 }
