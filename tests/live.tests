@@ -28,6 +28,19 @@ test "an item that's added late enters now, if its limit allows" {
   expect outcomes(schedule) == ["0 at 1s", "dropped"]
 }
 
+test "a player can call add on every frame, even with hours planned ahead" {
+  var schedule = plan(screen_with(2), List.filled_by(7200, second => comment(second * 1s)))
+  before = outcomes(schedule)
+  for frame in 0..60 * 3600 { schedule.add([], now: frame * 1s / 60) }
+  expect outcomes(schedule) == before
+
+  // Those calls still moved the clock, and what hasn't entered can still be displaced.
+  expect schedule.add([], now: 59m) fails ClockWentBack { .. }
+  schedule.add([comment(1h, priority: 1)], now: 1h)
+  expect outcomes(schedule)[..3600] == before[..3600]
+  expect outcomes(schedule)[3600] == "dropped"
+}
+
 test "the clock can stand still but not go back" {
   var schedule = plan(screen_with(2), [])
   schedule.add([comment(5s)], now: 5s)
