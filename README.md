@@ -68,6 +68,7 @@ For every screen, list of items and list of bands, and after any number of `add`
 - Of the lanes that aren't blocked in that way when it enters, it has the highest, or the lowest if it's a `:bottom` item.
 - A frame lists each item that's on screen once, in the order given above, at the position that its placement and the time determine. So seeking gives what playing through would.
 - `add` changes no position before `now`, and no placement of an item that has entered. It fails only if the clock went back, and then changes nothing.
+- An `add` with no items takes a fixed number of steps, however much is planned.
 - Each call in the table of calls finishes, with no panic and no overflow, provided that an id is below `size()`.
 
 Where the proofs stop:
@@ -94,4 +95,4 @@ bench/main.stet measured these on one core, with 27 lanes.
 | Add 100 live items a second, a frame at a time | 0.6 ms a frame |
 | Plan 30,000 items that arrive in one second and wait without limit | 16 s |
 
-The last grows with the square of the queue's length, so give items a real `max_delay` if they can arrive faster than they're shown. Each `add` costs as much as planning all that hasn't entered yet, so feed a live schedule as it plays, and don't load hours ahead. A schedule keeps every item, so that you can seek back.
+The last grows with the square of the queue's length, so give items a real `max_delay` if they can arrive faster than they're shown. An `add` with no items costs next to nothing, so you can call it on every frame. Any other costs as much as planning all that hasn't entered yet, so feed a live schedule as it plays, and don't load hours ahead. A schedule keeps every item, so that you can seek back.

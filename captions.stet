@@ -91,7 +91,9 @@ pub fn Schedule.add(edit self, items: [Item], now: Time) fails ClockWentBack {
 
   // Going back could change what has already been shown.
   if now < @now { fail ClockWentBack { from: @now, to: now } }
-  @replan(items, now)
+
+  // With nothing new, planning again would only give every item the slot that it has.
+  if items.is_empty() { @now = now } else { @replan(items, now) }
 }
 
 fn Schedule.replan(edit self, newcomers: [Item], now: Time) {
