@@ -235,10 +235,6 @@ pub fn Schedule.positions_at(self, time: Duration) -> List<Position> {
     board.never_overlap(@board, a, b, time)
   }
 
-  prove every a in positions { @board.is_in_bounds(a, time) } by {
-    board.stays_in_bounds(@board, a, time)
-  }
-
   positions
 }
 

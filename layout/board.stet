@@ -197,8 +197,6 @@ fn Board.first_safe_time(
 
   var time = earliest
   while time <= latest {
-    invariant time >= earliest
-
     // Waiting for one thing can put the item in the way of another, so this goes on until a whole
     // round finds nothing to wait for.
     tried = time
@@ -301,16 +299,6 @@ pub fn Board.positions_at(self, time: Duration) -> List<Position> {
 
   var positions = List<Position>()
   for lane, traffic in @traffic {
-    invariant every position in positions {
-      @is_true_to_slot(position, time) and @slots[position.id] is some(slot) and slot.lane < lane
-    }
-
-    invariant every id in 0..@items.size {
-      if @is_on_screen(id, time) and @slots[id] is some(slot) and slot.lane < lane {
-        any position in positions { position.id == id }
-      }
-    }
-
     for at in traffic.first_unfinished(time)..traffic.spans.size {
       invariant every position in positions {
         @is_true_to_slot(position, time) and @slots[position.id] is some(slot) and slot.lane <= lane

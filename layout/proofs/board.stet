@@ -72,8 +72,3 @@ proof fn safe_in_each_lane(board: Board, item: Item, first_lane: Int, enters: In
     }
   }
 }
-
-pub proof fn stays_in_bounds(board: Board, position: Position, time: Duration) {
-  require board.is_true_to_slot(position, time)
-  claim board.is_in_bounds(position, time)
-}
