@@ -57,7 +57,7 @@ A frame's list goes from the top lane down, and a tall item is listed under its 
 
 A `Screen`'s `gap` is the least space between two items in a lane, and is 0 by default. A `Band` is a strip across the screen, and keeps out any item that it would cover a part of. Without `from` and `until`, it's always there.
 
-Distances are whole numbers below 2^31, in any unit, and `x` is rounded down. For motion that's smoother than a pixel, measure in 64ths of one. To glide from left to right, draw at `screen.width - x - item.width`. A size or time that's out of its type's range panics where you build the Item, so check a measured one with `Length.of(width)`.
+Distances are whole numbers below 2^31, in any unit, and `x` is rounded down. For motion that's smoother than a pixel, measure in 64ths of one. To glide from left to right, draw every item at `screen.width - x - item.width`, even a stationary one. Items that are mirrored and items that aren't can run into each other. A size or time that's out of its type's range panics where you build the Item, so check a measured one with `Length.of(width)`.
 
 ## What's proved
 For every screen, list of items and list of bands, and after any number of `add` calls:
@@ -74,7 +74,7 @@ For every screen, list of items and list of bands, and after any number of `add`
 Where the proofs stop:
 - After an `add`, the rules on waiting and on the choice of lane cover the time from its `now` on, and any item that has already entered can block another. An earlier wait was needed by the plan as it stood then, though the item that it was for may since have been displaced.
 - "Blocked" is judged by items' exact positions, before `x` is rounded, and over their whole paths, including the parts that are beyond the screen's edge. layout/geometry.stet and layout/rules.stet have the definitions.
-- They assume that Stet's own library does what it claims, and that memory doesn't run out. A schedule takes memory for each lane, even an empty one, so that can happen on a screen with hundreds of millions of lanes.
+- They assume that Stet's own library does what it claims, and that memory doesn't run out. That can happen on a screen with a huge number of lanes (see Speed).
 
 ## What's only tested
 - The defaults, and the ranges of sizes and times.
@@ -96,3 +96,9 @@ bench/main.stet measured these on one core, with 27 lanes.
 | Plan 30,000 items that arrive in one second and wait without limit | 16 s |
 
 The last grows with the square of the queue's length, so give items a real `max_delay` if they can arrive faster than they're shown. An `add` with no items costs next to nothing, so you can call it on every frame. Any other costs as much as planning all that hasn't entered yet, so feed a live schedule as it plays, and don't load hours ahead. A schedule keeps every item, so that you can seek back.
+
+These were measured by hand, and also grow faster than you might expect:
+- **A live queue.** Each `add` plans the whole queue again. Adding 1,000 headlines that wait without limit, one at a time and much faster than one lane can show them, takes 5 s in all, and 2,000 take 40 s.
+- **Lanes.** Each takes about 100 bytes, and every frame looks at all of them. So don't give a huge height to mean "no limit": 2^31 - 1 with lanes of 40 takes 5 GB, and a second a frame. Lanes that are much lower than the items are slow too. With 1,080 lanes of one pixel, 10,000 items take 6 to 9 s.
+- **A very long schedule.** Putting an item or a band into a lane moves all the later ones along. One lane with 100,000 headlines of mixed priority takes 3 s, and with 400,000 it takes 40 s. 100,000 bands take 14 s if they're listed latest first.
+- **A band that stays up and begins inside a lane.** An item that passes above it looks through all the earlier bands in that lane. With 20,000 subtitles there, 1,000,000 `:bottom` items take 18 s.
