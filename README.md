@@ -68,7 +68,6 @@ For every screen, list of items and list of bands, and after any number of `add`
 - Of the lanes that aren't blocked in that way when it enters, it has the highest, or the lowest if it's a `:bottom` item.
 - A frame lists each item that's on screen once, in the order given above, at the position that its placement and the time determine. So seeking gives what playing through would.
 - `add` changes no position before `now`, and no placement of an item that has entered. It fails only if the clock went back, and then changes nothing.
-- An `add` with no items takes a fixed number of steps, however much is planned.
 - Each call in the table of calls finishes, with no panic and no overflow, provided that an id is below `size()`.
 
 Where the proofs stop:
@@ -78,6 +77,7 @@ Where the proofs stop:
 
 ## What's only tested
 - The defaults, and the ranges of sizes and times.
+- That an `add` with no items stays cheap, however many lanes and items there are.
 - The example above. test/readme.sh runs it from this file, in a project of its own, and compares what it prints.
 - That the proofs' definitions say what this page does. In tiny worlds, the package is compared with a model that tries every lane at every microsecond, and with a player that moves items step by step. At real sizes, it's compared with a plain scheduler that finds each wait by bisection. test/large.stet does that for a plan of 200,000 items, and for about 50,000 that are added live.
 

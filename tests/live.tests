@@ -41,6 +41,20 @@ test "a player can call add on every frame, even with hours planned ahead" {
   expect outcomes(schedule)[3600] == "dropped"
 }
 
+// One pass over the lanes or the items in each call would take this far past a test's limit.
+test "an add with no items stays cheap, however much the schedule holds" {
+  many = 100_000
+  var schedule = match each("lanes", "items to come", "items that are crowded out") {
+    "lanes" => plan(screen_with(many), [comment(1h)])
+    "items to come" => plan(screen_with(1), List.filled_by(many, at => comment(1h + at * 2s)))
+    else => plan(screen_with(1), List.filled(many, comment(1h)))
+  }
+
+  before = outcomes(schedule)
+  for step in 0..3_000_000 { schedule.add([], now: step * 1ms) }
+  expect outcomes(schedule) == before
+}
+
 test "the clock can stand still but not go back" {
   var schedule = plan(screen_with(2), [])
   schedule.add([comment(5s)], now: 5s)
