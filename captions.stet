@@ -37,6 +37,7 @@ pub type Schedule {
 }
   claim every id in @undecided { id < @board.items.size }
   claim are_distinct(@undecided)
+  claim @board.has_cut_only_before(@now)
   claim every id in 0..@board.items.size { @undecided.has(id) or @board.is_settled(id, @now) }
 
   // An item is delayed or dropped only if no lane is safe, and never for the sake of a lesser one,
@@ -184,19 +185,22 @@ pub fn Schedule.placement(self, id: Size) -> Placement? {
   spec item = @board.items[id]
   claim (result is none) == (@board.slots[id] is none)
   claim if result is some(placement) {
-    @board.slots[id] == board.Slot { lane: placement.lane, enters: placement.enters }
-      and placement.leaves.micros() == placement.enters.micros() + item.duration.micros()
+    @board.slots[id]
+      == board.Slot { lane: placement.lane, enters: placement.enters, leaves: placement.leaves }
+  }
+
+  // It stays for its whole duration, unless it was cut after it had entered.
+  claim if result is some(placement) {
+    spec stay = placement.leaves.micros() - placement.enters.micros()
+    stay == item.duration.micros()
+      or (placement.enters < @now and 0 < stay < item.duration.micros())
   }
 
   // It doesn't appear before it arrives, or wait beyond its limit.
   claim if result is some(placement) { 0s <= placement.enters - item.arrival <= item.max_delay }
 
   slot = try @board.slots[id]
-  Placement {
-    lane: slot.lane,
-    enters: slot.enters,
-    leaves: slot.enters + @board.items[id].duration,
-  }
+  Placement { lane: slot.lane, enters: slot.enters, leaves: slot.leaves }
 }
 
 // Returns everything that's on screen at a time, from the top lane down, and within a lane in order

@@ -1,14 +1,17 @@
 // Records which item is in which lane at what time, and finds room for one more.
 import ./closures { Closures }
-import ./geometry { collide, covers, fits, is_up_during, meets_band, rounds_to, touches }
+import ./geometry {
+  Visit, collide, covers, fits, is_up_during, meets_band, rounds_to, touches, uncut,
+}
 import ./input { Band, Item, Screen, Time }
 import ./motion
 import ./timeline { Span, Timeline }
 
 part rules, proofs/board
 
-// An item's place. A tall item also takes up the lanes below `lane`.
-pub data Slot { lane: Size, enters: Duration }
+// An item's place. A tall item also takes up the lanes below `lane`. It leaves when its duration
+// is over, unless it has been cut short.
+pub data Slot { lane: Size, enters: Duration, leaves: Duration }
 
 // The top left corner of an item that's on screen.
 pub data Position { id: Size, x: Int, y: Int }
@@ -32,7 +35,7 @@ pub type Board {
   claim every a in 0..@slots.size {
     every b in 0..@slots.size {
       if a != b and @slots[a] is some(of_a) and @slots[b] is some(of_b) {
-        not is_in_the_way(@screen, @items[a], of_a, @items[b], of_b.lane, of_b.enters.micros())
+        not is_in_the_way(@screen, @items[a], of_a, visit(@items[b], of_b), of_b.lane)
       }
     }
   }
@@ -41,9 +44,7 @@ pub type Board {
   claim every lane, traffic in @traffic { lists_traffic(traffic, @screen, @items, @slots, lane) }
   claim every traffic in @traffic { has_ties_in_turn(traffic, @items) }
 
-fn span_of(id: Size, item: Item, slot: Slot) -> Span {
-  Span { from: slot.enters, until: slot.enters + item.duration, id }
-}
+fn span_of(id: Size, slot: Slot) -> Span { Span { from: slot.enters, until: slot.leaves, id } }
 
 pub fn Board.new(screen: Screen, bands: [Band]) -> Board {
   claim result.screen == screen and result.closures.bands == bands and result.items.is_empty()
@@ -67,14 +68,14 @@ pub fn Board.add(edit self, item: Item) -> Size {
 // that item's turn.
 pub fn Board.place(edit self, id: Size, now: Time) {
   require id < @items.size
-  proved require @slots[id] is none
+  proved require @slots[id] is none and @has_cut_only_before(now)
   proved require every other in 0..@items.size {
     @slots[other] is none or @yields_to(id, other, now)
   }
 
   claim @screen == old @screen and @closures.bands == old @closures.bands and @items == old @items
   claim every other in 0..@slots.size { other == id or @slots[other] == (old @slots)[other] }
-  claim if @slots[id] is some(slot) { slot.enters >= now }
+  claim if @slots[id] is some(slot) { slot.enters >= now and not is_cut(@items[id], slot) }
   claim @waits_only_as_needed(id, now) and @has_best_lane(id, now)
 
   claim every other in 0..@items.size {
@@ -102,7 +103,7 @@ pub fn Board.place(edit self, id: Size, now: Time) {
       )
     }
 
-    @traffic[lane].add(span_of(id, item, slot))
+    @traffic[lane].add(span_of(id, slot))
   }
 }
 
@@ -143,6 +144,7 @@ pub fn Board.withdraw(edit self, now: Time) {
 }
 
 fn Board.find_slot(self, item: Item, earliest: Duration) -> Slot? {
+  proved require @has_cut_only_before(earliest)
   spec end = if result is some(slot) { slot.enters.micros() } else { item.deadline().micros() + 1 }
   claim every lane in 0..@screen.lane_count() {
     if fits(@screen, item, lane) {
@@ -152,6 +154,7 @@ fn Board.find_slot(self, item: Item, earliest: Duration) -> Slot? {
 
   claim if result is some(slot) {
     earliest <= slot.enters <= item.deadline()
+      and not is_cut(item, slot)
       and fits(@screen, item, slot.lane)
       and not @is_blocked(item, slot.lane, slot.enters.micros())
   }
@@ -171,7 +174,7 @@ fn Board.find_slot(self, item: Item, earliest: Duration) -> Slot? {
 
     lane = if item.motion == :bottom { choices - 1 - choice } else { choice }
     enters = @first_safe_time(item, lane, earliest, latest) else continue
-    best = Slot { lane, enters }
+    best = Slot { lane, enters, leaves: enters + item.duration }
     if enters == earliest { break }
     latest = enters - 1us  // Another lane is only better if it's safe sooner.
   }
@@ -189,6 +192,7 @@ fn Board.first_safe_time(
 ) -> Duration? {
   require first_lane + @screen.lanes_for(item) <= @screen.lanes_with_strip()
   require latest <= item.deadline()
+  proved require @has_cut_only_before(earliest)
   spec end = if result is some(time) { time.micros() } else { latest.micros() + 1 }
   claim every time in earliest.micros()..end { @is_blocked(item, first_lane, time) }
   claim if result is some(time) {
@@ -233,6 +237,7 @@ fn Board.wait_for_traffic(
   latest: Duration,
 ) -> Duration {
   require lane < @screen.lanes_with_strip(), latest <= item.deadline()
+  proved require @has_cut_only_before(earliest)
   claim result >= earliest
   claim every time in earliest.micros()..result.micros() { @meets_traffic(item, lane, time) }
   claim if result == earliest and earliest <= latest {
@@ -245,22 +250,17 @@ fn Board.wait_for_traffic(
     invariant time >= earliest
     invariant if time == earliest {
       every i in 0..at {
-        not collide(
-          @screen,
-          @items[traffic.spans[i].id],
-          traffic.spans[i].from.micros(),
-          item,
-          time.micros(),
-        )
+        not collide(@screen, @visit_of(traffic.spans[i]), uncut(item, time.micros()))
       }
     }
 
     span = traffic.spans[at]
     if time > latest or span.from >= time + item.duration { break }
     other = @items[span.id]
-    if motion.clashes(@screen, other, span.from, item, time) {
-      proof motion.collides_until_headway(@screen, other, span.from.micros(), item, time.micros())
-      time = span.from + motion.headway(@screen, other, item)
+    stay = span.until - span.from
+    if motion.clashes(@screen, other, span.from, stay, item, time) {
+      proof motion.collides_until_headway(@screen, @visit_of(span), stay, item, time.micros())
+      time = span.from + motion.headway(@screen, other, stay, item)
     }
   }
 
@@ -274,9 +274,8 @@ pub fn Board.position(self, id: Size, time: Duration) -> Position? {
   claim if result is some(position) { position.id == id and @is_true_to_slot(position, time) }
 
   slot = try @slots[id]
-  item = @items[id]
-  if time < slot.enters or time >= slot.enters + item.duration { return none }
-  x = motion.left_edge(@screen, item, time - slot.enters)
+  if time < slot.enters or time >= slot.leaves { return none }
+  x = motion.left_edge(@screen, @items[id], time - slot.enters)
   Position { id, x, y: slot.lane * @screen.lane_height }
 }
 

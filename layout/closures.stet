@@ -1,5 +1,5 @@
 // Which protected bands touch each lane, and when they keep an item out of it.
-import ./geometry { covers, is_up_during, meets_band, touches }
+import ./geometry { covers, is_up_during, meets_band, touches, uncut }
 import ./input { Band, Item, Screen, longest_time }
 import ./timeline { Span, Timeline }
 
@@ -75,7 +75,7 @@ pub fn Closures.wait_until_clear(
   }
 
   claim every time in earliest.micros()..result.micros() {
-    meets_band(@screen, @bands, item, first_lane, time)
+    meets_band(@screen, @bands, uncut(item, time), first_lane)
   }
 
   bottom = first_lane * @screen.lane_height + item.height
@@ -103,7 +103,7 @@ pub fn Closures.wait_until_clear(
 pub spec fn Closures.is_clear(self, item: Item, first_lane: Int, lane: Int, enters: Int) -> Bool {
   every band in @bands {
     if touches(@screen, band, lane) and covers(@screen, band, item, first_lane) {
-      not is_up_during(band, item, enters)
+      not is_up_during(band, uncut(item, enters))
     }
   }
 }

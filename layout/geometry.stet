@@ -2,6 +2,13 @@
 // and know nothing of how the package works that out. Times here are in microseconds.
 import ./input { Band, Item, Screen }
 
+// One item's time on screen. It stays for its whole duration, unless it's cut short.
+pub spec data Visit { item: Item, enters: Int, leaves: Int }
+
+pub spec fn uncut(item: Item, enters: Int) -> Visit {
+  Visit { item, enters, leaves: enters + item.duration.micros() }
+}
+
 // An item's exact left edge multiplied by its duration, which makes it a whole number.
 pub spec fn scaled_left(screen: Screen, item: Item, elapsed: Int) -> Int {
   if item.motion == :glide {
@@ -28,24 +35,19 @@ pub spec fn is_ahead(screen: Screen, a: Item, a_elapsed: Int, b: Item, b_elapsed
 
 // Whether that's so for all the time that they share, up to and including the moment when one
 // leaves.
-pub spec fn stays_ahead(screen: Screen, a: Item, a_enters: Int, b: Item, b_enters: Int) -> Bool {
-  last = min(a_enters + a.duration.micros(), b_enters + b.duration.micros())
-  every time in max(a_enters, b_enters)..=last {
-    is_ahead(screen, a, time - a_enters, b, time - b_enters)
+pub spec fn stays_ahead(screen: Screen, a: Visit, b: Visit) -> Bool {
+  every time in max(a.enters, b.enters)..=min(a.leaves, b.leaves) {
+    is_ahead(screen, a.item, time - a.enters, b.item, time - b.enters)
   }
 }
 
-pub spec fn share_time(a: Item, a_enters: Int, b: Item, b_enters: Int) -> Bool {
-  a_enters < b_enters + b.duration.micros() and b_enters < a_enters + a.duration.micros()
-}
+pub spec fn share_time(a: Visit, b: Visit) -> Bool { a.enters < b.leaves and b.enters < a.leaves }
 
 // Whether two items in one lane would come closer than the gap, or pass through each other.
-pub spec fn collide(screen: Screen, a: Item, a_enters: Int, b: Item, b_enters: Int) -> Bool {
+pub spec fn collide(screen: Screen, a: Visit, b: Visit) -> Bool {
   opaque
 
-  share_time(a, a_enters, b, b_enters)
-    and not stays_ahead(screen, a, a_enters, b, b_enters)
-    and not stays_ahead(screen, b, b_enters, a, a_enters)
+  share_time(a, b) and not stays_ahead(screen, a, b) and not stays_ahead(screen, b, a)
 }
 
 // Whether there's such a lane, and an item at the top of it doesn't stick out below the screen.
@@ -60,14 +62,14 @@ pub spec fn covers(screen: Screen, band: Band, item: Item, lane: Int) -> Bool {
 }
 
 // Whether a band is up at any moment that an item is on screen.
-pub spec fn is_up_during(band: Band, item: Item, enters: Int) -> Bool {
-  max(enters, band.from.micros()) < min(enters + item.duration.micros(), band.until.micros())
+pub spec fn is_up_during(band: Band, visit: Visit) -> Bool {
+  max(visit.enters, band.from.micros()) < min(visit.leaves, band.until.micros())
 }
 
-// Whether an item that entered a lane at a time would ever be in a band.
-pub spec fn meets_band(screen: Screen, bands: [Band], item: Item, lane: Int, enters: Int) -> Bool {
+// Whether an item in this lane would ever be in a band.
+pub spec fn meets_band(screen: Screen, bands: [Band], visit: Visit, lane: Int) -> Bool {
   any band in bands {
-    covers(screen, band, item, lane) and is_up_during(band, item, enters)
+    covers(screen, band, visit.item, lane) and is_up_during(band, visit)
   }
 }
 

@@ -1,7 +1,9 @@
 // Where an item is along its lane, and how closely one item can follow another.
 //
 // Everything is worked out in whole numbers, so no rounding error can let two items touch.
-import ./geometry { collide, is_ahead, rounds_to, scaled_left, share_time, stays_ahead }
+import ./geometry {
+  Visit, collide, is_ahead, rounds_to, scaled_left, share_time, stays_ahead, uncut,
+}
 import ./input { Item, Screen }
 
 part proofs/motion
@@ -20,36 +22,62 @@ pub fn left_edge(screen: Screen, item: Item, elapsed: Duration) -> Int {
 
 // Returns the least time by which `follower` has to enter a lane after `leader`, if it's to stay
 // behind it. That's negative if the leader is stationary and can come and go before the follower
-// gets there.
-pub fn headway(screen: Screen, leader: Item, follower: Item) -> Duration {
-  claim -follower.duration <= result <= leader.duration
+// gets there. The leader is on screen for `stay`, which is its duration unless it's cut short.
+pub fn headway(screen: Screen, leader: Item, stay: Duration, follower: Item) -> Duration {
+  require 0s < stay <= leader.duration
+  claim -follower.duration <= result <= stay
 
   match (leader.motion == :glide, follower.motion == :glide) {
     // Both speeds are steady, so the two are closest when the follower enters or the leader leaves.
     (true, true) => max(
-      time_to_clear(screen, leader, screen.width),
-      leader.duration - time_to_approach(screen, follower, 0),
+      min(stay, time_to_clear(screen, leader, screen.width)),
+      stay - time_to_catch(screen, leader, stay, follower),
     )
-    (true, false) => time_to_clear(screen, leader, centered_left(screen, follower))
-    (false, true) => {
-      right = centered_left(screen, leader) + leader.width
-      leader.duration - time_to_approach(screen, follower, right)
-    }
-    (false, false) => leader.duration
+    (true, false) => min(stay, time_to_clear(screen, leader, centered_left(screen, follower)))
+    (false, true) => stay - time_to_approach(screen, follower, centered_right(screen, leader))
+    (false, false) => stay
   }
 }
 
 // Whether two items that enter one lane at these times would come closer than the screen's gap.
-pub fn clashes(screen: Screen, a: Item, a_enters: Duration, b: Item, b_enters: Duration) -> Bool {
-  claim result == collide(screen, a, a_enters.micros(), b, b_enters.micros())
+// `a` is on screen for `a_stay`, and can only have been cut short if it entered first.
+pub fn clashes(
+  screen: Screen,
+  a: Item,
+  a_enters: Duration,
+  a_stay: Duration,
+  b: Item,
+  b_enters: Duration,
+) -> Bool {
+  require 0s < a_stay <= a.duration
+  proved require a_stay == a.duration or a_enters < b_enters
+  spec of_a = Visit {
+    item: a,
+    enters: a_enters.micros(),
+    leaves: a_enters.micros() + a_stay.micros(),
+  }
 
-  proof headways_decide_collisions(screen, a, a_enters.micros(), b, b_enters.micros())
+  claim result == collide(screen, of_a, uncut(b, b_enters.micros()))
+
+  proof headways_decide_collisions(screen, of_a, a_stay, b, b_enters.micros())
 
   // Either may lead, whichever of them enters first.
-  b_enters - a_enters < headway(screen, a, b) and a_enters - b_enters < headway(screen, b, a)
+  b_enters - a_enters < headway(screen, a, a_stay, b)
+    and a_enters - b_enters < headway(screen, b, b.duration, a)
+    and not stops_short(screen, a, a_stay, b)
+}
+
+// Whether a gliding item is cut before it gets to where a stationary one stands.
+fn stops_short(screen: Screen, item: Item, stay: Duration, other: Item) -> Bool {
+  stay < item.duration
+    and item.motion == :glide
+    and other.motion != :glide
+    and stay <= time_to_approach(screen, item, centered_right(screen, other))
 }
 
 fn centered_left(screen: Screen, item: Item) -> Int { (screen.width - item.width).floor_div(2) }
+
+fn centered_right(screen: Screen, item: Item) -> Int { centered_left(screen, item) + item.width }
 
 // How far a gliding item moves while it's on screen.
 fn journey(screen: Screen, item: Item) -> Int { screen.width + item.width }
@@ -69,4 +97,20 @@ fn time_to_approach(screen: Screen, item: Item, x: Int) -> Duration {
 
   distance = max(screen.width - screen.gap - x, 0)
   (item.duration.micros().mul_div(distance, journey(screen, item), :floor) else never) * 1us
+}
+
+// How long a gliding item can move until it's only a gap short of where a gliding leader's right
+// edge is after `stay`.
+fn time_to_catch(screen: Screen, leader: Item, stay: Duration, follower: Item) -> Duration {
+  require 0s < stay <= leader.duration
+
+  // This is the usual case, and it needs only 64 bits.
+  if stay == leader.duration { return time_to_approach(screen, follower, 0) }
+
+  // That edge needn't be at a whole x, so distances here are multiplied by the leader's duration.
+  scale = i128(leader.duration.micros())
+  edge = (scale - stay.micros()) * journey(screen, leader)
+  distance = max(scale * (screen.width - screen.gap) - edge, 0)
+  whole = scale * journey(screen, follower)
+  Int(i128(follower.duration.micros()).mul_div(distance, whole, :floor) else never) * 1us
 }

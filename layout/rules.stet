@@ -5,25 +5,38 @@ spec fn takes_lane(screen: Screen, item: Item, slot: Slot, lane: Int) -> Bool {
   slot.lane <= lane < slot.lane + screen.lanes_for(item)
 }
 
-// Whether a slot is within its item's limit, on the screen, and clear of the bands.
-spec fn is_allowed(screen: Screen, bands: [Band], item: Item, slot: Slot) -> Bool {
-  item.arrival <= slot.enters <= item.arrival + item.max_delay
-    and fits(screen, item, slot.lane)
-    and not meets_band(screen, bands, item, slot.lane, slot.enters.micros())
+spec fn visit(item: Item, slot: Slot) -> Visit {
+  Visit { item, enters: slot.enters.micros(), leaves: slot.leaves.micros() }
 }
 
-// Whether `other`, in its slot, would collide with an item that entered a lane at a time.
-spec fn is_in_the_way(
-  screen: Screen,
-  other: Item,
-  slot: Slot,
-  item: Item,
-  lane: Int,
-  enters: Int,
-) -> Bool {
+spec fn Board.visit_of(self, span: Span) -> Visit {
+  require span.id < @items.size
+
+  Visit { item: @items[span.id], enters: span.from.micros(), leaves: span.until.micros() }
+}
+
+spec fn is_cut(item: Item, slot: Slot) -> Bool { slot.leaves != slot.enters + item.duration }
+
+// Whether a slot is within its item's limit and duration, on the screen, and clear of the bands.
+spec fn is_allowed(screen: Screen, bands: [Band], item: Item, slot: Slot) -> Bool {
+  item.arrival <= slot.enters <= item.arrival + item.max_delay
+    and slot.enters < slot.leaves <= slot.enters + item.duration
+    and fits(screen, item, slot.lane)
+    and not meets_band(screen, bands, visit(item, slot), slot.lane)
+}
+
+// Whether `other`, in its slot, would collide with an item that's in a lane for a time.
+spec fn is_in_the_way(screen: Screen, other: Item, slot: Slot, comer: Visit, lane: Int) -> Bool {
   lane < slot.lane + screen.lanes_for(other)
-    and slot.lane < lane + screen.lanes_for(item)
-    and collide(screen, other, slot.enters.micros(), item, enters)
+    and slot.lane < lane + screen.lanes_for(comer.item)
+    and collide(screen, visit(other, slot), comer)
+}
+
+// Whether every item that has been cut short entered before a time.
+pub spec fn Board.has_cut_only_before(self, time: Duration) -> Bool {
+  every id, place in @slots {
+    if place is some(slot) and is_cut(@items[id], slot) { slot.enters < time }
+  }
 }
 
 // Whether a lane's timeline has a span for each item that takes up the lane, and no others.
@@ -37,14 +50,14 @@ spec fn lists_traffic(
   items.size == slots.size
     and (every id, place in slots {
       if place is some(slot) and takes_lane(screen, items[id], slot, lane) {
-        traffic.spans.has(span_of(id, items[id], slot))
+        traffic.spans.has(span_of(id, slot))
       }
     })
     and every span in traffic.spans {
       span.id < slots.size
         and slots[span.id] is some(slot)
         and takes_lane(screen, items[span.id], slot, lane)
-        and span == span_of(span.id, items[span.id], slot)
+        and span == span_of(span.id, slot)
     }
 }
 
@@ -60,8 +73,8 @@ spec fn has_ties_in_turn(traffic: Timeline, items: [Item]) -> Bool {
 
 // Whether a band, or an item that has been placed, keeps an item from entering a lane at a time.
 spec fn Board.is_blocked(self, item: Item, lane: Int, enters: Int) -> Bool {
-  meets_band(@screen, @closures.bands, item, lane, enters) or any id, place in @slots {
-    place is some(slot) and is_in_the_way(@screen, @items[id], slot, item, lane, enters)
+  meets_band(@screen, @closures.bands, uncut(item, enters), lane) or any id, place in @slots {
+    place is some(slot) and is_in_the_way(@screen, @items[id], slot, uncut(item, enters), lane)
   }
 }
 
@@ -70,7 +83,7 @@ spec fn Board.meets_traffic(self, item: Item, lane: Int, enters: Int) -> Bool {
   any id, place in @slots {
     place is some(slot)
       and takes_lane(@screen, @items[id], slot, lane)
-      and collide(@screen, @items[id], slot.enters.micros(), item, enters)
+      and collide(@screen, visit(@items[id], slot), uncut(item, enters))
   }
 }
 
@@ -99,11 +112,11 @@ spec fn Board.yields_to(self, id: Int, other: Int, now: Duration) -> Bool {
 // Whether a band, or an item that it yields to, keeps an item from entering a lane at a time.
 spec fn Board.is_kept_out(self, id: Int, lane: Int, enters: Int, now: Duration) -> Bool {
   0 <= id < @items.size
-    and (meets_band(@screen, @closures.bands, @items[id], lane, enters)
+    and (meets_band(@screen, @closures.bands, uncut(@items[id], enters), lane)
       or any other, place in @slots {
         place is some(slot)
           and @yields_to(id, other, now)
-          and is_in_the_way(@screen, @items[other], slot, @items[id], lane, enters)
+          and is_in_the_way(@screen, @items[other], slot, uncut(@items[id], enters), lane)
       })
 }
 
@@ -167,9 +180,7 @@ spec fn if_entered(place: Slot?, now: Duration) -> Slot? {
 }
 
 pub spec fn Board.is_on_screen(self, id: Int, time: Duration) -> Bool {
-  0 <= id < @items.size
-    and @slots[id] is some(slot)
-    and slot.enters <= time < slot.enters + @items[id].duration
+  0 <= id < @items.size and @slots[id] is some(slot) and slot.enters <= time < slot.leaves
 }
 
 // Whether a position is where its item's slot puts it, with x rounded down.

@@ -13,16 +13,7 @@ pub proof fn never_overlap(board: Board, a: Position, b: Position, time: Duratio
     // Items that share no lane are apart already.
     if of_b.lane < of_a.lane + screen.lanes_for(a_item)
         and of_a.lane < of_b.lane + screen.lanes_for(b_item) {
-      motion.drawn_apart(
-        screen,
-        a_item,
-        of_a.enters.micros(),
-        a.x,
-        b_item,
-        of_b.enters.micros(),
-        b.x,
-        time.micros(),
-      )
+      motion.drawn_apart(screen, visit(a_item, of_a), a.x, visit(b_item, of_b), b.x, time.micros())
     }
   }
 }
@@ -32,10 +23,10 @@ pub proof fn lanes_are_exact(screen: Screen, a: Item, of_a: Slot, b: Item, of_b:
   spec a_top = of_a.lane * screen.lane_height
   spec b_top = of_b.lane * screen.lane_height
 
-  claim is_in_the_way(screen, a, of_a, b, of_b.lane, of_b.enters.micros())
+  claim is_in_the_way(screen, a, of_a, visit(b, of_b), of_b.lane)
     == (a_top < b_top + b.height
       and b_top < a_top + a.height
-      and collide(screen, a, of_a.enters.micros(), b, of_b.enters.micros()))
+      and collide(screen, visit(a, of_a), visit(b, of_b)))
 }
 
 // A band that covers any of an item touches one of its lanes.
@@ -57,14 +48,14 @@ proof fn safe_in_each_lane(board: Board, item: Item, first_lane: Int, enters: In
   claim not board.is_blocked(item, first_lane, enters)
 
   prove every band in board.closures.bands {
-    if covers(board.screen, band, item, first_lane) { not is_up_during(band, item, enters) }
+    if covers(board.screen, band, item, first_lane) { not is_up_during(band, uncut(item, enters)) }
   } by {
     touches_a_lane(board.screen, band, item, first_lane)
   }
 
   prove every id, place in board.slots {
     if place is some(slot) {
-      not is_in_the_way(board.screen, board.items[id], slot, item, first_lane, enters)
+      not is_in_the_way(board.screen, board.items[id], slot, uncut(item, enters), first_lane)
     }
   } by {
     if place is some(slot) and slot.lane < first_lane + board.screen.lanes_for(item) {

@@ -47,39 +47,53 @@ proof fn approaches_on_time(screen: Screen, item: Item, x: Int, elapsed: Int) {
     == ((x + screen.gap) * item.duration.micros() <= scaled_left(screen, item, elapsed))
 }
 
+proof fn catches_on_time(screen: Screen, a: Item, stay: Duration, b: Item, elapsed: Int) {
+  require a.motion == :glide, b.motion == :glide, 0s < stay <= a.duration, elapsed > 0
+  claim (elapsed <= time_to_catch(screen, a, stay, b).micros())
+    == is_ahead(screen, a, stay.micros(), b, elapsed)
+
+  if stay == a.duration {
+    behind_point(screen, a, stay.micros(), b, elapsed, 0)
+    approaches_on_time(screen, b, 0, elapsed)
+  }
+}
+
 // Whether `a` is ahead at the start and the end of the time that it shares with `b`, which enters
 // `lag` after it.
-spec fn is_ahead_at_both_ends(screen: Screen, a: Item, b: Item, lag: Int) -> Bool {
+spec fn is_ahead_at_both_ends(screen: Screen, a: Item, stay: Duration, b: Item, lag: Int) -> Bool {
   first = max(0, lag)
-  last = min(a.duration.micros(), lag + b.duration.micros())
+  last = min(stay.micros(), lag + b.duration.micros())
   is_ahead(screen, a, first, b, first - lag) and is_ahead(screen, a, last, b, last - lag)
 }
 
-proof fn both_glide(screen: Screen, a: Item, b: Item, lag: Int) {
-  require a.motion == :glide, b.motion == :glide, -b.duration.micros() < lag < a.duration.micros()
-  claim (lag >= headway(screen, a, b).micros()) == is_ahead_at_both_ends(screen, a, b, lag)
+proof fn both_glide(screen: Screen, a: Item, stay: Duration, b: Item, lag: Int) {
+  require a.motion == :glide, b.motion == :glide
+  require 0s < stay <= a.duration, -b.duration.micros() < lag < stay.micros()
+  claim (lag >= headway(screen, a, stay, b).micros())
+    == is_ahead_at_both_ends(screen, a, stay, b, lag)
 
   if lag < 0 {
     // An item that enters later starts behind.
     prove not is_ahead(screen, a, 0, b, -lag)
-  } else if lag + b.duration.micros() < a.duration.micros() {
+  } else if lag + b.duration.micros() < stay.micros() {
     // An item that leaves later ends behind.
     ahead_of_point(screen, a, lag + b.duration.micros(), b, b.duration.micros(), -b.width)
     mul_monotonic(lag + b.duration.micros(), a.duration.micros(), journey(screen, a))
   } else {
     ahead_of_point(screen, a, lag, b, 0, screen.width)
     clears_on_time(screen, a, screen.width, lag)
-    behind_point(screen, a, a.duration.micros(), b, a.duration.micros() - lag, 0)
-    approaches_on_time(screen, b, 0, a.duration.micros() - lag)
+    catches_on_time(screen, a, stay, b, stay.micros() - lag)
   }
 }
 
-proof fn only_leader_glides(screen: Screen, a: Item, b: Item, lag: Int) {
-  require a.motion == :glide, b.motion != :glide, -b.duration.micros() < lag < a.duration.micros()
-  claim (lag >= headway(screen, a, b).micros()) == is_ahead_at_both_ends(screen, a, b, lag)
+proof fn only_leader_glides(screen: Screen, a: Item, stay: Duration, b: Item, lag: Int) {
+  require a.motion == :glide, b.motion != :glide
+  require 0s < stay <= a.duration, -b.duration.micros() < lag < stay.micros()
+  claim (lag >= headway(screen, a, stay, b).micros())
+    == is_ahead_at_both_ends(screen, a, stay, b, lag)
 
   first = max(0, lag)
-  last = min(a.duration.micros(), lag + b.duration.micros())
+  last = min(stay.micros(), lag + b.duration.micros())
   x = centered_left(screen, b)
   ahead_of_point(screen, a, first, b, first - lag, x)
   ahead_of_point(screen, a, last, b, last - lag, x)
@@ -87,13 +101,15 @@ proof fn only_leader_glides(screen: Screen, a: Item, b: Item, lag: Int) {
   mul_monotonic(first, last, journey(screen, a))
 }
 
-proof fn only_follower_glides(screen: Screen, a: Item, b: Item, lag: Int) {
-  require a.motion != :glide, b.motion == :glide, -b.duration.micros() < lag < a.duration.micros()
-  claim (lag >= headway(screen, a, b).micros()) == is_ahead_at_both_ends(screen, a, b, lag)
+proof fn only_follower_glides(screen: Screen, a: Item, stay: Duration, b: Item, lag: Int) {
+  require a.motion != :glide, b.motion == :glide
+  require 0s < stay <= a.duration, -b.duration.micros() < lag < stay.micros()
+  claim (lag >= headway(screen, a, stay, b).micros())
+    == is_ahead_at_both_ends(screen, a, stay, b, lag)
 
   first = max(0, lag)
-  last = min(a.duration.micros(), lag + b.duration.micros())
-  x = centered_left(screen, a) + a.width
+  last = min(stay.micros(), lag + b.duration.micros())
+  x = centered_right(screen, a)
   behind_point(screen, a, first, b, first - lag, x)
   behind_point(screen, a, last, b, last - lag, x)
   approaches_on_time(screen, b, x, last - lag)
@@ -106,66 +122,124 @@ proof fn neither_glides(screen: Screen, a: Item, a_elapsed: Int, b: Item, b_elap
   claim not is_ahead(screen, a, a_elapsed, b, b_elapsed)
 }
 
-proof fn headway_decides_the_ends(screen: Screen, a: Item, b: Item, lag: Int) {
-  require -b.duration.micros() < lag < a.duration.micros()
-  claim (lag >= headway(screen, a, b).micros()) == is_ahead_at_both_ends(screen, a, b, lag)
+proof fn headway_decides_the_ends(screen: Screen, a: Item, stay: Duration, b: Item, lag: Int) {
+  require 0s < stay <= a.duration, -b.duration.micros() < lag < stay.micros()
+  claim (lag >= headway(screen, a, stay, b).micros())
+    == is_ahead_at_both_ends(screen, a, stay, b, lag)
 
   match (a.motion == :glide, b.motion == :glide) {
-    (true, true) => both_glide(screen, a, b, lag)
-    (true, false) => only_leader_glides(screen, a, b, lag)
-    (false, true) => only_follower_glides(screen, a, b, lag)
+    (true, true) => both_glide(screen, a, stay, b, lag)
+    (true, false) => only_leader_glides(screen, a, stay, b, lag)
+    (false, true) => only_follower_glides(screen, a, stay, b, lag)
     (false, false) => neither_glides(screen, a, max(0, lag), b, max(0, lag) - lag)
   }
 }
 
-proof fn headway_is_exact(screen: Screen, a: Item, a_enters: Int, b: Item, b_enters: Int) {
-  require share_time(a, a_enters, b, b_enters)
-  claim stays_ahead(screen, a, a_enters, b, b_enters)
-    == (b_enters - a_enters >= headway(screen, a, b).micros())
+proof fn ends_decide(screen: Screen, a: Visit, b: Visit) {
+  spec first = max(a.enters, b.enters)
+  spec last = min(a.leaves, b.leaves)
 
-  lag = b_enters - a_enters
-  first = max(a_enters, b_enters)
-  last = min(a_enters + a.duration.micros(), b_enters + b.duration.micros())
-  headway_decides_the_ends(screen, a, b, lag)
-  if lag >= headway(screen, a, b).micros() {
+  require first <= last
+
+  spec at_ends = is_ahead(screen, a.item, first - a.enters, b.item, first - b.enters)
+    and is_ahead(screen, a.item, last - a.enters, b.item, last - b.enters)
+  claim stays_ahead(screen, a, b) == at_ends
+
+  if at_ends {
     prove every time in first..=last {
-      is_ahead(screen, a, time - a_enters, b, time - b_enters)
+      is_ahead(screen, a.item, time - a.enters, b.item, time - b.enters)
     } by {
-      ahead_between(screen, a, b, lag, first - a_enters, time - a_enters, last - a_enters)
+      ahead_between(
+        screen,
+        a.item,
+        b.item,
+        b.enters - a.enters,
+        first - a.enters,
+        time - a.enters,
+        last - a.enters,
+      )
     }
   }
 }
 
-pub proof fn headways_decide_collisions(
+proof fn headway_is_exact(screen: Screen, a: Visit, stay: Duration, b: Item, b_enters: Int) {
+  require 0s < stay <= a.item.duration, a.leaves == a.enters + stay.micros()
+  require share_time(a, uncut(b, b_enters))
+  claim stays_ahead(screen, a, uncut(b, b_enters))
+    == (b_enters - a.enters >= headway(screen, a.item, stay, b).micros())
+
+  headway_decides_the_ends(screen, a.item, stay, b, b_enters - a.enters)
+  ends_decide(screen, a, uncut(b, b_enters))
+}
+
+// An item that enters after one that's cut can only lead it by standing where it doesn't get to.
+proof fn leads_a_cut_item(screen: Screen, a: Visit, stay: Duration, b: Item, b_enters: Int) {
+  require 0s < stay < a.item.duration, a.leaves == a.enters + stay.micros()
+  require a.enters < b_enters < a.leaves
+  claim stays_ahead(screen, uncut(b, b_enters), a)
+    == (a.enters - b_enters >= headway(screen, b, b.duration, a.item).micros()
+      or stops_short(screen, a.item, stay, b))
+
+  lag = b_enters - a.enters
+  last = min(stay.micros(), lag + b.duration.micros())
+  ends_decide(screen, uncut(b, b_enters), a)
+  if b.motion == :glide {
+    prove not is_ahead(screen, b, 0, a.item, lag)
+  } else if a.item.motion == :glide {
+    x = centered_right(screen, b)
+    behind_point(screen, b, 0, a.item, lag, x)
+    behind_point(screen, b, last - lag, a.item, last, x)
+    approaches_on_time(screen, a.item, x, lag)
+    approaches_on_time(screen, a.item, x, last)
+  } else {
+    neither_glides(screen, b, 0, a.item, lag)
+  }
+}
+
+proof fn headways_decide_collisions(
   screen: Screen,
-  a: Item,
-  a_enters: Int,
+  a: Visit,
+  stay: Duration,
   b: Item,
   b_enters: Int,
 ) {
-  claim collide(screen, a, a_enters, b, b_enters)
-    == (-headway(screen, b, a).micros() < b_enters - a_enters < headway(screen, a, b).micros())
+  require 0s < stay <= a.item.duration, a.leaves == a.enters + stay.micros()
+  require stay == a.item.duration or a.enters < b_enters
+  claim collide(screen, a, uncut(b, b_enters))
+    == (-headway(screen, b, b.duration, a.item).micros()
+        < b_enters - a.enters
+        < headway(screen, a.item, stay, b).micros()
+      and not stops_short(screen, a.item, stay, b))
 
-  if share_time(a, a_enters, b, b_enters) {
+  if share_time(a, uncut(b, b_enters)) {
     // Either item may be the one that stays ahead.
-    headway_is_exact(screen, a, a_enters, b, b_enters)
-    headway_is_exact(screen, b, b_enters, a, a_enters)
+    headway_is_exact(screen, a, stay, b, b_enters)
+    if stay == a.item.duration {
+      headway_is_exact(screen, uncut(b, b_enters), b.duration, a.item, a.enters)
+    } else {
+      leads_a_cut_item(screen, a, stay, b, b_enters)
+    }
   }
 }
 
 pub proof fn collides_until_headway(
   screen: Screen,
-  a: Item,
-  a_enters: Int,
+  a: Visit,
+  stay: Duration,
   b: Item,
   b_enters: Int,
 ) {
-  require collide(screen, a, a_enters, b, b_enters)
+  require 0s < stay <= a.item.duration, a.leaves == a.enters + stay.micros()
+  require stay == a.item.duration or a.enters < b_enters
+  require collide(screen, a, uncut(b, b_enters))
 
-  spec end = a_enters + headway(screen, a, b).micros()
-  claim b_enters < end and every time in b_enters..end { collide(screen, a, a_enters, b, time) }
+  spec end = a.enters + headway(screen, a.item, stay, b).micros()
+  claim b_enters < end and every time in b_enters..end { collide(screen, a, uncut(b, time)) }
 
-  headways_decide_collisions(screen, a, a_enters, b, b_enters)
+  headways_decide_collisions(screen, a, stay, b, b_enters)
+  prove every time in b_enters..end { collide(screen, a, uncut(b, time)) } by {
+    headways_decide_collisions(screen, a, stay, b, time)
+  }
 }
 
 // Rounding both items down can't close the gap between them.
@@ -183,25 +257,16 @@ proof fn drawn_ahead(
   claim a_x + a.width + screen.gap <= b_x
 }
 
-pub proof fn drawn_apart(
-  screen: Screen,
-  a: Item,
-  a_enters: Int,
-  a_x: Int,
-  b: Item,
-  b_enters: Int,
-  b_x: Int,
-  time: Int,
-) {
-  require not collide(screen, a, a_enters, b, b_enters)
-  require 0 <= time - a_enters < a.duration.micros(), rounds_to(screen, a, time - a_enters, a_x)
-  require 0 <= time - b_enters < b.duration.micros(), rounds_to(screen, b, time - b_enters, b_x)
-  claim a_x + a.width + screen.gap <= b_x or b_x + b.width + screen.gap <= a_x
+pub proof fn drawn_apart(screen: Screen, a: Visit, a_x: Int, b: Visit, b_x: Int, time: Int) {
+  require not collide(screen, a, b)
+  require a.enters <= time < a.leaves, rounds_to(screen, a.item, time - a.enters, a_x)
+  require b.enters <= time < b.leaves, rounds_to(screen, b.item, time - b.enters, b_x)
+  claim a_x + a.item.width + screen.gap <= b_x or b_x + b.item.width + screen.gap <= a_x
 
-  if stays_ahead(screen, a, a_enters, b, b_enters) {
+  if stays_ahead(screen, a, b) {
     // Whichever is ahead is drawn ahead.
-    drawn_ahead(screen, a, time - a_enters, a_x, b, time - b_enters, b_x)
+    drawn_ahead(screen, a.item, time - a.enters, a_x, b.item, time - b.enters, b_x)
   } else {
-    drawn_ahead(screen, b, time - b_enters, b_x, a, time - a_enters, a_x)
+    drawn_ahead(screen, b.item, time - b.enters, b_x, a.item, time - a.enters, a_x)
   }
 }
