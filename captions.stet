@@ -5,7 +5,7 @@ pub module
 
 must only panic explicitly
 
-import ./layout/board { Board, goes_before }
+import ./layout/board { Board, cut_at, goes_before, if_entered }
 import ./layout/input
 
 pub type Screen = input.Screen
@@ -22,7 +22,8 @@ pub type Lifetime = input.Lifetime
 // The largest time that an item can have. As a `max_delay`, it means "as long as it takes".
 pub const longest_time: Duration = input.longest_time
 
-// Where and when an item is shown. It's on screen from `enters` until just before `leaves`.
+// Where and when an item is shown. It's on screen from `enters` until just before `leaves`, which
+// is sooner than its duration would have it if it has been cut.
 pub data Placement {
   lane: Size,  // Counted from 0 at the top. A tall item also takes up lanes below this one.
   enters: Duration,
@@ -33,12 +34,15 @@ pub data Placement {
 pub type Schedule {
   board: Board,
   now: Time,              // Nothing before this time can change any more.
-  undecided: List<Size>,  // The items that the next `add` may still have to place.
+  undecided: List<Size>,  // The items that the next call may still have to place.
 }
   claim every id in @undecided { id < @board.items.size }
   claim are_distinct(@undecided)
   claim @board.has_cut_only_before(@now)
   claim every id in 0..@board.items.size { @undecided.has(id) or @board.is_settled(id, @now) }
+
+  // An item that has been taken down is never on screen again.
+  claim @board.hides_taken_down(@now)
 
   // An item is delayed or dropped only if no lane is safe, and never for the sake of a lesser one,
   // or of an equal that came after it, that could still have been moved.
@@ -47,7 +51,7 @@ pub type Schedule {
   // Of the lanes that are safe when it enters, it has the highest, or for a `:bottom` the lowest.
   claim every id in 0..@board.items.size { @board.has_best_lane(id, @now) }
 
-// `add` was given an earlier time than it had been before.
+// A call was given an earlier `now` than the one before it.
 pub data ClockWentBack { from: Duration, to: Duration }
 
 ClockWentBack is Shown {
@@ -60,6 +64,7 @@ pub fn plan(screen: Screen, items: [Item], bands: [Band] = []) -> Schedule {
   claim never panics
   claim result.board.screen == screen and result.board.closures.bands == bands
   claim result.board.items == items and result.now == -longest_time
+  claim every is_down in result.board.is_taken_down { not is_down }
 
   var schedule = Schedule { board: Board.new(screen, bands), now: -longest_time, undecided: [] }
   schedule.replan(items, -longest_time)
@@ -76,19 +81,15 @@ pub fn Schedule.add(edit self, items: [Item], now: Time) fails ClockWentBack {
   claim if fails { identical(self, old self) }
   claim if succeeds { @now == now and @board.items == old @board.items + items }
   claim @board.screen == old @board.screen and @board.closures.bands == old @board.closures.bands
+  claim if succeeds {
+    @board.is_taken_down == old @board.is_taken_down + items.map(_ => false)
+  }
 
   // Whatever has entered keeps its lane and its time, and nothing else is put in the past.
   claim @board.has_same_past(old @board, now)
 
   // Every earlier frame shows the same items in the same places as it did.
-  claim every id in 0..@size() {
-    every time: Duration {
-      if time < now {
-        @board.position(id, time)
-          == if id < old @size() { (old @board).position(id, time) } else { none }
-      }
-    }
-  }
+  claim @board.has_same_frames(old @board, now)
 
   // Going back could change what has already been shown.
   if now < @now { fail ClockWentBack { from: @now, to: now } }
@@ -97,10 +98,61 @@ pub fn Schedule.add(edit self, items: [Item], now: Time) fails ClockWentBack {
   if items.is_empty() { @now = now } else { @replan(items, now) }
 }
 
+// Removes items for good. One that's on screen leaves at `now`, one that hasn't entered is dropped,
+// and one that has left stays as it was. All that hasn't entered is then planned again.
+pub fn Schedule.take_down(edit self, ids: [Size], now: Time) fails ClockWentBack {
+  require every id in ids { id < @size() }
+  claim terminates
+  claim never panics
+  claim fails == (now < old @now)
+  claim if fails { identical(self, old self) }
+  claim if succeeds { @now == now and @board.items == old @board.items }
+  claim @board.screen == old @board.screen and @board.closures.bands == old @board.closures.bands
+  claim @board.has_same_past(old @board, now) and @board.has_same_frames(old @board, now)
+
+  // Just these items are taken down, and each keeps what was shown of it.
+  claim if succeeds {
+    every id, was_down in old @board.is_taken_down {
+      @board.is_taken_down[id] == (was_down or ids.has(id))
+    }
+  }
+
+  claim if succeeds {
+    every id in ids {
+      @board.slots[id] == cut_at(if_entered((old @board).slots[id], now), now)
+    }
+  }
+
+  if now < @now { fail ClockWentBack { from: @now, to: now } }
+  @now = now
+  if ids.is_empty() { return }
+
+  @board.withdraw(now)
+  for at, id in ids {
+    invariant every other, was_down in old @board.is_taken_down {
+      @board.is_taken_down[other] == (was_down or ids[..at].has(other))
+    }
+
+    invariant every other, place in old @board.slots {
+      @board.slots[other]
+        == if ids[..at].has(other) {
+          cut_at(if_entered(place, now), now)
+        } else {
+          if_entered(place, now)
+        }
+    }
+
+    @board.take_down(id, now)
+  }
+
+  place_undecided(edit @board, edit @undecided, now)
+}
+
 fn Schedule.replan(edit self, newcomers: [Item], now: Time) {
   require now >= @now
   claim @board.has_same_past(old @board, now)
   claim @now == now and @board.items == old @board.items + newcomers
+  claim @board.is_taken_down == old @board.is_taken_down + newcomers.map(_ => false)
   claim @board.screen == old @board.screen and @board.closures.bands == old @board.closures.bands
 
   @now = now
@@ -111,8 +163,26 @@ fn Schedule.replan(edit self, newcomers: [Item], now: Time) {
     @undecided.push(@board.add(item))
   }
 
-  @undecided = turn_order(@board, @undecided, now)
-  place_in_turn(edit @board, @undecided, now)
+  place_undecided(edit @board, edit @undecided, now)
+}
+
+// Plans the items that aren't settled, on a board that holds only what has entered.
+fn place_undecided(edit board: Board, edit undecided: List<Size>, now: Time) {
+  proved require are_distinct(undecided) and every id in undecided { id < board.items.size }
+  proved require every id in 0..board.items.size { undecided.has(id) or board.is_settled(id, now) }
+  proved require board.has_only_entered(now) and board.hides_taken_down(now)
+  claim board.items == old board.items and board.screen == old board.screen
+  claim board.closures.bands == old board.closures.bands
+  claim board.is_taken_down == old board.is_taken_down
+  claim are_distinct(undecided) and every id in undecided { id < board.items.size }
+  claim every id in 0..board.items.size { undecided.has(id) or board.is_settled(id, now) }
+  claim board.has_same_past(old board, now)
+  claim board.has_cut_only_before(now) and board.hides_taken_down(now)
+  claim every id in 0..board.items.size { board.waits_only_as_needed(id, now) }
+  claim every id in 0..board.items.size { board.has_best_lane(id, now) }
+
+  undecided = turn_order(board, undecided, now)
+  place_in_turn(edit board, undecided, now)
 }
 
 // Returns those of the items that aren't settled, in the order in which they choose their slots.
@@ -133,13 +203,12 @@ fn turn_order(board: Board, take ids: List<Size>, now: Time) -> List<Size> {
 fn place_in_turn(edit board: Board, ids: [Size], now: Time) {
   proved require are_distinct(ids) and are_in_turn(board.items, ids)
   proved require every id in ids { board.slots[id] is none }
-  proved require every place in board.slots {
-    if place is some(slot) { slot.enters < now }
-  }
+  proved require board.has_only_entered(now)
 
   claim board.items == old board.items and board.screen == old board.screen
   claim board.closures.bands == old board.closures.bands
-  claim board.has_same_past(old board, now)
+  claim board.is_taken_down == old board.is_taken_down
+  claim board.has_same_past(old board, now) and board.has_cut_only_before(now)
   claim every id in ids { board.waits_only_as_needed(id, now) }
   claim every id in ids { board.has_best_lane(id, now) }
   claim every id in 0..board.items.size { ids.has(id) or board.slots[id] == (old board.slots)[id] }
@@ -177,7 +246,7 @@ pub fn Schedule.size(self) -> Size {
 }
 
 // Returns where and when an item is shown, or none if it was dropped. Until the item has entered or
-// its limit has passed, a later `add` may change the answer.
+// its limit has passed, a later call may change the answer. After that, it can only leave sooner.
 pub fn Schedule.placement(self, id: Size) -> Placement? {
   require id < @size()
   claim terminates

@@ -21,10 +21,11 @@ pub type Board {
   pub readonly closures: Closures,
   pub readonly items: List<Item>,
   pub readonly slots: List<Slot?>,  // There's one for each item.
+  pub readonly is_taken_down: List<Bool>,  // And one of these.
   traffic: List<Timeline>,  // For each lane, when each item is in it. A span's id is the item's.
 }
   claim @slots.size == @items.size and @traffic.size == @screen.lanes_with_strip()
-  claim @closures.screen == @screen
+  claim @is_taken_down.size == @items.size and @closures.screen == @screen
 
   // Each item is in time, on the screen and clear of the bands.
   claim every id, place in @slots {
@@ -50,17 +51,26 @@ pub fn Board.new(screen: Screen, bands: [Band]) -> Board {
   claim result.screen == screen and result.closures.bands == bands and result.items.is_empty()
 
   traffic = List.filled(screen.lanes_with_strip(), Timeline.new())
-  Board { screen, closures: Closures.new(screen, bands), items: [], slots: [], traffic }
+  Board {
+    screen,
+    closures: Closures.new(screen, bands),
+    items: [],
+    slots: [],
+    is_taken_down: [],
+    traffic,
+  }
 }
 
 // Adds an item without placing it, and returns its id.
 pub fn Board.add(edit self, item: Item) -> Size {
   claim result == old @items.size
   claim @items == old @items + [item] and @slots == old @slots + [none]
+  claim @is_taken_down == old @is_taken_down + [false]
   claim @screen == old @screen and @closures.bands == old @closures.bands
 
   @items.push(item)
   @slots.push(none)
+  @is_taken_down.push(false)
   @items.size - 1
 }
 
@@ -74,6 +84,7 @@ pub fn Board.place(edit self, id: Size, now: Time) {
   }
 
   claim @screen == old @screen and @closures.bands == old @closures.bands and @items == old @items
+  claim @is_taken_down == old @is_taken_down
   claim every other in 0..@slots.size { other == id or @slots[other] == (old @slots)[other] }
   claim if @slots[id] is some(slot) { slot.enters >= now and not is_cut(@items[id], slot) }
   claim @waits_only_as_needed(id, now) and @has_best_lane(id, now)
@@ -107,16 +118,62 @@ pub fn Board.place(edit self, id: Size, now: Time) {
   }
 }
 
-// Whether it's too late to change what happens to an item, which has either entered or timed out.
+// Takes an item off the screen at `now`, and keeps it from being placed again. Whatever hasn't
+// entered has to have been withdrawn.
+pub fn Board.take_down(edit self, id: Size, now: Time) {
+  require id < @items.size
+  proved require @has_only_entered(now)
+  claim @screen == old @screen and @closures.bands == old @closures.bands and @items == old @items
+  claim @is_taken_down == (old @is_taken_down).with_item_at(id, true)
+  claim every other, place in old @slots {
+    @slots[other] == if other == id { cut_at(place, now) } else { place }
+  }
+
+  @is_taken_down[id] = true
+  @cut(id, now)
+}
+
+// Makes an item leave at a time, unless it has no slot or would leave by then anyway.
+fn Board.cut(edit self, id: Size, time: Duration) {
+  require id < @items.size
+  proved require if @slots[id] is some(slot) { slot.enters < time }
+  claim @screen == old @screen and @closures.bands == old @closures.bands and @items == old @items
+  claim @is_taken_down == old @is_taken_down
+  claim every other, place in old @slots {
+    @slots[other] == if other == id { cut_at(place, time) } else { place }
+  }
+
+  slot = @slots[id] else return
+  if slot.leaves <= time { return }
+  @slots[id] = Slot { ..slot, leaves: time }
+  for lane in slot.lane..slot.lane + @screen.lanes_for(@items[id]) {
+    invariant every traffic in @traffic { has_ties_in_turn(traffic, @items) }
+    invariant every at, traffic in @traffic {
+      lists_traffic(
+        traffic,
+        @screen,
+        @items,
+        if slot.lane <= at < lane { @slots } else { old @slots },
+        at,
+      )
+    }
+
+    @traffic[lane].cut(id, time)
+  }
+}
+
+// Whether it's too late to place an item, which has entered, timed out or been taken down.
 pub fn Board.is_settled(self, id: Size, now: Time) -> Bool {
   require id < @items.size
 
-  if @slots[id] is some(slot) { slot.enters < now } else { @items[id].deadline() < now }
+  if @slots[id] is some(slot) { return slot.enters < now }
+  @is_taken_down[id] or @items[id].deadline() < now
 }
 
 // Takes back the slots of all the items that haven't entered before `now`.
 pub fn Board.withdraw(edit self, now: Time) {
   claim @screen == old @screen and @closures.bands == old @closures.bands and @items == old @items
+  claim @is_taken_down == old @is_taken_down
   claim every id, place in old @slots { @slots[id] == if_entered(place, now) }
 
   for lane in 0..@traffic.size {

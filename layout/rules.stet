@@ -121,9 +121,11 @@ spec fn Board.is_kept_out(self, id: Int, lane: Int, enters: Int, now: Duration) 
 }
 
 // Whether an item is kept out of every lane from when it arrives, or from `now` if that's later,
-// until it enters. If it never does, that has to hold right up to its deadline.
+// until it enters. If it never does, that has to hold right up to its deadline, unless it has been
+// taken down.
 pub spec fn Board.waits_only_as_needed(self, id: Int, now: Duration) -> Bool {
   if id < 0 or id >= @items.size { return false }
+  if @is_taken_down[id] and @slots[id] is none { return true }
   item = @items[id]
   end = if @slots[id] is some(slot) {
     slot.enters.micros()
@@ -167,16 +169,51 @@ pub spec fn Board.has_best_lane(self, id: Int, now: Duration) -> Bool {
   }
 }
 
-// Whether the same items enter before `now` on both boards, in the same slots.
+// Whether the same items enter before `now` on both boards, in the same lanes and at the same
+// times, and none of them leaves later than it did, or has been cut before `now`.
 pub spec fn Board.has_same_past(self, before: Board, now: Duration) -> Bool {
   before.slots.size <= @slots.size and every id, place in @slots {
-    if_entered(place, now)
-      == if id < before.slots.size { if_entered(before.slots[id], now) } else { none }
+    if id < before.slots.size and if_entered(before.slots[id], now) is some(was) {
+      place is some(slot)
+        and slot.lane == was.lane
+        and slot.enters == was.enters
+        and min(was.leaves, now) <= slot.leaves <= was.leaves
+    } else {
+      if_entered(place, now) is none
+    }
   }
 }
 
-spec fn if_entered(place: Slot?, now: Duration) -> Slot? {
+// Whether every frame before `now` shows the same items in the same places on both boards.
+pub spec fn Board.has_same_frames(self, before: Board, now: Duration) -> Bool {
+  every id in 0..@items.size {
+    every time: Duration {
+      if time < now {
+        @position(id, time) == if id < before.items.size { before.position(id, time) } else { none }
+      }
+    }
+  }
+}
+
+pub spec fn if_entered(place: Slot?, now: Duration) -> Slot? {
   if place is some(slot) and slot.enters < now { place } else { none }
+}
+
+pub spec fn cut_at(place: Slot?, time: Duration) -> Slot? {
+  if place is some(slot) and time < slot.leaves { Slot { ..slot, leaves: time } } else { place }
+}
+
+pub spec fn Board.has_only_entered(self, now: Duration) -> Bool {
+  every place in @slots {
+    if place is some(slot) { slot.enters < now }
+  }
+}
+
+// Whether every item that has been taken down is off the screen from `now` on.
+pub spec fn Board.hides_taken_down(self, now: Duration) -> Bool {
+  every id, place in @slots {
+    if @is_taken_down[id] and place is some(slot) { slot.leaves <= now }
+  }
 }
 
 pub spec fn Board.is_on_screen(self, id: Int, time: Duration) -> Bool {

@@ -59,6 +59,36 @@ pub fn Timeline.first_unfinished(self, time: Duration) -> Size {
   @ended_by.partition_point(end => end <= time)
 }
 
+// Ends the span with this id at `time`, if it would have ended later.
+pub fn Timeline.cut(edit self, id: Size, time: Duration) {
+  claim @spans.size == old @spans.size
+  claim every i, span in old @spans { @spans[i] == after_cut(span, id, time) }
+
+  // A long span that's cut mustn't slow down later searches, so the ends are worked out again.
+  first = @first_unfinished(time)
+  @ended_by.truncate(first)
+  for at in first..@spans.size {
+    invariant @spans.size == old @spans.size and @ended_by.size == at
+    invariant every i, span in old @spans {
+      @spans[i] == if i < at { after_cut(span, id, time) } else { span }
+    }
+
+    invariant every i in 0..at { @spans[i].until <= @ended_by[i] }
+    invariant every j in 0..at {
+      every i in 0..j { @ended_by[i] <= @ended_by[j] }
+    }
+
+    if @spans[at].id == id { @spans[at].until = min(@spans[at].until, time) }
+    @ended_by.push(
+      if at == 0 { @spans[at].until } else { max(@ended_by[at - 1], @spans[at].until) }
+    )
+  }
+}
+
+pub spec fn after_cut(span: Span, id: Size, time: Duration) -> Span {
+  if span.id == id and time < span.until { Span { ..span, until: time } } else { span }
+}
+
 // Removes the spans that begin at `time` or later, and returns them.
 pub fn Timeline.split_off(edit self, time: Duration) -> List<Span> {
   claim every span: Span {

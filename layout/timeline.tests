@@ -22,3 +22,20 @@ test "the search agrees with a scan from the start" (stretches: List<(u8, u8)>, 
   expected = timeline.spans.find_where(span => span.until > time) else timeline.spans.size
   expect timeline.first_unfinished(time) == expected
 }
+
+test "the search agrees with a scan after cuts" (stretches: List<(u8, u8)>, cuts: List<u8>) {
+  var timeline = timeline_of(stretches)
+  order = timeline.spans.map(span => span.id)
+  for id, second in cuts { timeline.cut(id, Int(second) * 1s) }
+  expect timeline.spans.map(span => span.id) == order
+  for span in timeline.spans {
+    (from, length) = stretches[span.id]
+    whole = Int(from) + length
+    expect span.until == 1s * if cuts.get(span.id) is some(cut) { min(whole, cut) } else { whole }
+  }
+
+  for second in 0..512 {
+    expected = timeline.spans.find_where(span => span.until > second * 1s) else timeline.spans.size
+    expect timeline.first_unfinished(second * 1s) == expected
+  }
+}

@@ -7,6 +7,7 @@ pub type Model {
   bands: List<Band>,
   items: List<Item> = [],
   pub readonly placements: List<Placement?> = [],
+  taken_down: Set<Int> = Set(),
 }
 
 pub fn Model.new(screen: Screen, bands: [Band]) -> Model { Model { screen, bands } }
@@ -14,11 +15,33 @@ pub fn Model.new(screen: Screen, bands: [Band]) -> Model { Model { screen, bands
 pub fn Model.add(edit self, items: [Item], now: Duration) {
   @items.extend(items)
   @placements.grow_by(items.size, none)
+  @plan(now)
+}
+
+pub fn Model.take_down(edit self, ids: [Size], now: Duration) {
+  if ids.is_empty() { return }
+  for id in ids {
+    @taken_down.add(id)
+    if @has_entered(id, now) { @cut(id, now) }
+  }
+
+  @plan(now)
+}
+
+fn Model.has_entered(self, id: Int, now: Duration) -> Bool {
+  @placements[id] is some(placement) and placement.enters < now
+}
+
+fn Model.cut(edit self, id: Int, time: Duration) {
+  if edit @placements[id] is some(placement) { placement.leaves = min(placement.leaves, time) }
+}
+
+fn Model.plan(edit self, now: Duration) {
   var waiting = List<Int>()
   for id in 0..@items.size {
-    if @placements[id] is some(placement) and placement.enters < now { continue }
+    if @has_entered(id, now) { continue }
     @placements[id] = none
-    waiting.push(id)
+    if not @taken_down.has(id) { waiting.push(id) }
   }
 
   while not waiting.is_empty() {

@@ -1,6 +1,6 @@
 // Compares the package with the model, in worlds so small that every microsecond can be tried and
 // most roundings matter.
-import captions { Band, Item, Motion, Placement, Position, Schedule, Screen, plan }
+import captions { Band, Item, Motion, Placement, Position, Schedule, Screen, Time, plan }
 import random
 import ./helpers { placements }
 import ./model { Model }
@@ -135,5 +135,57 @@ test "the reference that judges real sizes agrees with the model" (seed: Int) {
     model.add(batch, now)
     expect reference.placements == model.placements
     now += rng.below(30) * 1us
+  }
+}
+
+type Call = add(List<Item>) | take_down(List<Size>)
+
+// Most ids are of recent items, since those are the likeliest to be waiting or on screen.
+fn any_id(edit rng: random.Rng, size: Size) -> Size {
+  size - 1 - rng.below(if rng.below(3) == 0 { size } else { min(size, 6) })
+}
+
+fn any_call(edit rng: random.Rng, moment: Int, size: Size) -> Call {
+  match rng.below(5) {
+    0 if size > 0 => :take_down(List.filled_by(rng.below(4), _ => any_id(edit rng, size)))
+    else => :add(List.filled_by(rng.below(5), _ => any_item(edit rng, moment - 4, moment + 8)))
+  }
+}
+
+fn make(edit schedule: Schedule, call: Call, now: Time) {
+  match call {
+    :add(items) => schedule.add(items, now)
+    :take_down(ids) => schedule.take_down(ids, now)
+  }
+}
+
+fn Model.make(edit self, call: Call, now: Time) {
+  match call {
+    :add(items) => @add(items, now)
+    :take_down(ids) => @take_down(ids, now)
+  }
+}
+
+test "a schedule with cuts agrees with the model, and can be replayed as it was seen" (seed: Int) {
+  var rng = random.new(seed)
+  World { screen, bands, .. } = any_world(edit rng)
+  var schedule = plan(screen, [], bands), model = Model.new(screen, bands)
+  var items = List<Item>(), seen = List<List<Position>>()
+  for moment in 0..50 {
+    now = moment * 1us
+    while rng.below(3) == 0 {
+      call = any_call(edit rng, moment, items.size)
+      if call is :add(added) { items.extend(added) }
+      make(edit schedule, call, now)
+      model.make(call, now)
+      expect placements(schedule) == model.placements
+    }
+
+    seen.push(schedule.positions_at(now))
+  }
+
+  for moment, frame in seen { expect schedule.positions_at(moment * 1us) == frame }
+  for moment, frame in player.play(screen, items, model.placements, 0, last_moment) {
+    expect schedule.positions_at(moment * 1us).sorted_by(position => position.id) == frame
   }
 }
