@@ -148,6 +148,45 @@ pub fn Schedule.take_down(edit self, ids: [Size], now: Time) fails ClockWentBack
   place_undecided(edit @board, edit @undecided, now)
 }
 
+// Adds bands, which count from their start or from `now`, whichever is later. An item that has
+// entered, and that one of them would cover, is cut when that band begins to count. All that hasn't
+// entered is then planned again.
+pub fn Schedule.add_bands(edit self, bands: [Band], now: Time) fails ClockWentBack {
+  claim terminates
+  claim never panics
+  claim fails == (now < old @now)
+  claim if fails { identical(self, old self) }
+  claim if succeeds {
+    @now == now
+      and @board.closures.bands
+        == old @board.closures.bands + bands.map(band => counted_from(band, now))
+  }
+
+  claim @board.screen == old @board.screen and @board.items == old @board.items
+  claim @board.is_taken_down == old @board.is_taken_down
+  claim @board.has_same_past(old @board, now) and @board.has_same_frames(old @board, now)
+
+  if now < @now { fail ClockWentBack { from: @now, to: now } }
+  @now = now
+  if bands.is_empty() { return }
+
+  @board.withdraw(now)
+  for at, band in bands {
+    invariant @board.closures.bands
+      == old @board.closures.bands + bands[..at].map(done => counted_from(done, now))
+    invariant @board.has_only_entered(now) and @board.has_same_past(old @board, now)
+
+    @board.add_band(counted_from(band, now))
+  }
+
+  place_undecided(edit @board, edit @undecided, now)
+}
+
+// The part of a band that counts if it's given at `now`. That lasts no time if the band is over.
+fn counted_from(band: Band, now: Time) -> Band {
+  Band { ..band, from: max(band.from, now), until: max(band.until, now) }
+}
+
 fn Schedule.replan(edit self, newcomers: [Item], now: Time) {
   require now >= @now
   claim @board.has_same_past(old @board, now)

@@ -133,6 +133,36 @@ pub fn Board.take_down(edit self, id: Size, now: Time) {
   @cut(id, now)
 }
 
+// Adds a band, and cuts the items that it would cover when it begins. They all have to have entered
+// before then.
+pub fn Board.add_band(edit self, band: Band) {
+  proved require @has_only_entered(band.from)
+  claim @screen == old @screen and @items == old @items and @is_taken_down == old @is_taken_down
+  claim @closures.bands == old @closures.bands + [band]
+  claim every id, place in old @slots {
+    @slots[id] == if (old self).is_covered(id, band) { cut_at(place, band.from) } else { place }
+  }
+
+  if band.from < band.until {
+    frame = @positions_at(band.from)
+    for at, position in frame {
+      invariant every id, place in old @slots {
+        @slots[id]
+          == if frame[..at].any(done => done.id == id) and (old self).is_covered(id, band) {
+            cut_at(place, band.from)
+          } else {
+            place
+          }
+      }
+
+      bottom = position.y + @items[position.id].height
+      if band.top < bottom and position.y < band.top + band.height { @cut(position.id, band.from) }
+    }
+  }
+
+  @closures.add(band)
+}
+
 // Makes an item leave at a time, unless it has no slot or would leave by then anyway.
 fn Board.cut(edit self, id: Size, time: Duration) {
   require id < @items.size

@@ -36,6 +36,20 @@ pub fn Closures.new(screen: Screen, bands: [Band]) -> Closures {
   Closures { screen, bands, lanes }
 }
 
+pub fn Closures.add(edit self, band: Band) {
+  claim @screen == old @screen and @bands == old @bands + [band]
+
+  for lane in 0..@lanes.size {
+    invariant every at, timeline in @lanes {
+      lists_closures(timeline, @screen, if at < lane { @bands + [band] } else { @bands }, at)
+    }
+
+    if closes(@screen, band, lane) { @lanes[lane].add(span_of(band, @bands.size)) }
+  }
+
+  @bands.push(band)
+}
+
 fn closures_of(screen: Screen, bands: [Band], lane: Size) -> Timeline {
   require lane < screen.lanes_with_strip()
   claim lists_closures(result, screen, bands, lane)

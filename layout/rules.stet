@@ -32,6 +32,14 @@ spec fn is_in_the_way(screen: Screen, other: Item, slot: Slot, comer: Visit, lan
     and collide(screen, visit(other, slot), comer)
 }
 
+// Whether a band would cover any of an item while both are there.
+pub spec fn Board.is_covered(self, id: Int, band: Band) -> Bool {
+  0 <= id < @items.size
+    and @slots[id] is some(slot)
+    and covers(@screen, band, @items[id], slot.lane)
+    and is_up_during(band, visit(@items[id], slot))
+}
+
 // Whether every item that has been cut short entered before a time.
 pub spec fn Board.has_cut_only_before(self, time: Duration) -> Bool {
   every id, place in @slots {

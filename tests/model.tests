@@ -28,6 +28,21 @@ pub fn Model.take_down(edit self, ids: [Size], now: Duration) {
   @plan(now)
 }
 
+pub fn Model.add_bands(edit self, bands: [Band], now: Duration) {
+  if bands.is_empty() { return }
+  for given in bands {
+    if given.until <= now { continue }
+    band = Band { ..given, from: max(given.from, now) }
+    @bands.push(band)
+    for id in 0..@items.size {
+      placement = @placements[id] else continue
+      if placement.enters < now and @meets(band, @items[id], placement) { @cut(id, band.from) }
+    }
+  }
+
+  @plan(now)
+}
+
 fn Model.has_entered(self, id: Int, now: Duration) -> Bool {
   @placements[id] is some(placement) and placement.enters < now
 }

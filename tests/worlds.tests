@@ -138,16 +138,25 @@ test "the reference that judges real sizes agrees with the model" (seed: Int) {
   }
 }
 
-type Call = add(List<Item>) | take_down(List<Size>)
+type Call = add(List<Item>) | take_down(List<Size>) | add_bands(List<Band>)
 
 // Most ids are of recent items, since those are the likeliest to be waiting or on screen.
 fn any_id(edit rng: random.Rng, size: Size) -> Size {
   size - 1 - rng.below(if rng.below(3) == 0 { size } else { min(size, 6) })
 }
 
+// It may be over, be up already, or be yet to come.
+fn any_live_band(edit rng: random.Rng, moment: Int) -> Band {
+  band = any_band(edit rng)
+  if rng.below(4) == 0 { return band }
+  from = between(edit rng, moment - 4, moment + 12) * 1us
+  Band { ..band, from, until: from + rng.below(5) * 1us }
+}
+
 fn any_call(edit rng: random.Rng, moment: Int, size: Size) -> Call {
-  match rng.below(5) {
+  match rng.below(6) {
     0 if size > 0 => :take_down(List.filled_by(rng.below(4), _ => any_id(edit rng, size)))
+    1 => :add_bands(List.filled_by(rng.below(3), _ => any_live_band(edit rng, moment)))
     else => :add(List.filled_by(rng.below(5), _ => any_item(edit rng, moment - 4, moment + 8)))
   }
 }
@@ -156,6 +165,7 @@ fn make(edit schedule: Schedule, call: Call, now: Time) {
   match call {
     :add(items) => schedule.add(items, now)
     :take_down(ids) => schedule.take_down(ids, now)
+    :add_bands(bands) => schedule.add_bands(bands, now)
   }
 }
 
@@ -163,6 +173,7 @@ fn Model.make(edit self, call: Call, now: Time) {
   match call {
     :add(items) => @add(items, now)
     :take_down(ids) => @take_down(ids, now)
+    :add_bands(bands) => @add_bands(bands, now)
   }
 }
 
