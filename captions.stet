@@ -49,6 +49,7 @@ pub type Schedule {
   claim every id in 0..@board.items.size { @board.waits_only_as_needed(id, @now) }
 
   // Of the lanes that are safe when it enters, it has the highest, or for a `:bottom` the lowest.
+  // For an urgent item, see the claims on `Board.place`.
   claim every id in 0..@board.items.size { @board.has_best_lane(id, @now) }
 
 // A call was given an earlier `now` than the one before it.
@@ -72,8 +73,8 @@ pub fn plan(screen: Screen, items: [Item], bands: [Band] = []) -> Schedule {
 }
 
 // Adds items to a schedule that has been played up to just before `now`. Whatever has entered by
-// then keeps its place. All the rest is planned again, so an important newcomer goes ahead of
-// lesser items that are still waiting.
+// then keeps its place, though an urgent item may cut it short. All the rest is planned again, so
+// an important newcomer goes ahead of lesser items that are still waiting.
 pub fn Schedule.add(edit self, items: [Item], now: Time) fails ClockWentBack {
   claim terminates
   claim never panics
@@ -94,7 +95,7 @@ pub fn Schedule.add(edit self, items: [Item], now: Time) fails ClockWentBack {
   // Going back could change what has already been shown.
   if now < @now { fail ClockWentBack { from: @now, to: now } }
 
-  // With nothing new, planning again would only give every item the slot that it has.
+  // With nothing new, the plan stands.
   if items.is_empty() { @now = now } else { @replan(items, now) }
 }
 

@@ -7,7 +7,7 @@ import ./input { Band, Item, Screen, Time }
 import ./motion
 import ./timeline { Span, Timeline }
 
-part rules, proofs/board
+part rules, urgent, proofs/board
 
 // An item's place. A tall item also takes up the lanes below `lane`. It leaves when its duration
 // is over, unless it has been cut short.
@@ -75,7 +75,7 @@ pub fn Board.add(edit self, item: Item) -> Size {
 }
 
 // Gives an item the earliest safe slot from `now` until its deadline, if there is one. It has to be
-// that item's turn.
+// that item's turn. If it's urgent, the lesser items in its way are cut as it enters.
 pub fn Board.place(edit self, id: Size, now: Time) {
   require id < @items.size
   proved require @slots[id] is none and @has_cut_only_before(now)
@@ -85,7 +85,22 @@ pub fn Board.place(edit self, id: Size, now: Time) {
 
   claim @screen == old @screen and @closures.bands == old @closures.bands and @items == old @items
   claim @is_taken_down == old @is_taken_down
-  claim every other in 0..@slots.size { other == id or @slots[other] == (old @slots)[other] }
+
+  // Just the items that were in its way are cut, and they're ones that it may cut.
+  claim every other, place in old @slots {
+    if @slots[id] is some(slot)
+        and (old self).needs_cut(other, @items[id], slot.lane, slot.enters.micros()) {
+      may_cut(@screen, @items[id], @items[other]) and @slots[other] == cut_at(place, slot.enters)
+    } else {
+      other == id or @slots[other] == place
+    }
+  }
+
+  // As things stood at its turn, there was no safe lane that it would rather have had.
+  claim if @slots[id] is some(slot) {
+    (old self).is_first_choice(@items[id], slot.lane, slot.enters.micros())
+  }
+
   claim if @slots[id] is some(slot) { slot.enters >= now and not is_cut(@items[id], slot) }
   claim @waits_only_as_needed(id, now) and @has_best_lane(id, now)
 
@@ -100,7 +115,8 @@ pub fn Board.place(edit self, id: Size, now: Time) {
   }
 
   item = @items[id]
-  slot = @find_slot(item, max(item.arrival, now)) else return
+  var slot = @find_slot(item, max(item.arrival, now)) else return
+  if @screen.is_urgent(item) { slot.lane = @make_room(item, slot) }
   @slots[id] = slot
   for lane in slot.lane..slot.lane + @screen.lanes_for(item) {
     invariant every traffic in @traffic { has_ties_in_turn(traffic, @items) }
@@ -315,7 +331,9 @@ fn Board.first_safe_time(
 }
 
 // Returns `earliest` if the item can enter then without a clash in this lane. Otherwise it returns
-// a later time, before which the item can't. It gives up once that time is past `latest`.
+// a later time, before which the item can't. It gives up once that time is past `latest`. An urgent
+// item doesn't wait for lesser ones. At its turn, the only ones with slots are those that have
+// entered.
 fn Board.wait_for_traffic(
   self,
   item: Item,
@@ -332,18 +350,21 @@ fn Board.wait_for_traffic(
   }
 
   traffic = @traffic[lane]
+  is_urgent = @screen.is_urgent(item)
   var time = earliest
   for at in traffic.first_unfinished(earliest)..traffic.spans.size {
     invariant time >= earliest
     invariant if time == earliest {
       every i in 0..at {
-        not collide(@screen, @visit_of(traffic.spans[i]), uncut(item, time.micros()))
+        may_cut(@screen, item, @items[traffic.spans[i].id])
+          or not collide(@screen, @visit_of(traffic.spans[i]), uncut(item, time.micros()))
       }
     }
 
     span = traffic.spans[at]
     if time > latest or span.from >= time + item.duration { break }
     other = @items[span.id]
+    if is_urgent and other.priority < item.priority { continue }
     stay = span.until - span.from
     if motion.clashes(@screen, other, span.from, stay, item, time) {
       proof motion.collides_until_headway(@screen, @visit_of(span), stay, item, time.micros())

@@ -19,6 +19,9 @@ pub data Screen {
   height: Length,
   lane_height: Length,
   gap: Distance = 0,  // The least space between two items in one lane.
+  // Items of this priority or higher are urgent, and cut short any lesser item that has entered and
+  // is in their way. By default, no item is urgent.
+  urgent_priority: Int? = none,
 }
 
 // A strip across the whole screen that's kept clear from `from` until just before `until`. By
@@ -60,6 +63,10 @@ internal fn Screen.lanes_with_strip(self) -> Size {
   claim (result - 1) * @lane_height < @height <= result * @lane_height
 
   @height.ceil_div(@lane_height)
+}
+
+internal fn Screen.is_urgent(self, item: Item) -> Bool {
+  @urgent_priority is some(least) and item.priority >= least
 }
 
 // How many neighboring lanes an item takes up.

@@ -79,17 +79,30 @@ spec fn has_ties_in_turn(traffic: Timeline, items: [Item]) -> Bool {
   }
 }
 
-// Whether a band, or an item that has been placed, keeps an item from entering a lane at a time.
+spec fn counts_as_urgent(screen: Screen, item: Item) -> Bool {
+  screen.urgent_priority is some(priority) and priority <= item.priority
+}
+
+// Whether an item is urgent, and more important than another.
+pub spec fn may_cut(screen: Screen, item: Item, other: Item) -> Bool {
+  counts_as_urgent(screen, item) and item.priority > other.priority
+}
+
+// Whether a band, or an item that has been placed and that it may not cut, keeps an item from
+// entering a lane at a time.
 spec fn Board.is_blocked(self, item: Item, lane: Int, enters: Int) -> Bool {
   meets_band(@screen, @closures.bands, uncut(item, enters), lane) or any id, place in @slots {
-    place is some(slot) and is_in_the_way(@screen, @items[id], slot, uncut(item, enters), lane)
+    place is some(slot)
+      and not may_cut(@screen, item, @items[id])
+      and is_in_the_way(@screen, @items[id], slot, uncut(item, enters), lane)
   }
 }
 
-// Whether an item would collide with one that takes up this lane.
+// Whether an item would collide with one that takes up this lane, and that it may not cut.
 spec fn Board.meets_traffic(self, item: Item, lane: Int, enters: Int) -> Bool {
   any id, place in @slots {
     place is some(slot)
+      and not may_cut(@screen, item, @items[id])
       and takes_lane(@screen, @items[id], slot, lane)
       and collide(@screen, visit(@items[id], slot), uncut(item, enters))
   }
@@ -108,13 +121,15 @@ pub spec fn goes_before(items: [Item], a: Int, b: Int) -> Bool {
   a < b
 }
 
-// Whether an item has to make way for another, which goes before it or entered before `now`.
+// Whether an item has to make way for another, which goes before it, or else entered before
+// `now` and isn't one that it may cut.
 spec fn Board.yields_to(self, id: Int, other: Int, now: Duration) -> Bool {
   0 <= id < @items.size
     and 0 <= other < @items.size
     and other != id
     and @slots[other] is some(slot)
-    and (goes_before(@items, other, id) or slot.enters < now)
+    and (goes_before(@items, other, id)
+      or (slot.enters < now and not may_cut(@screen, @items[id], @items[other])))
 }
 
 // Whether a band, or an item that it yields to, keeps an item from entering a lane at a time.
@@ -166,15 +181,58 @@ spec fn Board.blocks_better_lanes(self, item: Item, slot: Slot) -> Bool {
 }
 
 // Whether an item that enters at `now` or later is kept out of every lane that it would rather
-// have.
+// have. This says nothing about an urgent item, whose choice `is_first_choice` covers.
 pub spec fn Board.has_best_lane(self, id: Int, now: Duration) -> Bool {
   if id < 0 or id >= @items.size { return false }
+  if counts_as_urgent(@screen, @items[id]) { return true }
   slot = @slots[id] else return true
   slot.enters < now or every lane in 0..@screen.lane_count() {
     if fits(@screen, @items[id], lane) and prefers(@items[id], lane, slot.lane) {
       @is_kept_out(id, lane, slot.enters.micros(), now)
     }
   }
+}
+
+// Whether the item with this id would have to be cut, for another to enter a lane at a time.
+spec fn Board.needs_cut(self, id: Int, item: Item, lane: Int, enters: Int) -> Bool {
+  0 <= id < @items.size
+    and @slots[id] is some(slot)
+    and is_in_the_way(@screen, @items[id], slot, uncut(item, enters), lane)
+}
+
+spec fn Board.cut_count(self, item: Item, lane: Int, enters: Int) -> Int {
+  range_list(0, @items.size).count(id => @needs_cut(id, item, lane, enters))
+}
+
+// Whether `other` needs a cut of an item that's more important than any that `lane` needs cut.
+// That's so if `lane` needs no cut and `other` does.
+spec fn Board.cuts_lesser_items(self, item: Item, lane: Int, other: Int, enters: Int) -> Bool {
+  any worst in 0..@items.size {
+    @needs_cut(worst, item, other, enters) and every id in 0..@items.size {
+      if @needs_cut(id, item, lane, enters) { @items[id].priority < @items[worst].priority }
+    }
+  }
+}
+
+// Whether an item would rather have `lane` than `other`, given what it would cut in each.
+spec fn Board.would_rather(self, item: Item, lane: Int, other: Int, enters: Int) -> Bool {
+  if @cuts_lesser_items(item, lane, other, enters) { return true }
+  if @cuts_lesser_items(item, other, lane, enters) { return false }
+  here = @cut_count(item, lane, enters)
+  there = @cut_count(item, other, enters)
+  if here != there { here < there } else { prefers(item, lane, other) }
+}
+
+// Whether a lane is safe apart from items that may be cut, and the item would rather have no other
+// that is.
+spec fn Board.is_first_choice(self, item: Item, chosen: Int, enters: Int) -> Bool {
+  fits(@screen, item, chosen)
+    and not @is_blocked(item, chosen, enters)
+    and every lane in 0..@screen.lane_count() {
+      if fits(@screen, item, lane) and not @is_blocked(item, lane, enters) {
+        not @would_rather(item, lane, chosen, enters)
+      }
+    }
 }
 
 // Whether the same items enter before `now` on both boards, in the same lanes and at the same

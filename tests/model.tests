@@ -13,6 +13,8 @@ pub type Model {
 pub fn Model.new(screen: Screen, bands: [Band]) -> Model { Model { screen, bands } }
 
 pub fn Model.add(edit self, items: [Item], now: Duration) {
+  // Where nothing is urgent, planning again has to come to the same as only moving the clock.
+  if items.is_empty() and @screen.urgent_priority is not none { return }
   @items.extend(items)
   @placements.grow_by(items.size, none)
   @plan(now)
@@ -66,7 +68,9 @@ fn Model.plan(edit self, now: Duration) {
     }
 
     id = waiting.remove(best)
-    @placements[id] = @first_safe_placement(@items[id], now)
+    placement = @first_safe_placement(@items[id], now) else continue
+    for other in @in_the_way(@items[id], placement) { @cut(other, placement.enters) }
+    @placements[id] = placement
   }
 }
 
@@ -80,19 +84,33 @@ fn Model.first_safe_placement(self, item: Item, now: Duration) -> Placement? {
   for delay in 0..=item.max_delay.micros() {
     enters = item.arrival + delay * 1us
     if enters < now { continue }
-    for lane in lanes {
-      placement = Placement { lane, enters, leaves: enters + item.duration }
-      if @is_safe(item, placement) { return placement }
-    }
+    safe = lanes
+      .map(lane => Placement { lane, enters, leaves: enters + item.duration })
+      .filter(placement => @is_safe(item, placement, now))
+    if safe.min_by(placement => @cost(item, placement)) is some(best) { return best }
   }
 
   none
 }
 
-fn Model.is_safe(self, item: Item, placement: Placement) -> Bool {
-  top = placement.lane * @screen.lane_height
-  if top + item.height > @screen.height { return false }
+// Whether a placement needs a cut, the highest priority that it cuts, and how many items it cuts.
+fn Model.cost(self, item: Item, placement: Placement) -> (Bool, Int, Int) {
+  priorities = @in_the_way(item, placement).map(id => @items[id].priority)
+  if priorities.max() is some(highest) { (true, highest, priorities.size) } else { (false, 0, 0) }
+}
+
+// An urgent item needn't be safe from lesser ones that have entered.
+fn Model.is_safe(self, item: Item, placement: Placement, now: Duration) -> Bool {
+  if placement.lane * @screen.lane_height + item.height > @screen.height { return false }
   if @bands.any(band => @meets(band, item, placement)) { return false }
+  is_urgent = @screen.urgent_priority is some(urgent) and item.priority >= urgent
+  @in_the_way(item, placement)
+    .all(id => is_urgent and @has_entered(id, now) and @items[id].priority < item.priority)
+}
+
+fn Model.in_the_way(self, item: Item, placement: Placement) -> List<Int> {
+  top = placement.lane * @screen.lane_height
+  var ids = List<Int>()
   for id, other in @items {
     theirs = @placements[id] else continue
     their_top = theirs.lane * @screen.lane_height
@@ -100,11 +118,11 @@ fn Model.is_safe(self, item: Item, placement: Placement) -> Bool {
     if placement.enters >= theirs.leaves or theirs.enters >= placement.leaves { continue }
     if not @stays_left_of(item, placement, other, theirs)
         and not @stays_left_of(other, theirs, item, placement) {
-      return false
+      ids.push(id)
     }
   }
 
-  true
+  ids
 }
 
 // Whether any row of the band is one of the item's while both are there.

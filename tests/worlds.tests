@@ -138,6 +138,20 @@ test "the reference that judges real sizes agrees with the model" (seed: Int) {
   }
 }
 
+// From all of its items to none of them may be urgent.
+fn any_urgent_world(edit rng: random.Rng) -> World {
+  var world = any_world(edit rng)
+  if rng.below(5) > 0 { world.screen.urgent_priority = between(edit rng, -1, 2) }
+  world
+}
+
+test "urgency changes nothing in a first plan" (seed: Int) {
+  var rng = random.new(seed)
+  World { screen, bands, items } = any_urgent_world(edit rng)
+  expect placements(plan(screen, items, bands))
+    == placements(plan(Screen { ..screen, urgent_priority: none }, items, bands))
+}
+
 type Call = add(List<Item>) | take_down(List<Size>) | add_bands(List<Band>)
 
 // Most ids are of recent items, since those are the likeliest to be waiting or on screen.
@@ -179,7 +193,7 @@ fn Model.make(edit self, call: Call, now: Time) {
 
 test "a schedule with cuts agrees with the model, and can be replayed as it was seen" (seed: Int) {
   var rng = random.new(seed)
-  World { screen, bands, .. } = any_world(edit rng)
+  World { screen, bands, .. } = any_urgent_world(edit rng)
   var schedule = plan(screen, [], bands), model = Model.new(screen, bands)
   var items = List<Item>(), seen = List<List<Position>>()
   for moment in 0..50 {

@@ -1,0 +1,80 @@
+import captions { Band, Item, Length, Screen, plan }
+import ./cuts { comment, lanes, notice, stays }
+
+fn urgent_lanes(count: Length) -> Screen { Screen { ..lanes(count), urgent_priority: 5 } }
+
+const crowd = [Item { ..notice(0s, 1), duration: 20s }, comment(0s), comment(0s), comment(2s)]
+
+test "an urgent item cuts the least important items, and then the fewest" {
+  var schedule = plan(urgent_lanes(3), crowd)
+  expect stays(schedule) == ["0: 0s to 20s", "1: 0s to 8s", "2: 0s to 8s", "1: 2s to 10s"]
+  schedule.add([notice(3s, 5), notice(3s, 5)], now: 3s)
+  expect stays(schedule)
+    == ["0: 0s to 20s", "1: 0s to 3s", "2: 0s to 3s", "1: 2s to 3s", "2: 3s to 7s", "1: 3s to 7s"]
+}
+
+test "by default no item is urgent, and nor is one below the urgent priority" {
+  (screen, priority) = each((lanes(3), 5), (lanes(3), Int.max_value()), (urgent_lanes(3), 4))
+  var schedule = plan(screen, crowd)
+  before = stays(schedule)
+  schedule.add([notice(3s, priority), notice(3s, priority)], now: 3s)
+  expect stays(schedule) == before + ["dropped", "dropped"]
+}
+
+test "an urgent item cuts only what's in its way and less important" {
+  var schedule = plan(urgent_lanes(1), [comment(0s), comment(4s)])
+  schedule.add([notice(6s, 5)], now: 6s)
+  expect stays(schedule) == ["0: 0s to 8s", "0: 4s to 6s", "0: 6s to 10s"]
+  schedule.add([notice(7s, 5)], now: 7s)
+  expect stays(schedule) == ["0: 0s to 8s", "0: 4s to 6s", "0: 6s to 10s", "dropped"]
+  schedule.add([notice(8s, 6)], now: 8s)
+  expect stays(schedule) == ["0: 0s to 8s", "0: 4s to 6s", "0: 6s to 8s", "dropped", "0: 8s to 12s"]
+}
+
+test "a cut stays when its cause goes away, and can be brought forward" {
+  var schedule = plan(urgent_lanes(1), [comment(0s)])
+  schedule.add([notice(3s, 5)], now: 1s)
+  expect stays(schedule) == ["0: 0s to 3s", "0: 3s to 7s"]
+  schedule.take_down([1], now: 2s)
+  expect stays(schedule) == ["0: 0s to 3s", "dropped"]
+  schedule.take_down([0], now: 2.5s)
+  expect stays(schedule) == ["0: 0s to 2.5s", "dropped"]
+}
+
+test "an urgent item prefers a lane that needs no cut, but doesn't wait for one" {
+  var schedule = plan(urgent_lanes(2), [comment(0s)])
+  schedule.add([notice(3s, 5)], now: 3s)
+  expect stays(schedule) == ["0: 0s to 8s", "1: 3s to 7s"]
+
+  schedule =
+    plan(urgent_lanes(2), [comment(0s)], [Band { top: 40, height: 40, from: 0s, until: 4s }])
+  schedule.add([notice(3s, 5)], now: 3s)
+  expect stays(schedule) == ["0: 0s to 3s", "0: 3s to 7s"]
+}
+
+test "no cut is better than a cut of the lowest priority there is" {
+  var schedule = plan(urgent_lanes(2), [notice(0s, Int.min_value())])
+  schedule.add([notice(1s, 5)], now: 1s)
+  expect stays(schedule) == ["0: 0s to 4s", "1: 1s to 5s"]
+}
+
+test "of lanes that are as good, an urgent item takes the highest, or a bottom one the lowest" {
+  var schedule = plan(urgent_lanes(3), List.filled(3, notice(0s)))
+  schedule.add([Item { ..notice(1s, 5), motion: :bottom }, notice(1s, 5)], now: 1s)
+  expect stays(schedule)
+    == ["0: 0s to 1s", "1: 0s to 4s", "2: 0s to 1s", "2: 1s to 5s", "0: 1s to 5s"]
+}
+
+test "a tall item counts once among the items to cut" {
+  var schedule = plan(urgent_lanes(4), [notice(0s), notice(0s), Item { ..notice(0s), height: 80 }])
+  schedule.add([Item { ..notice(1s, 5), height: 80 }], now: 1s)
+  expect stays(schedule) == ["0: 0s to 4s", "1: 0s to 4s", "2: 0s to 1s", "2: 1s to 5s"]
+}
+
+test "an urgent item that's waiting makes its cuts when another call frees its way" {
+  var schedule = plan(urgent_lanes(2), [notice(0s, 9), notice(0s)])
+  schedule.add([Item { ..notice(1s, 5), height: 80 }], now: 1s)
+  expect stays(schedule) == ["0: 0s to 4s", "1: 0s to 4s", "dropped"]
+  schedule.take_down([0], now: 2s)
+  expect stays(schedule) == ["0: 0s to 2s", "1: 0s to 2s", "0: 2s to 6s"]
+}
