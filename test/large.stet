@@ -1,5 +1,6 @@
 // Plans a crowded two-hour video at its real size, and then feeds its first half hour to `add` as
 // it plays. Each time it checks every item's limit, wait and lane, and frames all the way through.
+// Last, it plays ten minutes with urgent items, a moderator and subtitles that are given live.
 import captions { Band, Item, Motion, Placement, Position, Schedule, Screen }
 import random
 import ../tests/reference { Reference }
@@ -31,6 +32,7 @@ fn main() {
 
   check_planned(items, subtitles)
   check_live(items.filter(item => item.arrival < 30m).sorted_by(item => item.arrival), subtitles)
+  check_cuts(items.filter(item => item.arrival < 10m).sorted_by(item => item.arrival), subtitles)
 }
 
 fn check_planned(items: [Item], subtitles: [Band]) {
@@ -58,6 +60,53 @@ fn check_live(items: [Item], subtitles: [Band]) {
   }
 
   check_placements(schedule, reference, items)
+  check_replay(schedule, seen)
+}
+
+// Each subtitle is given less than a second ahead, and an item is taken down after most frames.
+fn check_cuts(items: [Item], subtitles: [Band]) {
+  live_screen = Screen { ..screen, urgent_priority: 800 }
+  var schedule = captions.plan(live_screen, []), reference = Reference.new(live_screen, [])
+  var rng = random.new(8), seen = List<List<Position>>(), taken_down = Set<Size>(), given = 0
+  while schedule.size() < items.size {
+    now = seen.size * frame_interval
+    if subtitles[given].from < now + 1s {
+      schedule.add_bands([subtitles[given]], now)
+      reference.add_bands([subtitles[given]], now)
+      given += 1
+    }
+
+    batch = items[schedule.size()..items.partition_point(item => item.arrival <= now)]
+    schedule.add(batch, now)
+    reference.add(batch, now)
+    if Size.of(schedule.size() - 1 - rng.below(200)) is some(id) {
+      schedule.take_down([id], now)
+      reference.take_down([id], now)
+      taken_down.add(id)
+    }
+
+    frame = checked_frame(schedule, reference, items, now)
+    if frame.any(position => taken_down.has(position.id)) {
+      fail Broken { rule: "an item that was taken down is on screen", time: now }
+    }
+
+    seen.push(frame)
+  }
+
+  check_placements(schedule, reference, items)
+  check_replay(schedule, seen)
+  var cut = 0
+  for id, item in items {
+    placement = schedule.placement(id) else continue
+    if placement.leaves < placement.enters + item.duration and not taken_down.has(id) { cut += 1 }
+  }
+
+  if cut < items.size / 50 {
+    fail Broken { rule: "too few items are cut for this to test much", time: length }
+  }
+}
+
+fn check_replay(schedule: Schedule, seen: [List<Position>]) {
   for step, frame in reverse seen {
     time = step * frame_interval
     if schedule.positions_at(time) != frame { fail Broken { rule: "the past changed", time } }

@@ -117,6 +117,36 @@ test "a live schedule of real size agrees with the reference after each add" (se
   }
 }
 
+test "a schedule of real size with cuts agrees with the reference after each call" (seed: Int) {
+  var rng = random.new(seed)
+  stage = any_stage(edit rng)
+  screen = Screen { ..stage.screen, urgent_priority: one_of(edit rng, priorities) }
+  var schedule = plan(screen, []), reference = Reference.new(screen, [])
+  var now = stage.start
+  for _ in 0..3 {
+    crowd = Stage { ..stage, start: now }.any_crowd(edit rng)
+    items = crowd[..crowd.size / 3]
+    schedule.add(items, now)
+    reference.add(items, now)
+    expect placements(schedule) == reference.placements
+
+    now += stage.any_beats(edit rng, 3)
+    if rng.below(2) == 0 {
+      ids = List.filled_by(rng.below(9), _ => Size(rng.below(schedule.size())))
+      schedule.take_down(ids, now)
+      reference.take_down(ids, now)
+    } else {
+      bands = stage.any_bands(edit rng)
+      schedule.add_bands(bands, now)
+      reference.add_bands(bands, now)
+    }
+
+    expect placements(schedule) == reference.placements
+    expect schedule.positions_at(now) == reference.frame(now)
+    now += stage.any_beats(edit rng, 2)
+  }
+}
+
 test "equal items fill 1,080 lanes in order of id, from their own end of the screen" {
   motion = each(Motion.all)
   item = Item { arrival: 0s, width: 300, height: 1, motion, max_delay: 0s }

@@ -10,14 +10,15 @@ pub type Reference {
   items: List<Item> = [],
   pub readonly placements: List<Placement?> = [],
   shown: List<Size> = [],    // In order of entry, and then of choosing.
-  dropped: List<Size> = [],  // Those that the last `add` found no room for.
+  dropped: List<Size> = [],  // Those that the last call found no room for.
   longest_duration: Duration = 0s,
 }
 
 pub fn Reference.new(screen: Screen, bands: [Band]) -> Reference { Reference { screen, bands } }
 
 pub fn Reference.add(edit self, items: [Item], now: Duration) {
-  var waiting = replace(edit @dropped, [])
+  if items.is_empty() and @screen.urgent_priority is not none { return }
+  var waiting = @withdraw(now)
   for item in items {
     waiting.push(@items.size)
     @items.push(item)
@@ -25,17 +26,58 @@ pub fn Reference.add(edit self, items: [Item], now: Duration) {
     @longest_duration = max(@longest_duration, item.duration)
   }
 
+  @plan(waiting, now)
+}
+
+pub fn Reference.take_down(edit self, ids: [Size], now: Duration) {
+  if ids.is_empty() { return }
+  waiting = @withdraw(now).filter(id => not ids.has(id))
+  for id in ids { @cut(id, now) }
+  @plan(waiting, now)
+}
+
+pub fn Reference.add_bands(edit self, bands: [Band], now: Duration) {
+  if bands.is_empty() { return }
+  waiting = @withdraw(now)
+  for band in bands {
+    from = max(band.from, now)
+    if band.until <= from { continue }
+    @bands.push(Band { ..band, from })
+    for id in @shown_during(from, band.until) {
+      top = @placement(id).lane * @screen.lane_height
+      if band.top < top + @items[id].height and top < band.top + band.height { @cut(id, from) }
+    }
+  }
+
+  @plan(waiting, now)
+}
+
+fn Reference.cut(edit self, id: Size, time: Duration) {
+  if edit @placements[id] is some(placement) { placement.leaves = min(placement.leaves, time) }
+}
+
+// Returns the items that haven't entered, and takes back their placements.
+fn Reference.withdraw(edit self, now: Duration) -> List<Size> {
+  var waiting = replace(edit @dropped, [])
   while @shown.last() is some(id) and @placement(id).enters >= now {
     waiting.push(id)
     @placements[id] = none
     _ = @shown.pop()
   }
 
+  waiting
+}
+
+fn Reference.plan(edit self, take waiting: List<Size>, now: Duration) {
   waiting.retain(id => now - @items[id].arrival <= @items[id].max_delay)
   waiting.sort_with((a, b) => @chooses_before(a, b))
   for id in waiting {
-    @placements[id] = @best_placement(@items[id], now)
-    if @placements[id] is some(placement) {
+    if @best_placement(@items[id], now) is some(placement) {
+      if @is_urgent(@items[id]) {
+        for other in @in_the_way(@items[id], placement) { @cut(other, placement.enters) }
+      }
+
+      @placements[id] = placement
       @shown.insert(@count_entered_by(placement.enters), id)
     } else {
       @dropped.push(id)
@@ -59,6 +101,10 @@ fn Reference.chooses_before(self, a: Size, b: Size) -> Bool {
   (@items[a].arrival, a) < (@items[b].arrival, b)
 }
 
+fn Reference.is_urgent(self, item: Item) -> Bool {
+  @screen.urgent_priority is some(urgent) and item.priority >= urgent
+}
+
 fn Reference.placement(self, id: Size) -> Placement {
   @placements[id] else panic("an item that's shown has a placement")
 }
@@ -76,7 +122,14 @@ fn Reference.best_placement(self, item: Item, now: Duration) -> Placement? {
   earliest = max(item.arrival, now)
   gone = item.arrival + item.max_delay + item.duration
   bands = @bands.filter(band => band.from < gone and earliest < band.until)
-  others = @shown_during(earliest, gone).map(id => (@items[id], @placement(id)))
+  is_urgent = @is_urgent(item)
+  others = @shown_during(earliest, gone)
+    .map(id => (@items[id], @placement(id)))
+    .filter(
+      ((other, theirs)) => not (is_urgent
+        and theirs.enters < now
+        and other.priority < item.priority)
+    )
 
   var safe = List<Placement>()
   lane_height = @screen.lane_height
@@ -102,7 +155,22 @@ fn Reference.best_placement(self, item: Item, now: Duration) -> Placement? {
   }
 
   if item.motion == :bottom { safe.reverse() }
-  safe.sorted_by(placement => placement.enters).first()
+  if not is_urgent { return safe.sorted_by(placement => placement.enters).first() }
+  safe.min_by(placement => {
+    priorities = @in_the_way(item, placement).map(id => @items[id].priority)
+    (placement.enters, priorities.size > 0, priorities.max() else 0, priorities.size)
+  })
+}
+
+fn Reference.in_the_way(self, item: Item, placement: Placement) -> List<Size> {
+  top = placement.lane * @screen.lane_height
+  @shown_during(placement.enters, placement.leaves).filter(id => {
+    theirs = @placement(id)
+    their_top = theirs.lane * @screen.lane_height
+    their_top < top + item.height
+      and top < their_top + @items[id].height
+      and @blocks(:item(@items[id], theirs), item, placement.enters)
+  })
 }
 
 type Obstacle = band(Band) | item(Item, Placement)

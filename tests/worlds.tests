@@ -191,10 +191,19 @@ fn Model.make(edit self, call: Call, now: Time) {
   }
 }
 
+fn Reference.make(edit self, call: Call, now: Time) {
+  match call {
+    :add(items) => @add(items, now)
+    :take_down(ids) => @take_down(ids, now)
+    :add_bands(bands) => @add_bands(bands, now)
+  }
+}
+
 test "a schedule with cuts agrees with the model, and can be replayed as it was seen" (seed: Int) {
   var rng = random.new(seed)
   World { screen, bands, .. } = any_urgent_world(edit rng)
   var schedule = plan(screen, [], bands), model = Model.new(screen, bands)
+  var reference = Reference.new(screen, bands)
   var items = List<Item>(), seen = List<List<Position>>()
   for moment in 0..50 {
     now = moment * 1us
@@ -203,6 +212,8 @@ test "a schedule with cuts agrees with the model, and can be replayed as it was 
       if call is :add(added) { items.extend(added) }
       make(edit schedule, call, now)
       model.make(call, now)
+      reference.make(call, now)
+      expect reference.placements == model.placements
       expect placements(schedule) == model.placements
     }
 
