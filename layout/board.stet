@@ -366,9 +366,9 @@ fn Board.wait_for_traffic(
     other = @items[span.id]
     if is_urgent and other.priority < item.priority { continue }
     stay = span.until - span.from
-    if motion.clashes(@screen, other, span.from, stay, item, time) {
+    if motion.clash(@screen, other, span.from, stay, item, time) is some(headway) {
       proof motion.collides_until_headway(@screen, @visit_of(span), stay, item, time.micros())
-      time = span.from + motion.headway(@screen, other, stay, item)
+      time = span.from + headway
     }
   }
 

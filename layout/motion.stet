@@ -39,16 +39,17 @@ pub fn headway(screen: Screen, leader: Item, stay: Duration, follower: Item) -> 
   }
 }
 
-// Whether two items that enter one lane at these times would come closer than the screen's gap.
-// `a` is on screen for `a_stay`, and can only have been cut short if it entered first.
-pub fn clashes(
+// If two items that enter one lane at these times would come closer than the screen's gap, returns
+// how long after `a` it is that `b` can enter. `a` is on screen for `a_stay`, and can only have
+// been cut short if it entered first.
+pub fn clash(
   screen: Screen,
   a: Item,
   a_enters: Duration,
   a_stay: Duration,
   b: Item,
   b_enters: Duration,
-) -> Bool {
+) -> Duration? {
   require 0s < a_stay <= a.duration
   proved require a_stay == a.duration or a_enters < b_enters
   spec of_a = Visit {
@@ -57,14 +58,16 @@ pub fn clashes(
     leaves: a_enters.micros() + a_stay.micros(),
   }
 
-  claim result == collide(screen, of_a, uncut(b, b_enters.micros()))
+  claim (result is not none) == collide(screen, of_a, uncut(b, b_enters.micros()))
+  claim if result is some(least) { least == headway(screen, a, a_stay, b) }
 
   proof headways_decide_collisions(screen, of_a, a_stay, b, b_enters.micros())
 
   // Either may lead, whichever of them enters first.
-  b_enters - a_enters < headway(screen, a, a_stay, b)
-    and a_enters - b_enters < headway(screen, b, b.duration, a)
-    and not stops_short(screen, a, a_stay, b)
+  lag = headway(screen, a, a_stay, b)
+  if b_enters - a_enters >= lag { return none }
+  if a_enters - b_enters >= headway(screen, b, b.duration, a) { return none }
+  if stops_short(screen, a, a_stay, b) { none } else { lag }
 }
 
 // Whether a gliding item is cut before it gets to where a stationary one stands.
@@ -101,7 +104,7 @@ fn time_to_approach(screen: Screen, item: Item, x: Int) -> Duration {
 
 // How long a gliding item can move until it's only a gap short of where a gliding leader's right
 // edge is after `stay`.
-fn time_to_catch(screen: Screen, leader: Item, stay: Duration, follower: Item) -> Duration {
+inline fn time_to_catch(screen: Screen, leader: Item, stay: Duration, follower: Item) -> Duration {
   require 0s < stay <= leader.duration
 
   // This is the usual case, and it needs only 64 bits.

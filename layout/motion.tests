@@ -47,10 +47,10 @@ test "a gap that's wider than the screen leaves room for one item at a time" {
 }
 
 test "items clash up to the last microsecond of the headway, in either order" {
-  expect clashes(screen, item(250), 0s, 10s, item(1000), 5s - 1us)
-  expect clashes(screen, item(1000), 5s - 1us, 10s, item(250), 0s)
-  expect not clashes(screen, item(250), 0s, 10s, item(1000), 5s)
-  expect not clashes(screen, item(1000), 5s, 10s, item(250), 0s)
+  expect clash(screen, item(250), 0s, 10s, item(1000), 5s - 1us) == 5s
+  expect clash(screen, item(1000), 5s - 1us, 10s, item(250), 0s) == 5s
+  expect clash(screen, item(250), 0s, 10s, item(1000), 5s) is none
+  expect clash(screen, item(1000), 5s, 10s, item(250), 0s) is none
 }
 
 test "the largest sizes and times don't overflow" {
@@ -74,8 +74,8 @@ test "nothing waits for an item beyond its cut" {
 }
 
 test "a stationary item doesn't clash with one that's cut before it gets there" {
-  expect not clashes(screen, item(250), 0s, 2s, item(500, :top), 1s)
-  expect clashes(screen, item(250), 0s, 2s + 1us, item(500, :top), 1s)
+  expect clash(screen, item(250), 0s, 2s, item(500, :top), 1s) is none
+  expect clash(screen, item(250), 0s, 2s + 1us, item(500, :top), 1s) == 2s + 1us
 }
 
 test "the largest sizes and times are exact with a cut too" {

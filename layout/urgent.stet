@@ -56,7 +56,8 @@ fn Board.items_in_the_way(self, item: Item, first_lane: Size, enters: Duration) 
 
       // A tall item is listed under the first lane that the two share.
       if lane > first_lane and @slots[span.id]?.lane != lane { continue }
-      if motion.clashes(@screen, @items[span.id], span.from, span.until - span.from, item, enters) {
+      stay = span.until - span.from
+      if motion.clash(@screen, @items[span.id], span.from, stay, item, enters) is not none {
         ids.push(span.id)
       }
     }
