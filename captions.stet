@@ -80,6 +80,7 @@ pub fn Schedule.add(edit self, items: [Item], now: Time) fails ClockWentBack {
   claim never panics
   claim fails == (now < old @now)
   claim if fails { identical(self, old self) }
+  claim if items.is_empty() { identical(@board, old @board) }
   claim if succeeds { @now == now and @board.items == old @board.items + items }
   claim @board.screen == old @board.screen and @board.closures.bands == old @board.closures.bands
   claim if succeeds {
@@ -88,6 +89,9 @@ pub fn Schedule.add(edit self, items: [Item], now: Time) fails ClockWentBack {
 
   // Whatever has entered keeps its lane and its time, and nothing else is put in the past.
   claim @board.has_same_past(old @board, now)
+
+  // None of it is cut, except to make way for a more important, urgent item.
+  claim every id in 0..old @board.items.size { @board.is_cut_only_for_urgent(old @board, id, now) }
 
   // Every earlier frame shows the same items in the same places as it did.
   claim @board.has_same_frames(old @board, now)
@@ -107,6 +111,7 @@ pub fn Schedule.take_down(edit self, ids: [Size], now: Time) fails ClockWentBack
   claim never panics
   claim fails == (now < old @now)
   claim if fails { identical(self, old self) }
+  claim if ids.is_empty() { identical(@board, old @board) }
   claim if succeeds { @now == now and @board.items == old @board.items }
   claim @board.screen == old @board.screen and @board.closures.bands == old @board.closures.bands
   claim @board.has_same_past(old @board, now) and @board.has_same_frames(old @board, now)
@@ -122,6 +127,11 @@ pub fn Schedule.take_down(edit self, ids: [Size], now: Time) fails ClockWentBack
     every id in ids {
       @board.slots[id] == cut_at(if_entered((old @board).slots[id], now), now)
     }
+  }
+
+  // No other is cut, except to make way for a more important, urgent item.
+  claim every id in 0..@size() {
+    ids.has(id) or @board.is_cut_only_for_urgent(old @board, id, now)
   }
 
   if now < @now { fail ClockWentBack { from: @now, to: now } }
@@ -157,6 +167,7 @@ pub fn Schedule.add_bands(edit self, bands: [Band], now: Time) fails ClockWentBa
   claim never panics
   claim fails == (now < old @now)
   claim if fails { identical(self, old self) }
+  claim if bands.is_empty() { identical(@board, old @board) }
   claim if succeeds {
     @now == now
       and @board.closures.bands
@@ -167,6 +178,12 @@ pub fn Schedule.add_bands(edit self, bands: [Band], now: Time) fails ClockWentBa
   claim @board.is_taken_down == old @board.is_taken_down
   claim @board.has_same_past(old @board, now) and @board.has_same_frames(old @board, now)
 
+  // An item is only cut as a band that would cover it begins to count, or for an urgent item.
+  claim every id in 0..@size() {
+    @board.is_cut_only_for_urgent(old @board, id, now)
+      or is_cut_by_band(@board, old @board, id, bands, now)
+  }
+
   if now < @now { fail ClockWentBack { from: @now, to: now } }
   @now = now
   if bands.is_empty() { return }
@@ -176,6 +193,10 @@ pub fn Schedule.add_bands(edit self, bands: [Band], now: Time) fails ClockWentBa
     invariant @board.closures.bands
       == old @board.closures.bands + bands[..at].map(done => counted_from(done, now))
     invariant @board.has_only_entered(now) and @board.has_same_past(old @board, now)
+    invariant every id, place in old @board.slots {
+      @board.slots[id] == if_entered(place, now)
+        or is_cut_by_band(@board, old @board, id, bands, now)
+    }
 
     @board.add_band(counted_from(band, now))
   }
@@ -185,11 +206,23 @@ pub fn Schedule.add_bands(edit self, bands: [Band], now: Time) fails ClockWentBa
 
 // The part of a band that counts if it's given at `now`. That lasts no time if the band is over.
 fn counted_from(band: Band, now: Time) -> Band {
+  claim result.top == band.top and result.height == band.height and result.from >= now
+  claim every time: Duration {
+    (result.from <= time < result.until) == (time >= now and band.from <= time < band.until)
+  }
+
   Band { ..band, from: max(band.from, now), until: max(band.until, now) }
+}
+
+spec fn is_cut_by_band(board: Board, before: Board, id: Int, bands: [Band], now: Time) -> Bool {
+  0 <= id < board.slots.size and board.slots[id] is some(slot) and any band in bands {
+    before.is_covered(id, counted_from(band, now)) and slot.leaves == max(band.from, now)
+  }
 }
 
 fn Schedule.replan(edit self, newcomers: [Item], now: Time) {
   require now >= @now
+  claim every id in 0..old @board.items.size { @board.is_cut_only_for_urgent(old @board, id, now) }
   claim @board.has_same_past(old @board, now)
   claim @now == now and @board.items == old @board.items + newcomers
   claim @board.is_taken_down == old @board.is_taken_down + newcomers.map(_ => false)
@@ -217,6 +250,7 @@ fn place_undecided(edit board: Board, edit undecided: List<Size>, now: Time) {
   claim are_distinct(undecided) and every id in undecided { id < board.items.size }
   claim every id in 0..board.items.size { undecided.has(id) or board.is_settled(id, now) }
   claim board.has_same_past(old board, now)
+  claim every id in 0..board.items.size { board.is_cut_only_for_urgent(old board, id, now) }
   claim board.has_cut_only_before(now) and board.hides_taken_down(now)
   claim every id in 0..board.items.size { board.waits_only_as_needed(id, now) }
   claim every id in 0..board.items.size { board.has_best_lane(id, now) }
@@ -251,14 +285,23 @@ fn place_in_turn(edit board: Board, ids: [Size], now: Time) {
   claim board.has_same_past(old board, now) and board.has_cut_only_before(now)
   claim every id in ids { board.waits_only_as_needed(id, now) }
   claim every id in ids { board.has_best_lane(id, now) }
-  claim every id in 0..board.items.size { ids.has(id) or board.slots[id] == (old board.slots)[id] }
+  claim every id in 0..board.items.size { board.is_cut_only_for_urgent(old board, id, now) }
+  claim every id, place in old board.slots {
+    ids.has(id) or (board.slots[id] is none) == (place is none)
+  }
 
   for at, id in ids {
-    invariant every other in 0..board.items.size {
-      ids[..at].has(other) or board.slots[other] == (old board.slots)[other]
+    invariant every other, place in old board.slots {
+      ids[..at].has(other) or (board.slots[other] is none) == (place is none)
     }
 
-    // Placing a later item frees no lane, so each earlier choice is still the best.
+    invariant board.has_same_past(old board, now) and board.has_cut_only_before(now)
+    invariant every other in 0..board.items.size {
+      board.is_cut_only_for_urgent(old board, other, now)
+    }
+
+    // A later item only cuts what the earlier ones didn't wait for, so each earlier choice is still
+    // the best.
     invariant every done in 0..at { board.waits_only_as_needed(ids[done], now) }
     invariant every done in 0..at { board.has_best_lane(ids[done], now) }
 

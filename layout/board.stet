@@ -79,8 +79,8 @@ pub fn Board.add(edit self, item: Item) -> Size {
 pub fn Board.place(edit self, id: Size, now: Time) {
   require id < @items.size
   proved require @slots[id] is none and @has_cut_only_before(now)
-  proved require every other in 0..@items.size {
-    @slots[other] is none or @yields_to(id, other, now)
+  proved require every other, place in @slots {
+    if place is some(slot) { slot.enters < now or goes_before(@items, other, id) }
   }
 
   claim @screen == old @screen and @closures.bands == old @closures.bands and @items == old @items
@@ -105,18 +105,21 @@ pub fn Board.place(edit self, id: Size, now: Time) {
   claim @waits_only_as_needed(id, now) and @has_best_lane(id, now)
 
   claim every other in 0..@items.size {
-    if other != id and (old self).waits_only_as_needed(other, now) {
+    if goes_before(@items, other, id) and (old self).waits_only_as_needed(other, now) {
       @waits_only_as_needed(other, now)
     }
   }
 
   claim every other in 0..@items.size {
-    if other != id and (old self).has_best_lane(other, now) { @has_best_lane(other, now) }
+    if goes_before(@items, other, id) and (old self).has_best_lane(other, now) {
+      @has_best_lane(other, now)
+    }
   }
 
   item = @items[id]
   var slot = @find_slot(item, max(item.arrival, now)) else return
   if @screen.is_urgent(item) { slot.lane = @make_room(item, slot) }
+  spec before = @slots
   @slots[id] = slot
   for lane in slot.lane..slot.lane + @screen.lanes_for(item) {
     invariant every traffic in @traffic { has_ties_in_turn(traffic, @items) }
@@ -125,7 +128,7 @@ pub fn Board.place(edit self, id: Size, now: Time) {
         traffic,
         @screen,
         @items,
-        if slot.lane <= at < lane { @slots } else { old @slots },
+        if slot.lane <= at < lane { @slots } else { before },
         at,
       )
     }

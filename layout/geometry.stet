@@ -76,3 +76,17 @@ pub spec fn meets_band(screen: Screen, bands: [Band], visit: Visit, lane: Int) -
 pub spec fn touches(screen: Screen, band: Band, lane: Int) -> Bool {
   band.top < (lane + 1) * screen.lane_height and lane * screen.lane_height < band.top + band.height
 }
+
+// Cutting an item short never makes it collide with another.
+proof fn cutting_is_safe(screen: Screen, whole: Visit, cut: Visit, other: Visit) {
+  about collide(screen, whole, other), collide(screen, cut, other)
+
+  require cut.item == whole.item, cut.enters == whole.enters, cut.leaves <= whole.leaves
+
+  claim if collide(screen, cut, other) { collide(screen, whole, other) }
+}
+
+proof fn collisions_are_mutual(screen: Screen, a: Visit, b: Visit) {
+  about collide(screen, a, b)
+  claim collide(screen, a, b) == collide(screen, b, a)
+}

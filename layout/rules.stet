@@ -201,26 +201,41 @@ spec fn Board.needs_cut(self, id: Int, item: Item, lane: Int, enters: Int) -> Bo
 }
 
 spec fn Board.cut_count(self, item: Item, lane: Int, enters: Int) -> Int {
+  claim result >= 0
+  claim (result == 0) == every id in 0..@items.size { not @needs_cut(id, item, lane, enters) }
+
   range_list(0, @items.size).count(id => @needs_cut(id, item, lane, enters))
 }
 
-// Whether `other` needs a cut of an item that's more important than any that `lane` needs cut.
-// That's so if `lane` needs no cut and `other` does.
-spec fn Board.cuts_lesser_items(self, item: Item, lane: Int, other: Int, enters: Int) -> Bool {
-  any worst in 0..@items.size {
-    @needs_cut(worst, item, other, enters) and every id in 0..@items.size {
-      if @needs_cut(id, item, lane, enters) { @items[id].priority < @items[worst].priority }
-    }
+// The highest priority of an item that would have to be cut, of those with ids below `end`. If
+// there's none, it's the lowest Int.
+spec fn Board.top_cut(self, item: Item, lane: Int, enters: Int, end: Int) -> Int {
+  decreases end
+  claim every id in 0..end {
+    if @needs_cut(id, item, lane, enters) { @items[id].priority <= result }
   }
+
+  claim result >= Int.min_value()
+  claim result == Int.min_value() or any id in 0..end {
+    @needs_cut(id, item, lane, enters) and @items[id].priority == result
+  }
+
+  if end <= 0 { return Int.min_value() }
+  rest = @top_cut(item, lane, enters, end - 1)
+  if @needs_cut(end - 1, item, lane, enters) { max(rest, @items[end - 1].priority) } else { rest }
 }
 
 // Whether an item would rather have `lane` than `other`, given what it would cut in each.
 spec fn Board.would_rather(self, item: Item, lane: Int, other: Int, enters: Int) -> Bool {
-  if @cuts_lesser_items(item, lane, other, enters) { return true }
-  if @cuts_lesser_items(item, other, lane, enters) { return false }
-  here = @cut_count(item, lane, enters)
-  there = @cut_count(item, other, enters)
-  if here != there { here < there } else { prefers(item, lane, other) }
+  count = @cut_count(item, lane, enters)
+  other_count = @cut_count(item, other, enters)
+  if (count == 0) != (other_count == 0) { return count == 0 }
+
+  top = @top_cut(item, lane, enters, @items.size)
+  other_top = @top_cut(item, other, enters, @items.size)
+  if top != other_top { return top < other_top }
+  if count != other_count { return count < other_count }
+  prefers(item, lane, other)
 }
 
 // Whether a lane is safe apart from items that may be cut, and the item would rather have no other
@@ -232,6 +247,27 @@ spec fn Board.is_first_choice(self, item: Item, chosen: Int, enters: Int) -> Boo
       if fits(@screen, item, lane) and not @is_blocked(item, lane, enters) {
         not @would_rather(item, lane, chosen, enters)
       }
+    }
+}
+
+// Whether an item that had the slot `was` now leaves just as a more important, urgent one enters,
+// at `now` or later, and would have been in that one's way.
+pub spec fn Board.made_way(self, id: Int, was: Slot, now: Duration) -> Bool {
+  0 <= id < @items.size and @slots[id] is some(slot) and any other, place in @slots {
+    place is some(urgent)
+      and may_cut(@screen, @items[other], @items[id])
+      and now <= urgent.enters == slot.leaves
+      and is_in_the_way(@screen, @items[id], was, visit(@items[other], urgent), urgent.lane)
+  }
+}
+
+// Whether an item that had entered before `now` is as it was, unless it made way for an urgent one.
+pub spec fn Board.is_cut_only_for_urgent(self, before: Board, id: Int, now: Duration) -> Bool {
+  0 <= id < before.slots.size <= @slots.size
+    and if if_entered(before.slots[id], now) is some(was) {
+      @slots[id] == was or @made_way(id, was, now)
+    } else {
+      true
     }
 }
 

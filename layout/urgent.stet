@@ -13,18 +13,69 @@ fn Harm.is_less_than(self, other: Harm) -> Bool {
   @count < other.count
 }
 
+spec fn Board.is_harm(self, harm: Harm, item: Item, lane: Int, enters: Int) -> Bool {
+  harm.count == @cut_count(item, lane, enters)
+    and harm.top_priority == @top_cut(item, lane, enters, @items.size)
+}
+
 // Cuts what's in an urgent item's way in the lane where that does least harm, and returns that
 // lane. `first` is the slot that the item would take if lesser ones weren't there.
 fn Board.make_room(edit self, item: Item, first: Slot) -> Size {
+  proved require fits(@screen, item, first.lane) and first.enters <= item.deadline()
+  proved require @has_cut_only_before(first.enters) and @blocks_better_lanes(item, first)
+  proved require not @is_blocked(item, first.lane, first.enters.micros())
+  proved require every id, place in @slots {
+    if place is some(slot) and may_cut(@screen, item, @items[id]) { slot.enters < first.enters }
+  }
+
+  spec enters = first.enters.micros()
+  claim @screen == old @screen and @closures.bands == old @closures.bands and @items == old @items
+  claim @is_taken_down == old @is_taken_down
+  claim (old self).is_first_choice(item, result, enters)
+  claim every id, place in old @slots {
+    @slots[id]
+      == if (old self).needs_cut(id, item, result, enters) {
+        cut_at(place, first.enters)
+      } else {
+        place
+      }
+  }
+
   lane = @gentlest_lane(item, first)
-  for id in @items_in_the_way(item, lane, first.enters) { @cut(id, first.enters) }
+  ids = @items_in_the_way(item, lane, first.enters)
+  for at, id in ids {
+    invariant every other, place in old @slots {
+      @slots[other] == if ids[..at].has(other) { cut_at(place, first.enters) } else { place }
+    }
+
+    @cut(id, first.enters)
+  }
+
   lane
 }
 
 fn Board.gentlest_lane(self, item: Item, first: Slot) -> Size {
+  proved require fits(@screen, item, first.lane) and first.enters <= item.deadline()
+  proved require @has_cut_only_before(first.enters) and @blocks_better_lanes(item, first)
+  proved require not @is_blocked(item, first.lane, first.enters.micros())
+  spec enters = first.enters.micros()
+  claim @is_first_choice(item, result, enters)
+
   choices = @screen.choices_for(item)
   var best = first.lane, least = @harm_of(item, first.lane, first.enters)
   for choice in 0..choices {
+    invariant fits(@screen, item, best) and not @is_blocked(item, best, enters)
+    invariant @is_harm(least, item, best, enters)
+    invariant every lane in 0..choices {
+      if not @is_blocked(item, lane, enters) {
+        if (if item.motion == :bottom { lane >= choices - choice } else { lane < choice }) {
+          not @would_rather(item, lane, best, enters)
+        } else {
+          not prefers(item, lane, best)
+        }
+      }
+    }
+
     if least == no_harm { break }
     lane = if item.motion == :bottom { choices - 1 - choice } else { choice }
     if @first_safe_time(item, lane, first.enters, first.enters) is none { continue }
@@ -39,18 +90,56 @@ fn Board.gentlest_lane(self, item: Item, first: Slot) -> Size {
 }
 
 fn Board.harm_of(self, item: Item, lane: Size, enters: Duration) -> Harm {
+  require lane + @screen.lanes_for(item) <= @screen.lanes_with_strip()
+  proved require enters <= item.deadline() and @has_cut_only_before(enters)
+  claim @is_harm(result, item, lane, enters.micros())
+
   ids = @items_in_the_way(item, lane, enters)
   var top_priority = no_harm.top_priority
-  for id in ids { top_priority = max(top_priority, @items[id].priority) }
+  for at, id in ids {
+    invariant every done in ids[..at] { @items[done].priority <= top_priority }
+    invariant top_priority == Int.min_value()
+      or any done in ids[..at] { @items[done].priority == top_priority }
+
+    top_priority = max(top_priority, @items[id].priority)
+  }
+
+  proof counts_each_once(self, item, lane, enters.micros(), ids, @items.size)
   Harm { top_priority, count: ids.size }
 }
 
 // Lists each item that this one would collide with, if it entered a lane at a time.
 fn Board.items_in_the_way(self, item: Item, first_lane: Size, enters: Duration) -> List<Size> {
+  require first_lane + @screen.lanes_for(item) <= @screen.lanes_with_strip()
+  proved require enters <= item.deadline() and @has_cut_only_before(enters)
+  claim every id: Size {
+    result.has(id) == @needs_cut(id, item, first_lane, enters.micros())
+  }
+
+  claim every j in 0..result.size {
+    every i in 0..j { result[i] != result[j] }
+  }
+
   var ids = List<Size>()
   for lane in first_lane..first_lane + @screen.lanes_for(item) {
+    invariant every id: Size {
+      ids.has(id)
+        == (@needs_cut(id, item, first_lane, enters.micros())
+          and @slots[id] is some(slot)
+          and max(slot.lane, first_lane) < lane)
+    }
+
     traffic = @traffic[lane]
     for at in traffic.first_unfinished(enters)..traffic.spans.size {
+      invariant every id: Size {
+        ids.has(id)
+          == (@needs_cut(id, item, first_lane, enters.micros())
+            and @slots[id] is some(slot)
+            and (max(slot.lane, first_lane) < lane
+              or (max(slot.lane, first_lane) == lane
+                and traffic.spans[..at].any(done => done.id == id))))
+      }
+
       span = traffic.spans[at]
       if span.from >= enters + item.duration { break }
 

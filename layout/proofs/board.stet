@@ -54,12 +54,35 @@ proof fn safe_in_each_lane(board: Board, item: Item, first_lane: Int, enters: In
   }
 
   prove every id, place in board.slots {
-    if place is some(slot) {
+    if place is some(slot) and not may_cut(board.screen, item, board.items[id]) {
       not is_in_the_way(board.screen, board.items[id], slot, uncut(item, enters), first_lane)
     }
   } by {
     if place is some(slot) and slot.lane < first_lane + board.screen.lanes_for(item) {
       prove not board.meets_traffic(item, max(first_lane, slot.lane), enters)
     }
+  }
+}
+
+// A list that has each item to be cut just once is as long as their count.
+proof fn counts_each_once(board: Board, item: Item, lane: Int, enters: Int, ids: [Size], end: Int) {
+  require 0 <= end <= board.items.size
+  require every id: Size {
+    ids.has(id) == (id < end and board.needs_cut(id, item, lane, enters))
+  }
+
+  require every j in 0..ids.size {
+    every i in 0..j { ids[i] != ids[j] }
+  }
+
+  decreases end
+  claim ids.size == range_list(0, end).count(id => board.needs_cut(id, item, lane, enters))
+
+  if end == 0 {
+    if ids.size > 0 { prove ids.has(ids[0]) }
+  } else if ids.find_where(id => id == end - 1) is some(at) {
+    counts_each_once(board, item, lane, enters, ids.without(at), end - 1)
+  } else {
+    counts_each_once(board, item, lane, enters, ids, end - 1)
   }
 }

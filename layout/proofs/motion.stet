@@ -55,6 +55,19 @@ proof fn catches_on_time(screen: Screen, a: Item, stay: Duration, b: Item, elaps
   if stay == a.duration {
     behind_point(screen, a, stay.micros(), b, elapsed, 0)
     approaches_on_time(screen, b, 0, elapsed)
+  } else {
+    scale = a.duration.micros()
+    distance = scale * (screen.width - screen.gap) - (scale - stay.micros()) * journey(screen, a)
+    whole = scale * journey(screen, b)
+    time = time_to_catch(screen, a, stay, b).micros()
+    prove time * whole <= b.duration.micros() * max(distance, 0) < (time + 1) * whole
+    prove is_ahead(screen, a, stay.micros(), b, elapsed)
+      == (elapsed * whole <= b.duration.micros() * distance)
+    if elapsed <= time {
+      mul_monotonic(elapsed, time, whole)
+    } else {
+      mul_monotonic(time + 1, elapsed, whole)
+    }
   }
 }
 
