@@ -230,11 +230,7 @@ fn Schedule.replan(edit self, newcomers: [Item], now: Time) {
 
   @now = now
   @board.withdraw(now)
-  for item in newcomers {
-    invariant every id in 0..@board.items.size { @undecided.has(id) or @board.is_settled(id, now) }
-
-    @undecided.push(@board.add(item))
-  }
+  for item in newcomers { @undecided.push(@board.add(item)) }
 
   place_undecided(edit @board, edit @undecided, now)
 }

@@ -40,6 +40,7 @@ pub fn Closures.add(edit self, band: Band) {
   claim @screen == old @screen and @bands == old @bands + [band]
 
   for lane in 0..@lanes.size {
+    // The lanes that have been passed already list the new band.
     invariant every at, timeline in @lanes {
       lists_closures(timeline, @screen, if at < lane { @bands + [band] } else { @bands }, at)
     }

@@ -69,14 +69,7 @@ pub fn Timeline.cut(edit self, id: Size, time: Duration) {
   @ended_by.truncate(first)
   for at in first..@spans.size {
     invariant @spans.size == old @spans.size and @ended_by.size == at
-    invariant every i, span in old @spans {
-      @spans[i] == if i < at { after_cut(span, id, time) } else { span }
-    }
-
     invariant every i in 0..at { @spans[i].until <= @ended_by[i] }
-    invariant every j in 0..at {
-      every i in 0..j { @ended_by[i] <= @ended_by[j] }
-    }
 
     if @spans[at].id == id { @spans[at].until = min(@spans[at].until, time) }
     @ended_by.push(

@@ -53,7 +53,6 @@ proof fn catches_on_time(screen: Screen, a: Item, stay: Duration, b: Item, elaps
     == is_ahead(screen, a, stay.micros(), b, elapsed)
 
   if stay == a.duration {
-    behind_point(screen, a, stay.micros(), b, elapsed, 0)
     approaches_on_time(screen, b, 0, elapsed)
   } else {
     scale = a.duration.micros()
@@ -63,11 +62,7 @@ proof fn catches_on_time(screen: Screen, a: Item, stay: Duration, b: Item, elaps
     prove time * whole <= b.duration.micros() * max(distance, 0) < (time + 1) * whole
     prove is_ahead(screen, a, stay.micros(), b, elapsed)
       == (elapsed * whole <= b.duration.micros() * distance)
-    if elapsed <= time {
-      mul_monotonic(elapsed, time, whole)
-    } else {
-      mul_monotonic(time + 1, elapsed, whole)
-    }
+    if elapsed > time { mul_monotonic(time + 1, elapsed, whole) }
   }
 }
 
@@ -91,7 +86,6 @@ proof fn both_glide(screen: Screen, a: Item, stay: Duration, b: Item, lag: Int) 
   } else if lag + b.duration.micros() < stay.micros() {
     // An item that leaves later ends behind.
     ahead_of_point(screen, a, lag + b.duration.micros(), b, b.duration.micros(), -b.width)
-    mul_monotonic(lag + b.duration.micros(), a.duration.micros(), journey(screen, a))
   } else {
     ahead_of_point(screen, a, lag, b, 0, screen.width)
     clears_on_time(screen, a, screen.width, lag)
@@ -127,7 +121,6 @@ proof fn only_follower_glides(screen: Screen, a: Item, stay: Duration, b: Item, 
   behind_point(screen, a, last, b, last - lag, x)
   approaches_on_time(screen, b, x, last - lag)
   mul_monotonic(first - lag, last - lag, journey(screen, b))
-  prove time_to_approach(screen, b, x) < b.duration
 }
 
 proof fn neither_glides(screen: Screen, a: Item, a_elapsed: Int, b: Item, b_elapsed: Int) {
@@ -202,7 +195,6 @@ proof fn leads_a_cut_item(screen: Screen, a: Visit, stay: Duration, b: Item, b_e
     x = centered_right(screen, b)
     behind_point(screen, b, 0, a.item, lag, x)
     behind_point(screen, b, last - lag, a.item, last, x)
-    approaches_on_time(screen, a.item, x, lag)
     approaches_on_time(screen, a.item, x, last)
   } else {
     neither_glides(screen, b, 0, a.item, lag)
