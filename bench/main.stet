@@ -62,13 +62,39 @@ fn time_seeks(schedule: Schedule, length: Duration) {
 }
 
 // Adds items 60 times a second.
-fn play_live(items: [Item]) -> Schedule {
-  var schedule = plan(screen, [])
+fn play_live(items: [Item], urgent_priority: Int? = none) -> Schedule {
+  var schedule = plan(Screen { ..screen, urgent_priority }, [])
   for batch in items.chunks_by(item => item.arrival / 16_667us) {
     schedule.add(batch, now: batch[0].arrival) catch e { panic("{e}") }
   }
 
   schedule
+}
+
+// Adds a notice every second to a live stream of comments, and counts the notices that are shown.
+fn time_notices(comments_a_second: Size, urgent_priority: Int?) {
+  notices = List.filled_by(600, second => Item {
+    arrival: second * 1s,
+    width: 600,
+    height: 36,
+    priority: 100,
+    motion: :top,
+    duration: 4s,
+  })
+
+  items = (comments(comments_a_second * 600, 10m) + notices).sorted_by(item => item.arrival)
+  kind = if urgent_priority is none { "plain" } else { "urgent" }
+  schedule = timed(
+    "{comments_a_second} live comments a second, with {kind} notices",
+    () => play_live(items, urgent_priority),
+  )
+
+  var shown = 0
+  for id, item in items {
+    if item.priority == 100 and schedule.placement(id) is not none { shown += 1 }
+  }
+
+  Console.print("  {shown} of its {notices.size} notices are shown")
 }
 
 fn main() {
@@ -80,6 +106,11 @@ fn main() {
 
   stream = comments(60_000, 10m)
   _ = timed("60,000 live items in 10 minutes", () => play_live(stream))
+
+  for comments_a_second in [20, 50] {
+    time_notices(comments_a_second, none)
+    time_notices(comments_a_second, 100)
+  }
 
   queue = comments(30_000, 1s).map(item => Item { ..item, max_delay: longest_time })
   _ = timed("30,000 items that all wait their turn", () => plan(screen, queue))
