@@ -23,8 +23,8 @@ None. The owner has settled the earlier eight, which are now among the rules and
 - An item that's taller than the screen is dropped, and so is every item on a screen that's lower than one lane. A stationary one that's wider than the screen is shown, and sticks out on both sides.
 - An item that's added after its limit has passed is dropped.
 - Planning again gives a crowded-out item another chance if its limit hasn't passed, so `placement` can change until an item has entered or timed out. After that, only a cut can change it.
-- A band that's given live counts from its start or from `now`, whichever is later. One that's over by then cuts nothing.
-- A list that isn't empty makes a call plan again, even if its ids have all left or its bands are all over. An empty one only moves the clock.
+- A band that's given live cuts nothing if it's already over, or lasts no time.
+- A list that isn't empty makes a call plan again, even if its ids have all left or its bands are all over.
 - A tall item counts once among the items to cut, however many lanes it shares with the urgent one.
 - Times and limits can be up to 10,000 years, so that their sums fit in a Duration.
 - On a live schedule, rules 4, 5 and 8 are judged by what's known at each call. So an item may lose its turn to one that's never shown. On one lane, A arrives at 1 s and is dropped for B, which is due at 2 s. At 1.5 s, `add` brings C, which displaces B, and A stays dropped if its limit has passed.

@@ -41,10 +41,12 @@ demo/main.stet is a whole program, which draws comments in a terminal.
 | `schedule.position(id, time)` | The same for one item, or none if it isn't on screen. |
 | `schedule.placement(id)` | The item's `lane`, and when it `enters` and `leaves`, or none if it was dropped. An id has to be below `schedule.size()`. |
 | `schedule.add(items, now)` | Adds live items, with ids that go on from `schedule.size()`. Call it before you draw the frame for `now`. |
+| `schedule.take_down(ids, now)` | Cuts those of the items that are on screen at `now`, and drops for good those that haven't entered. One that has left stays as it was. Ids may repeat, and have to be below `schedule.size()`. |
+| `schedule.add_bands(bands, now)` | Adds bands, each of which counts from its start or from `now`, whichever is later. An entered item that one would cover is cut when it begins to count. |
 
 A frame's list goes from the top lane down, and a tall item is listed under its first lane. Within a lane, items are in the order in which they entered, which isn't always left to right. Two that entered together go by higher priority, then earlier arrival, then lower id.
 
-`add` leaves whatever has entered where it is, and plans the rest again from `now`. It fails with `ClockWentBack` if `now` is earlier than it was last time. To change the past, the screen or the bands, make a new plan.
+`add`, `take_down` and `add_bands` share one clock. They never move an item that has entered, which means before `now`, and they plan the rest again from `now`. Given an empty list, they only move the clock. They fail with `ClockWentBack` if `now` is earlier than it was last time, and then change nothing. To change the past or the screen, or to remove a band, make a new plan.
 
 | An `Item`'s field | Default | Meaning |
 |-|-|-|
@@ -59,27 +61,43 @@ A `Screen`'s `gap` is the least space between two items in a lane, and is 0 by d
 
 Distances are whole numbers below 2^31, in any unit, and `x` is rounded down. For motion that's smoother than a pixel, measure in 64ths of one. To glide from left to right, draw every item at `screen.width - x - item.width`, even a stationary one. Items that are mirrored and items that aren't can run into each other. A size or time that's out of its type's range panics where you build the Item, so check a measured one with `Length.of(width)`.
 
+## Cuts and urgent items
+An item that's cut moves as before, and is on screen until just before its placement's `leaves`. It's in nobody's way from then on. A cut can be brought forward, but is never put off or undone, even if its cause goes away.
+
+Give a `Screen` an `urgent_priority`, and items of that priority or higher are urgent. By default none is. An urgent item never waits for an entered item of lower priority. It takes the earliest time at which some lane is safe apart from those, and cuts the ones in its way as it enters. If there's no such time within its limit, it's dropped and cuts nothing. Among those lanes, it prefers:
+1. one that needs no cut;
+2. then the one whose most important item to be cut has the lowest priority;
+3. then the one with the fewest items to cut;
+4. then the highest, or the lowest for a `:bottom` item.
+
+In a first plan nothing has entered, so urgency changes nothing.
+
 ## What's proved
-For every screen, list of items and list of bands, and after any number of `add` calls:
+For every screen, list of items and list of bands, and after any number of calls to `add`, `take_down` and `add_bands`:
 - No two items overlap at any instant, or come closer in a lane than the gap.
-- No item is in a band while the band is up, or above or below the screen.
+- No item is in a band while the band counts, or above or below the screen.
 - No item enters before it arrives, or waits beyond its limit.
-- An item is delayed or dropped only if, at every microsecond that it waited, every lane was blocked: there it would have stuck out below the screen, been in a band, or come closer than the gap to an item that goes before it. Items go by higher priority, then earlier arrival, then lower id.
-- Of the lanes that aren't blocked in that way when it enters, it has the highest, or the lowest if it's a `:bottom` item.
+- Unless it was taken down, an item is delayed or dropped only if, at every microsecond that it waited, every lane was blocked: there it would have stuck out below the screen, been in a band, or come closer than the gap to an item that goes before it. Items go by higher priority, then earlier arrival, then lower id.
+- Of the lanes that aren't blocked in that way when it enters, it has the highest, or the lowest if it's a `:bottom` item. An urgent item has the one that the four preferences pick, as things stood at its turn, and cuts just the items in its way there.
 - A frame lists each item that's on screen once, in the order given above, at the position that its placement and the time determine. So seeking gives what playing through would.
-- `add` changes no position before `now`, and no placement of an item that has entered. It fails only if the clock went back, and then changes nothing.
+- No call changes a position before its `now`. An item that has entered keeps its lane and its entry, and never leaves later than it was to.
+- An item leaves early only if it was taken down, and then at `now`, or as a new band that would cover it begins to count, or as a more important, urgent item enters that it was in the way of.
+- An item that's taken down is never on screen from then on. If it hadn't entered, it has no placement.
+- Those three calls fail only if the clock went back, and then change nothing. Given an empty list, they only move the clock.
 - Each call in the table of calls finishes, with no panic and no overflow, provided that an id is below `size()`.
 
 Where the proofs stop:
-- After an `add`, the rules on waiting and on the choice of lane cover the time from its `now` on, and any item that has already entered can block another. An earlier wait was needed by the plan as it stood then, though the item that it was for may since have been displaced.
+- After one of those calls, the rules on waiting and on the choice of lane cover the time from its `now` on. Any item that has already entered can block another, unless that one is urgent and more important. An earlier wait was needed by the plan as it stood then, though the item that it was for may since have been displaced. In the same way, the urgent item that a cut was for may since have been displaced or taken down.
+- An urgent item's choice of lane is proved of the step that places one item, and not of the finished schedule, since later cuts change what it chose among.
 - "Blocked" is judged by items' exact positions, before `x` is rounded, and over their whole paths, including the parts that are beyond the screen's edge. layout/geometry.stet and layout/rules.stet have the definitions.
 - They assume that Stet's own library does what it claims, and that memory doesn't run out. That can happen on a screen with a huge number of lanes (see Speed).
 
 ## What's only tested
 - The defaults, and the ranges of sizes and times.
-- That an `add` with no items stays cheap, however many lanes and items there are.
+- That a call with an empty list stays cheap, however many lanes and items there are, and that a lasting item doesn't slow later frames once it's taken down.
+- That urgency changes nothing in a first plan.
 - The example above. test/readme.sh runs it from this file, in a project of its own, and compares what it prints.
-- That the proofs' definitions say what this page does. In tiny worlds, the package is compared with a model that tries every lane at every microsecond, and with a player that moves items step by step. At real sizes, it's compared with a plain scheduler that finds each wait by bisection. test/large.stet does that for a plan of 200,000 items, and for about 50,000 that are added live.
+- That the proofs' definitions say what this page does. In tiny worlds, the package is compared with a model that tries every lane at every microsecond, and with a player that moves items step by step. At real sizes, it's compared with a plain scheduler that finds each wait by bisection. test/large.stet does that for a plan of 200,000 items, for about 50,000 that are added live, and for about 17,000 with all three kinds of cut.
 
 ## What's checked at run time
 A size or a time that's out of range, a band that ends before it begins, and an id that isn't below `size()` each panic in the caller's code.
@@ -93,12 +111,13 @@ bench/main.stet measured these on one core, with 27 lanes.
 | Plan 1,000,000 items over a minute, two hours or a day | 5 to 9 s, in 210 MB |
 | Get a frame from that two-hour plan | 8 µs |
 | Add 100 live items a second, a frame at a time | 0.6 ms a frame |
+| Add 20 live comments a second for ten minutes, and an urgent notice every second | 0.3 s, and all 600 notices are shown, where 2 are without urgency |
 | Plan 30,000 items that arrive in one second and wait without limit | 16 s |
 
-The last grows with the square of the queue's length, so give items a real `max_delay` if they can arrive faster than they're shown. An `add` with no items costs next to nothing, so you can call it on every frame. Any other costs as much as planning all that hasn't entered yet, so feed a live schedule as it plays, and don't load hours ahead. A schedule keeps every item, so that you can seek back.
+The last grows with the square of the queue's length, so give items a real `max_delay` if they can arrive faster than they're shown. An `add`, `take_down` or `add_bands` with an empty list costs next to nothing, so you can call it on every frame. Any other costs as much as planning all that hasn't entered yet, so feed a live schedule as it plays, and don't load hours ahead. With 500,000 items ahead, taking one down takes 3 s. A schedule keeps every item, so that you can seek back.
 
 These were measured by hand, and also grow faster than you might expect:
-- **A live queue.** Each `add` plans the whole queue again. Adding 1,000 headlines that wait without limit, one at a time and much faster than one lane can show them, takes 5 s in all, and 2,000 take 40 s.
+- **A live queue.** Each call plans the whole queue again. Adding 1,000 headlines that wait without limit, one at a time and much faster than one lane can show them, takes 5 s in all, and 2,000 take 40 s.
 - **Lanes.** Each takes about 100 bytes, and every frame looks at all of them. So don't give a huge height to mean "no limit": 2^31 - 1 with lanes of 40 takes 5 GB, and a second a frame. Lanes that are much lower than the items are slow too. With 1,080 lanes of one pixel, 10,000 items take 6 to 9 s.
 - **A very long schedule.** Putting an item or a band into a lane moves all the later ones along. One lane with 100,000 headlines of mixed priority takes 3 s, and with 400,000 it takes 40 s. 100,000 bands take 14 s if they're listed latest first.
 - **A band that stays up and begins inside a lane.** An item that passes above it looks through all the earlier bands in that lane. With 20,000 subtitles there, 1,000,000 `:bottom` items take 18 s.
