@@ -51,6 +51,12 @@ pub data Item {
 // The last moment at which an item may enter.
 pub fn Item.deadline(self) -> Duration { @arrival + @max_delay }
 
+// Whether an item can be on screen for so long. A stationary one can outlast its duration, and at
+// most be held from the earliest time to the latest.
+internal fn Item.can_stay(self, stay: Duration) -> Bool {
+  0s < stay <= if @motion == :glide { @duration } else { 2 * longest_time }
+}
+
 // Lanes are numbered from 0 at the top. A strip at the bottom that's too low for one isn't a lane.
 pub fn Screen.lane_count(self) -> Size {
   claim result * @lane_height <= @height < (result + 1) * @lane_height

@@ -11,7 +11,7 @@ part proofs/motion
 // Returns the item's left edge, rounded down, when it has been on screen for `elapsed`. A gliding
 // item starts just beyond the right edge of the screen, and ends just beyond the left.
 pub fn left_edge(screen: Screen, item: Item, elapsed: Duration) -> Int {
-  require 0s <= elapsed <= item.duration
+  require elapsed == 0s or item.can_stay(elapsed)
   claim rounds_to(screen, item, elapsed.micros(), result)
 
   if item.motion != :glide { return centered_left(screen, item) }
@@ -22,9 +22,9 @@ pub fn left_edge(screen: Screen, item: Item, elapsed: Duration) -> Int {
 
 // Returns the least time by which `follower` has to enter a lane after `leader`, if it's to stay
 // behind it. That's negative if the leader is stationary and can come and go before the follower
-// gets there. The leader is on screen for `stay`, which is its duration unless it's cut short.
+// gets there. The leader is on screen for `stay`, which is its duration unless it's cut or held.
 pub fn headway(screen: Screen, leader: Item, stay: Duration, follower: Item) -> Duration {
-  require 0s < stay <= leader.duration
+  require leader.can_stay(stay)
   claim -follower.duration <= result <= stay
 
   match (leader.motion == :glide, follower.motion == :glide) {
@@ -41,7 +41,7 @@ pub fn headway(screen: Screen, leader: Item, stay: Duration, follower: Item) -> 
 
 // If two items that enter one lane at these times would come closer than the screen's gap, returns
 // how long after `a` it is that `b` can enter. `a` is on screen for `a_stay`, and can only have
-// been cut short if it entered first.
+// been cut or held if it entered first.
 pub fn clash(
   screen: Screen,
   a: Item,
@@ -50,7 +50,7 @@ pub fn clash(
   b: Item,
   b_enters: Duration,
 ) -> Duration? {
-  require 0s < a_stay <= a.duration
+  require a.can_stay(a_stay)
   proved require a_stay == a.duration or a_enters < b_enters
   spec of_a = Visit {
     item: a,

@@ -86,3 +86,12 @@ test "the largest sizes and times are exact with a cut too" {
   expect headway(huge, slow, longest_time * 3 / 4, fast) == longest_time / 8 * 5
   expect headway(huge, slow, longest_time * 3 / 4 + 1us, fast) == longest_time / 8 * 5 + 1us
 }
+
+test "a stationary item that outlasts its duration stands still, and is waited for" {
+  held = item(500, each(Motion.top, :bottom))
+  stay = each(30s, 2 * longest_time)
+  expect left_edge(screen, held, stay - 1us) == 250
+  expect headway(screen, held, stay, item(250)) == stay - 2s
+  expect clash(screen, held, 0s, stay, item(250, :top), stay - 1us) == stay
+  expect clash(screen, held, 0s, stay, item(250, :top), stay) is none
+}

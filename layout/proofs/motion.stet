@@ -76,7 +76,7 @@ spec fn is_ahead_at_both_ends(screen: Screen, a: Item, stay: Duration, b: Item, 
 
 proof fn both_glide(screen: Screen, a: Item, stay: Duration, b: Item, lag: Int) {
   require a.motion == :glide, b.motion == :glide
-  require 0s < stay <= a.duration, -b.duration.micros() < lag < stay.micros()
+  require a.can_stay(stay), -b.duration.micros() < lag < stay.micros()
   claim (lag >= headway(screen, a, stay, b).micros())
     == is_ahead_at_both_ends(screen, a, stay, b, lag)
 
@@ -95,7 +95,7 @@ proof fn both_glide(screen: Screen, a: Item, stay: Duration, b: Item, lag: Int) 
 
 proof fn only_leader_glides(screen: Screen, a: Item, stay: Duration, b: Item, lag: Int) {
   require a.motion == :glide, b.motion != :glide
-  require 0s < stay <= a.duration, -b.duration.micros() < lag < stay.micros()
+  require a.can_stay(stay), -b.duration.micros() < lag < stay.micros()
   claim (lag >= headway(screen, a, stay, b).micros())
     == is_ahead_at_both_ends(screen, a, stay, b, lag)
 
@@ -110,7 +110,7 @@ proof fn only_leader_glides(screen: Screen, a: Item, stay: Duration, b: Item, la
 
 proof fn only_follower_glides(screen: Screen, a: Item, stay: Duration, b: Item, lag: Int) {
   require a.motion != :glide, b.motion == :glide
-  require 0s < stay <= a.duration, -b.duration.micros() < lag < stay.micros()
+  require a.can_stay(stay), -b.duration.micros() < lag < stay.micros()
   claim (lag >= headway(screen, a, stay, b).micros())
     == is_ahead_at_both_ends(screen, a, stay, b, lag)
 
@@ -129,7 +129,7 @@ proof fn neither_glides(screen: Screen, a: Item, a_elapsed: Int, b: Item, b_elap
 }
 
 proof fn headway_decides_the_ends(screen: Screen, a: Item, stay: Duration, b: Item, lag: Int) {
-  require 0s < stay <= a.duration, -b.duration.micros() < lag < stay.micros()
+  require a.can_stay(stay), -b.duration.micros() < lag < stay.micros()
   claim (lag >= headway(screen, a, stay, b).micros())
     == is_ahead_at_both_ends(screen, a, stay, b, lag)
 
@@ -169,7 +169,7 @@ proof fn ends_decide(screen: Screen, a: Visit, b: Visit) {
 }
 
 proof fn headway_is_exact(screen: Screen, a: Visit, stay: Duration, b: Item, b_enters: Int) {
-  require 0s < stay <= a.item.duration, a.leaves == a.enters + stay.micros()
+  require a.item.can_stay(stay), a.leaves == a.enters + stay.micros()
   require share_time(a, uncut(b, b_enters))
   claim stays_ahead(screen, a, uncut(b, b_enters))
     == (b_enters - a.enters >= headway(screen, a.item, stay, b).micros())
@@ -178,9 +178,10 @@ proof fn headway_is_exact(screen: Screen, a: Visit, stay: Duration, b: Item, b_e
   ends_decide(screen, a, uncut(b, b_enters))
 }
 
-// An item that enters after one that's cut can only lead it by standing where it doesn't get to.
-proof fn leads_a_cut_item(screen: Screen, a: Visit, stay: Duration, b: Item, b_enters: Int) {
-  require 0s < stay < a.item.duration, a.leaves == a.enters + stay.micros()
+// An item that enters after one that's cut or held can only lead it by standing where it doesn't
+// get to.
+proof fn leads_a_retimed_item(screen: Screen, a: Visit, stay: Duration, b: Item, b_enters: Int) {
+  require a.item.can_stay(stay), stay != a.item.duration, a.leaves == a.enters + stay.micros()
   require a.enters < b_enters < a.leaves
   claim stays_ahead(screen, uncut(b, b_enters), a)
     == (a.enters - b_enters >= headway(screen, b, b.duration, a.item).micros()
@@ -208,7 +209,7 @@ proof fn headways_decide_collisions(
   b: Item,
   b_enters: Int,
 ) {
-  require 0s < stay <= a.item.duration, a.leaves == a.enters + stay.micros()
+  require a.item.can_stay(stay), a.leaves == a.enters + stay.micros()
   require stay == a.item.duration or a.enters < b_enters
   claim collide(screen, a, uncut(b, b_enters))
     == (-headway(screen, b, b.duration, a.item).micros()
@@ -222,7 +223,7 @@ proof fn headways_decide_collisions(
     if stay == a.item.duration {
       headway_is_exact(screen, uncut(b, b_enters), b.duration, a.item, a.enters)
     } else {
-      leads_a_cut_item(screen, a, stay, b, b_enters)
+      leads_a_retimed_item(screen, a, stay, b, b_enters)
     }
   }
 }
@@ -234,7 +235,7 @@ pub proof fn collides_until_headway(
   b: Item,
   b_enters: Int,
 ) {
-  require 0s < stay <= a.item.duration, a.leaves == a.enters + stay.micros()
+  require a.item.can_stay(stay), a.leaves == a.enters + stay.micros()
   require stay == a.item.duration or a.enters < b_enters
   require collide(screen, a, uncut(b, b_enters))
 
