@@ -207,7 +207,7 @@ fn Board.cut(edit self, id: Size, time: Duration) {
       )
     }
 
-    @traffic[lane].cut(id, time)
+    @traffic[lane].move_end(id, time, until: time)
   }
 }
 

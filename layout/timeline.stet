@@ -59,10 +59,12 @@ pub fn Timeline.first_unfinished(self, time: Duration) -> Size {
   @ended_by.partition_point(end => end <= time)
 }
 
-// Ends the span with this id at `time`, if it would have ended later.
-pub fn Timeline.cut(edit self, id: Size, time: Duration) {
+// Makes the span with this id end at `until`, unless it has ended by `time`.
+pub fn Timeline.move_end(edit self, id: Size, time: Duration, until: Duration) {
   claim @spans.size == old @spans.size
-  claim every i, span in old @spans { @spans[i] == after_cut(span, id, time) }
+  claim every i, span in old @spans {
+    @spans[i] == if span.id == id and time < span.until { Span { ..span, until } } else { span }
+  }
 
   // A long span that's cut mustn't slow down later searches, so the ends are worked out again.
   first = @first_unfinished(time)
@@ -71,15 +73,11 @@ pub fn Timeline.cut(edit self, id: Size, time: Duration) {
     invariant @spans.size == old @spans.size and @ended_by.size == at
     invariant every i in 0..at { @spans[i].until <= @ended_by[i] }
 
-    if @spans[at].id == id { @spans[at].until = min(@spans[at].until, time) }
+    if @spans[at].id == id and time < @spans[at].until { @spans[at].until = until }
     @ended_by.push(
       if at == 0 { @spans[at].until } else { max(@ended_by[at - 1], @spans[at].until) }
     )
   }
-}
-
-pub spec fn after_cut(span: Span, id: Size, time: Duration) -> Span {
-  if span.id == id and time < span.until { Span { ..span, until: time } } else { span }
 }
 
 // Removes the spans that begin at `time` or later, and returns them.

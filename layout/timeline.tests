@@ -26,7 +26,10 @@ test "the search agrees with a scan from the start" (stretches: List<(u8, u8)>, 
 test "the search agrees with a scan after cuts" (stretches: List<(u8, u8)>, cuts: List<u8>) {
   var timeline = timeline_of(stretches)
   order = timeline.spans.map(span => span.id)
-  for id, second in cuts { timeline.cut(id, Int(second) * 1s) }
+  for id, second in cuts {
+    timeline.move_end(id, Int(second) * 1s, until: Int(second) * 1s)
+  }
+
   expect timeline.spans.map(span => span.id) == order
   for span in timeline.spans {
     (from, length) = stretches[span.id]
@@ -38,4 +41,12 @@ test "the search agrees with a scan after cuts" (stretches: List<(u8, u8)>, cuts
     expected = timeline.spans.find_where(span => span.until > second * 1s) else timeline.spans.size
     expect timeline.first_unfinished(second * 1s) == expected
   }
+}
+
+test "a span whose end is put off is found until then, unless it had already ended" {
+  var timeline = timeline_of([(0, 5), (1, 5), (10, 5)])
+  for id in [0, 1] { timeline.move_end(id, 5s, until: 30s) }
+  expect timeline.spans.map(span => span.until) == [5s, 30s, 15s]
+  expect timeline.first_unfinished(29s) == 1
+  expect timeline.first_unfinished(30s) == 3
 }
