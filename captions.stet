@@ -23,7 +23,7 @@ pub type Lifetime = input.Lifetime
 pub const longest_time: Duration = input.longest_time
 
 // Where and when an item is shown. It's on screen from `enters` until just before `leaves`, which
-// is sooner than its duration would have it if it has been cut.
+// is when its duration is over, unless it has been cut or held.
 pub data Placement {
   lane: Size,  // Counted from 0 at the top. A tall item also takes up lanes below this one.
   enters: Duration,
@@ -38,7 +38,7 @@ pub type Schedule {
 }
   claim every id in @undecided { id < @board.items.size }
   claim are_distinct(@undecided)
-  claim @board.has_cut_only_before(@now)
+  claim @board.has_retimed_only_before(@now)
   claim every id in 0..@board.items.size { @undecided.has(id) or @board.is_settled(id, @now) }
 
   // An item that has been taken down is never on screen again.
@@ -220,6 +220,31 @@ spec fn is_cut_by_band(board: Board, before: Board, id: Int, bands: [Band], now:
   }
 }
 
+// Keeps stationary items that are showing where they are until just before `until`. One stops short
+// of that when a band would cover it, or a gliding item that has entered would run into it. Nothing
+// happens to an item that glides, hasn't entered, has left, has been cut or was to stay that long
+// anyway. All that hasn't entered is then planned again.
+pub fn Schedule.hold(edit self, ids: [Size], until: Time, now: Time) fails ClockWentBack {
+  require every id in ids { id < @size() }
+  claim terminates
+  claim never panics
+  claim fails == (now < old @now)
+  claim if fails { identical(self, old self) }
+  claim if ids.is_empty() { identical(@board, old @board) }
+  claim if succeeds { @now == now }
+  claim @board.screen == old @board.screen and @board.closures.bands == old @board.closures.bands
+  claim @board.items == old @board.items and @board.is_taken_down == old @board.is_taken_down
+
+  if now < @now { fail ClockWentBack { from: @now, to: now } }
+  @now = now
+  if ids.is_empty() { return }
+
+  @board.withdraw(now)
+  for id in ids { @board.hold(id, until, now) }
+
+  place_undecided(edit @board, edit @undecided, now)
+}
+
 fn Schedule.replan(edit self, newcomers: [Item], now: Time) {
   require now >= @now
   claim every id in 0..old @board.items.size { @board.is_cut_only_for_urgent(old @board, id, now) }
@@ -247,7 +272,7 @@ fn place_undecided(edit board: Board, edit undecided: List<Size>, now: Time) {
   claim every id in 0..board.items.size { undecided.has(id) or board.is_settled(id, now) }
   claim board.has_same_past(old board, now)
   claim every id in 0..board.items.size { board.is_cut_only_for_urgent(old board, id, now) }
-  claim board.has_cut_only_before(now) and board.hides_taken_down(now)
+  claim board.has_retimed_only_before(now) and board.hides_taken_down(now)
   claim every id in 0..board.items.size { board.waits_only_as_needed(id, now) }
   claim every id in 0..board.items.size { board.has_best_lane(id, now) }
 
@@ -278,7 +303,7 @@ fn place_in_turn(edit board: Board, ids: [Size], now: Time) {
   claim board.items == old board.items and board.screen == old board.screen
   claim board.closures.bands == old board.closures.bands
   claim board.is_taken_down == old board.is_taken_down
-  claim board.has_same_past(old board, now) and board.has_cut_only_before(now)
+  claim board.has_same_past(old board, now) and board.has_retimed_only_before(now)
   claim every id in ids { board.waits_only_as_needed(id, now) }
   claim every id in ids { board.has_best_lane(id, now) }
   claim every id in 0..board.items.size { board.is_cut_only_for_urgent(old board, id, now) }
@@ -291,7 +316,7 @@ fn place_in_turn(edit board: Board, ids: [Size], now: Time) {
       ids[..at].has(other) or (board.slots[other] is none) == (place is none)
     }
 
-    invariant board.has_same_past(old board, now) and board.has_cut_only_before(now)
+    invariant board.has_same_past(old board, now) and board.has_retimed_only_before(now)
     invariant every other in 0..board.items.size {
       board.is_cut_only_for_urgent(old board, other, now)
     }
@@ -325,7 +350,7 @@ pub fn Schedule.size(self) -> Size {
 }
 
 // Returns where and when an item is shown, or none if it was dropped. Until the item has entered or
-// its limit has passed, a later call may change the answer. After that, it can only leave sooner.
+// its limit has passed, a later call may change the answer. After that, it can only be cut or held.
 pub fn Schedule.placement(self, id: Size) -> Placement? {
   require id < @size()
   claim terminates
@@ -333,15 +358,17 @@ pub fn Schedule.placement(self, id: Size) -> Placement? {
   spec item = @board.items[id]
   claim (result is none) == (@board.slots[id] is none)
   claim if result is some(placement) {
-    @board.slots[id]
-      == board.Slot { lane: placement.lane, enters: placement.enters, leaves: placement.leaves }
+    @board.slots[id] is some(slot)
+      and placement == Placement { lane: slot.lane, enters: slot.enters, leaves: slot.leaves }
   }
 
-  // It stays for its whole duration, unless it was cut after it had entered.
+  // It stays for its whole duration, unless it was cut or held after it had entered.
   claim if result is some(placement) {
     spec stay = placement.leaves.micros() - placement.enters.micros()
     stay == item.duration.micros()
-      or (placement.enters < @now and 0 < stay < item.duration.micros())
+      or (placement.enters < @now
+        and 0 < stay
+        and (stay < item.duration.micros() or item.motion != :glide))
   }
 
   // It doesn't appear before it arrives, or wait beyond its limit.

@@ -3,15 +3,20 @@ import ./closures { Closures }
 import ./geometry {
   Visit, collide, covers, fits, is_up_during, meets_band, rounds_to, touches, uncut,
 }
-import ./input { Band, Item, Screen, Time }
+import ./input { Band, Item, Screen, Time, longest_time }
 import ./motion
 import ./timeline { Span, Timeline }
 
-part rules, urgent, proofs/board
+part rules, urgent, holds, proofs/board
 
 // An item's place. A tall item also takes up the lanes below `lane`. It leaves when its duration
-// is over, unless it has been cut short.
-pub data Slot { lane: Size, enters: Duration, leaves: Duration }
+// is over, unless it has been cut short or held.
+pub data Slot {
+  lane: Size,
+  enters: Duration,
+  leaves: Duration,
+  is_cut: Bool = false,  // The times can't tell this, since it may have been held first.
+}
 
 // The top left corner of an item that's on screen.
 pub data Position { id: Size, x: Int, y: Int }
@@ -78,7 +83,7 @@ pub fn Board.add(edit self, item: Item) -> Size {
 // that item's turn. If it's urgent, the lesser items in its way are cut as it enters.
 pub fn Board.place(edit self, id: Size, now: Time) {
   require id < @items.size
-  proved require @slots[id] is none and @has_cut_only_before(now)
+  proved require @slots[id] is none and @has_retimed_only_before(now)
   proved require every other, place in @slots {
     if place is some(slot) { slot.enters < now or goes_before(@items, other, id) }
   }
@@ -101,7 +106,7 @@ pub fn Board.place(edit self, id: Size, now: Time) {
     (old self).is_first_choice(@items[id], slot.lane, slot.enters.micros())
   }
 
-  claim if @slots[id] is some(slot) { slot.enters >= now and not is_cut(@items[id], slot) }
+  claim if @slots[id] is some(slot) { slot.enters >= now and not is_retimed(@items[id], slot) }
   claim @waits_only_as_needed(id, now) and @has_best_lane(id, now)
 
   claim every other in 0..@items.size {
@@ -194,7 +199,24 @@ fn Board.cut(edit self, id: Size, time: Duration) {
 
   slot = @slots[id] else return
   if slot.leaves <= time { return }
-  @slots[id] = Slot { ..slot, leaves: time }
+  @retime(id, Slot { ..slot, leaves: time, is_cut: true }, time)
+}
+
+// Gives an item that hasn't left by `time` a slot that ends sooner or later than the one that it
+// has.
+fn Board.retime(edit self, id: Size, slot: Slot, time: Duration) {
+  require id < @items.size
+  proved require @slots[id] is some(was)
+    and was.lane == slot.lane
+    and was.enters == slot.enters
+    and time < was.leaves
+  proved require is_allowed(@screen, @closures.bands, @items[id], slot)
+  proved require every other in 0..@items.size { not @runs_into(id, slot, other) }
+  claim @screen == old @screen and @closures.bands == old @closures.bands and @items == old @items
+  claim @is_taken_down == old @is_taken_down
+  claim @slots == (old @slots).with_item_at(id, slot)
+
+  @slots[id] = slot
   for lane in slot.lane..slot.lane + @screen.lanes_for(@items[id]) {
     invariant every traffic in @traffic { has_ties_in_turn(traffic, @items) }
     invariant every at, traffic in @traffic {
@@ -207,7 +229,7 @@ fn Board.cut(edit self, id: Size, time: Duration) {
       )
     }
 
-    @traffic[lane].move_end(id, time, until: time)
+    @traffic[lane].move_end(id, time, until: slot.leaves)
   }
 }
 
@@ -250,7 +272,7 @@ pub fn Board.withdraw(edit self, now: Time) {
 }
 
 fn Board.find_slot(self, item: Item, earliest: Duration) -> Slot? {
-  proved require @has_cut_only_before(earliest)
+  proved require @has_retimed_only_before(earliest)
   spec end = if result is some(slot) { slot.enters.micros() } else { item.deadline().micros() + 1 }
   claim every lane in 0..@screen.lane_count() {
     if fits(@screen, item, lane) {
@@ -260,7 +282,7 @@ fn Board.find_slot(self, item: Item, earliest: Duration) -> Slot? {
 
   claim if result is some(slot) {
     earliest <= slot.enters <= item.deadline()
-      and not is_cut(item, slot)
+      and not is_retimed(item, slot)
       and fits(@screen, item, slot.lane)
       and not @is_blocked(item, slot.lane, slot.enters.micros())
   }
@@ -298,7 +320,7 @@ fn Board.first_safe_time(
 ) -> Duration? {
   require first_lane + @screen.lanes_for(item) <= @screen.lanes_with_strip()
   require latest <= item.deadline()
-  proved require @has_cut_only_before(earliest)
+  proved require @has_retimed_only_before(earliest)
   spec end = if result is some(time) { time.micros() } else { latest.micros() + 1 }
   claim every time in earliest.micros()..end { @is_blocked(item, first_lane, time) }
   claim if result is some(time) {
@@ -345,7 +367,7 @@ fn Board.wait_for_traffic(
   latest: Duration,
 ) -> Duration {
   require lane < @screen.lanes_with_strip(), latest <= item.deadline()
-  proved require @has_cut_only_before(earliest)
+  proved require @has_retimed_only_before(earliest)
   claim result >= earliest
   claim every time in earliest.micros()..result.micros() { @meets_traffic(item, lane, time) }
   claim if result == earliest and earliest <= latest {

@@ -114,6 +114,29 @@ pub fn Closures.wait_until_clear(
   time
 }
 
+// Returns the first time from `from` on at which a band that touches `lane` covers an item that's
+// in `first_lane`, or `until` if that's sooner.
+pub fn Closures.clear_until(
+  self,
+  item: Item,
+  first_lane: Size,
+  lane: Size,
+  from: Duration,
+  until: Duration,
+) -> Duration {
+  require first_lane <= lane < @screen.lanes_with_strip(), from <= until
+
+  bottom = first_lane * @screen.lane_height + item.height
+  closures = @lanes[lane]
+  for at in closures.first_unfinished(from)..closures.spans.size {
+    span = closures.spans[at]
+    if span.from >= until { break }
+    if from < span.until and @bands[span.id].top < bottom { return max(from, span.from) }
+  }
+
+  until
+}
+
 // Whether an item that entered `first_lane` at a time would be in no band that touches `lane`.
 pub spec fn Closures.is_clear(self, item: Item, first_lane: Int, lane: Int, enters: Int) -> Bool {
   every band in @bands {

@@ -75,7 +75,12 @@ fn stops_short(screen: Screen, item: Item, stay: Duration, other: Item) -> Bool 
   stay < item.duration
     and item.motion == :glide
     and other.motion != :glide
-    and stay <= time_to_approach(screen, item, centered_right(screen, other))
+    and stay <= time_to_reach(screen, item, other)
+}
+
+// How long a gliding item can move until it's only a gap short of where a stationary one stands.
+pub fn time_to_reach(screen: Screen, item: Item, other: Item) -> Duration {
+  time_to_approach(screen, item, centered_right(screen, other))
 }
 
 fn centered_left(screen: Screen, item: Item) -> Int { (screen.width - item.width).floor_div(2) }

@@ -15,12 +15,19 @@ spec fn Board.visit_of(self, span: Span) -> Visit {
   Visit { item: @items[span.id], enters: span.from.micros(), leaves: span.until.micros() }
 }
 
-spec fn is_cut(item: Item, slot: Slot) -> Bool { slot.leaves != slot.enters + item.duration }
+// Whether an item has been cut or held.
+spec fn is_retimed(item: Item, slot: Slot) -> Bool {
+  slot.is_cut or slot.leaves != slot.enters + item.duration
+}
 
-// Whether a slot is within its item's limit and duration, on the screen, and clear of the bands.
+// Whether a slot is within its item's limit, on the screen, and clear of the bands. It's shorter
+// than the item's duration only if it's cut, and longer only if the item is stationary.
 spec fn is_allowed(screen: Screen, bands: [Band], item: Item, slot: Slot) -> Bool {
   item.arrival <= slot.enters <= item.arrival + item.max_delay
-    and slot.enters < slot.leaves <= slot.enters + item.duration
+    and slot.enters < slot.leaves
+    and (slot.leaves >= slot.enters + item.duration or slot.is_cut)
+    and (slot.leaves <= slot.enters + item.duration
+      or (item.motion != :glide and slot.leaves <= longest_time))
     and fits(screen, item, slot.lane)
     and not meets_band(screen, bands, visit(item, slot), slot.lane)
 }
@@ -32,6 +39,15 @@ spec fn is_in_the_way(screen: Screen, other: Item, slot: Slot, comer: Visit, lan
     and collide(screen, visit(other, slot), comer)
 }
 
+// Whether an item would collide with another, if it had this slot.
+spec fn Board.runs_into(self, id: Int, slot: Slot, other: Int) -> Bool {
+  0 <= id < @items.size
+    and 0 <= other < @items.size
+    and other != id
+    and @slots[other] is some(theirs)
+    and is_in_the_way(@screen, @items[other], theirs, visit(@items[id], slot), slot.lane)
+}
+
 // Whether a band would cover any of an item while both are there.
 pub spec fn Board.is_covered(self, id: Int, band: Band) -> Bool {
   0 <= id < @items.size
@@ -40,10 +56,10 @@ pub spec fn Board.is_covered(self, id: Int, band: Band) -> Bool {
     and is_up_during(band, visit(@items[id], slot))
 }
 
-// Whether every item that has been cut short entered before a time.
-pub spec fn Board.has_cut_only_before(self, time: Duration) -> Bool {
+// Whether every item that has been cut or held entered before a time.
+pub spec fn Board.has_retimed_only_before(self, time: Duration) -> Bool {
   every id, place in @slots {
-    if place is some(slot) and is_cut(@items[id], slot) { slot.enters < time }
+    if place is some(slot) and is_retimed(@items[id], slot) { slot.enters < time }
   }
 }
 
@@ -272,7 +288,8 @@ pub spec fn Board.is_cut_only_for_urgent(self, before: Board, id: Int, now: Dura
 }
 
 // Whether the same items enter before `now` on both boards, in the same lanes and at the same
-// times, and none of them leaves later than it did, or has been cut before `now`.
+// times, and none of them leaves later than it did, or has been cut before `now`. Each cut is
+// remembered.
 pub spec fn Board.has_same_past(self, before: Board, now: Duration) -> Bool {
   before.slots.size <= @slots.size and every id, place in @slots {
     if id < before.slots.size and if_entered(before.slots[id], now) is some(was) {
@@ -280,6 +297,7 @@ pub spec fn Board.has_same_past(self, before: Board, now: Duration) -> Bool {
         and slot.lane == was.lane
         and slot.enters == was.enters
         and min(was.leaves, now) <= slot.leaves <= was.leaves
+        and slot.is_cut == (was.is_cut or slot.leaves < was.leaves)
     } else {
       if_entered(place, now) is none
     }
@@ -302,7 +320,11 @@ pub spec fn if_entered(place: Slot?, now: Duration) -> Slot? {
 }
 
 pub spec fn cut_at(place: Slot?, time: Duration) -> Slot? {
-  if place is some(slot) and time < slot.leaves { Slot { ..slot, leaves: time } } else { place }
+  if place is some(slot) and time < slot.leaves {
+    Slot { ..slot, leaves: time, is_cut: true }
+  } else {
+    place
+  }
 }
 
 pub spec fn Board.has_only_entered(self, now: Duration) -> Bool {

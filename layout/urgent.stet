@@ -22,7 +22,7 @@ spec fn Board.is_harm(self, harm: Harm, item: Item, lane: Int, enters: Int) -> B
 // lane. `first` is the slot that the item would take if lesser ones weren't there.
 fn Board.make_room(edit self, item: Item, first: Slot) -> Size {
   proved require fits(@screen, item, first.lane) and first.enters <= item.deadline()
-  proved require @has_cut_only_before(first.enters) and @blocks_better_lanes(item, first)
+  proved require @has_retimed_only_before(first.enters) and @blocks_better_lanes(item, first)
   proved require not @is_blocked(item, first.lane, first.enters.micros())
   proved require every id, place in @slots {
     if place is some(slot) and may_cut(@screen, item, @items[id]) { slot.enters < first.enters }
@@ -56,7 +56,7 @@ fn Board.make_room(edit self, item: Item, first: Slot) -> Size {
 
 fn Board.gentlest_lane(self, item: Item, first: Slot) -> Size {
   proved require fits(@screen, item, first.lane) and first.enters <= item.deadline()
-  proved require @has_cut_only_before(first.enters) and @blocks_better_lanes(item, first)
+  proved require @has_retimed_only_before(first.enters) and @blocks_better_lanes(item, first)
   proved require not @is_blocked(item, first.lane, first.enters.micros())
   spec enters = first.enters.micros()
   claim @is_first_choice(item, result, enters)
@@ -91,7 +91,7 @@ fn Board.gentlest_lane(self, item: Item, first: Slot) -> Size {
 
 fn Board.harm_of(self, item: Item, lane: Size, enters: Duration) -> Harm {
   require lane + @screen.lanes_for(item) <= @screen.lanes_with_strip()
-  proved require enters <= item.deadline() and @has_cut_only_before(enters)
+  proved require enters <= item.deadline() and @has_retimed_only_before(enters)
   claim @is_harm(result, item, lane, enters.micros())
 
   ids = @items_in_the_way(item, lane, enters)
@@ -111,7 +111,7 @@ fn Board.harm_of(self, item: Item, lane: Size, enters: Duration) -> Harm {
 // Lists each item that this one would collide with, if it entered a lane at a time.
 fn Board.items_in_the_way(self, item: Item, first_lane: Size, enters: Duration) -> List<Size> {
   require first_lane + @screen.lanes_for(item) <= @screen.lanes_with_strip()
-  proved require enters <= item.deadline() and @has_cut_only_before(enters)
+  proved require enters <= item.deadline() and @has_retimed_only_before(enters)
   claim every id: Size {
     result.has(id) == @needs_cut(id, item, first_lane, enters.micros())
   }

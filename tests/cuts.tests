@@ -1,4 +1,4 @@
-// What the tests of cutting items short have in common.
+// What the tests of cutting and holding items have in common.
 import captions { Delay, Item, Length, Schedule, Screen, Time }
 
 // A screen that's 1,000 wide, with lanes that are 40 high.

@@ -55,13 +55,14 @@ test "an add with no items stays cheap, however much the schedule holds" {
   expect outcomes(schedule) == before
 }
 
-test "taking down nothing, and adding no bands, stay cheap too" {
+test "taking down nothing, adding no bands and holding nothing stay cheap too" {
   many = 100_000
   var schedule = plan(screen_with(many), List.filled_by(many, at => comment(1h + at * 2s)))
   before = outcomes(schedule)
   for step in 0..1_000_000 {
     schedule.take_down([], now: step * 1ms)
     schedule.add_bands([], now: step * 1ms)
+    schedule.hold([], until: 2h, now: step * 1ms)
   }
 
   expect outcomes(schedule) == before

@@ -1,0 +1,146 @@
+import captions { Band, ClockWentBack, Item, Position, Screen, longest_time, plan }
+import ./cuts { comment, lanes, notice, stays }
+
+const urgent_lane = Screen { ..lanes(1), urgent_priority: 5 }
+
+test "a notice that's held stays until the latest time that it's given" {
+  var schedule = plan(lanes(1), [notice(0s)])
+  schedule.hold([0], until: 10s, now: 3s)
+  expect stays(schedule) == ["0: 0s to 10s"]
+  expect schedule.positions_at(10s - 1us) == [Position { id: 0, x: 400, y: 0 }]
+  expect schedule.positions_at(10s).is_empty()
+
+  schedule.hold([0, 0], until: 12s, now: 5s)
+  expect stays(schedule) == ["0: 0s to 12s"]
+  schedule.hold([0], until: 7s, now: 6s)
+  expect stays(schedule) == ["0: 0s to 12s"]
+  expect schedule.hold([0], until: 20s, now: 5s) fails ClockWentBack { from: 6s, to: 5s }
+  expect stays(schedule) == ["0: 0s to 12s"]
+}
+
+test "an item that's waiting for a held notice waits longer, or is dropped" {
+  var schedule = plan(lanes(1), [notice(0s)])
+  schedule.add([notice(1s, 3, max_delay: 5s)], now: 1s)
+  expect stays(schedule) == ["0: 0s to 4s", "0: 4s to 8s"]
+  schedule.hold([0], until: 6s, now: 2s)
+  expect stays(schedule) == ["0: 0s to 6s", "0: 6s to 10s"]
+  schedule.hold([0], until: 7s, now: 3s)
+  expect stays(schedule) == ["0: 0s to 7s", "dropped"]
+}
+
+test "a comment that hasn't entered takes another lane than a held notice" {
+  var schedule = plan(lanes(2), [notice(0s), comment(3s)])
+  expect stays(schedule) == ["0: 0s to 4s", "0: 3s to 11s"]
+  schedule.hold([0], until: 10s, now: 2s)
+  expect stays(schedule) == ["0: 0s to 10s", "1: 3s to 11s"]
+  expect schedule.positions_at(5s)
+    == [Position { id: 0, x: 400, y: 0 }, Position { id: 1, x: 700, y: 40 }]
+}
+
+test "a hold does nothing to an item that has left, glides or hasn't entered" {
+  var schedule = plan(lanes(2), [notice(0s), comment(0s), notice(4s)])
+  expect stays(schedule) == ["0: 0s to 4s", "1: 0s to 8s", "0: 4s to 8s"]
+  schedule.hold([0, 1, 2], until: 20s, now: 4s)
+  expect stays(schedule) == ["0: 0s to 4s", "1: 0s to 8s", "0: 4s to 8s"]
+}
+
+test "a held notice can be cut for an urgent one, or taken down" {
+  var schedule = plan(urgent_lane, [notice(0s)])
+  schedule.hold([0], until: 20s, now: 1s)
+  schedule.add([notice(6s, 5)], now: 6s)
+  expect stays(schedule) == ["0: 0s to 6s", "0: 6s to 10s"]
+  schedule.hold([1], until: 30s, now: 7s)
+  expect stays(schedule) == ["0: 0s to 6s", "0: 6s to 30s"]
+  schedule.take_down([1], now: 12s)
+  expect stays(schedule) == ["0: 0s to 6s", "0: 6s to 12s"]
+}
+
+test "a tall notice that's held keeps all of its lanes" {
+  var schedule = plan(lanes(3), [Item { ..notice(0s), height: 80, motion: :bottom }])
+  schedule.hold([0], until: 10s, now: 1s)
+  schedule.add([Item { ..notice(5s), motion: :bottom }], now: 5s)
+  expect stays(schedule) == ["1: 0s to 10s", "0: 5s to 9s"]
+  expect schedule.positions_at(6s)
+    == [Position { id: 1, x: 400, y: 0 }, Position { id: 0, x: 400, y: 40 }]
+}
+
+test "holding no items only moves the clock, which add shares" {
+  var schedule = plan(lanes(1), [notice(0s)])
+  schedule.hold([], until: 10s, now: 3s)
+  expect stays(schedule) == ["0: 0s to 4s"]
+  expect schedule.add([], now: 2s) fails ClockWentBack { from: 3s, to: 2s }
+  schedule.add([], now: 4s)
+  expect schedule.hold([], until: 10s, now: 3s) fails ClockWentBack { from: 4s, to: 3s }
+}
+
+// It glides at 100 a second, so it gets to a notice's right edge at 7 s.
+const follower = Item { ..comment(3s), duration: 12s }
+
+test "a hold ends as a comment that has entered gets there, even if the notice is urgent" {
+  (gap, leaves) = each((0, 7s), (50, 6.5s))
+  var schedule = plan(Screen { ..urgent_lane, gap }, [notice(0s, each(0, 5)), follower])
+  schedule.hold([0], until: 20s, now: 3.5s)
+  expect stays(schedule) == ["0: 0s to {leaves}", "0: 3s to 15s"]
+
+  // That wasn't a cut, so the notice can be held again once the way is clear.
+  schedule.take_down([1], now: 5s)
+  expect stays(schedule) == ["0: 0s to {leaves}", "0: 3s to 5s"]
+  schedule.hold([0], until: 20s, now: 5s)
+  expect stays(schedule) == ["0: 0s to 20s", "0: 3s to 5s"]
+}
+
+test "a comment that has gone past doesn't end a hold" {
+  var schedule = plan(lanes(1), [comment(0s), Item { ..notice(6s), duration: 1s }])
+  schedule.hold([1], until: 20s, now: 6.5s)
+  expect stays(schedule) == ["0: 0s to 8s", "0: 6s to 20s"]
+}
+
+test "a comment that's cut before it gets there doesn't end a hold" {
+  (cut, leaves) = each((7s, 20s), (7s + 1us, 7s))
+  var schedule = plan(lanes(2), [notice(0s), Item { ..follower, height: 80 }])
+  schedule.add_bands([Band { top: 40, height: 40, from: cut }], now: 3.5s)
+  schedule.hold([0], until: 20s, now: 3.5s)
+  expect stays(schedule) == ["0: 0s to {leaves}", "0: 3s to {cut}"]
+}
+
+test "a hold ends as a band that would cover the notice begins" {
+  (top, leaves) = each((0, 9s), (59, 9s), (60, 20s))
+  band = Band { top, height: 10, from: 9s, until: 10s }
+  var schedule = plan(lanes(2), [Item { ..notice(0s), height: 60 }], [band])
+  schedule.hold([0], until: 20s, now: 1s)
+  expect stays(schedule) == ["0: 0s to {leaves}"]
+}
+
+test "a hold doesn't put off a cut, even if its cause has gone" {
+  var schedule = plan(urgent_lane, [notice(0s)])
+  schedule.add([notice(3s, 5)], now: 1s)
+  schedule.take_down([1], now: 2s)
+  schedule.hold([0], until: 20s, now: 2s)
+  expect stays(schedule) == ["0: 0s to 3s", "dropped"]
+}
+
+test "nor does it put off a held notice's cut, which may come after its duration" {
+  cut = each(3s, 4s, 6s)
+  var schedule = plan(urgent_lane, [notice(0s)])
+  schedule.hold([0], until: 10s, now: 1s)
+  schedule.add([notice(cut, 5)], now: 1s)
+  schedule.take_down([1], now: 2s)
+  schedule.hold([0], until: 20s, now: 2s)
+  expect stays(schedule) == ["0: 0s to {cut}", "dropped"]
+}
+
+test "a hold that puts a notice in an urgent comment's way has it cut as that enters" {
+  var schedule = plan(urgent_lane, [notice(0s), Item { ..comment(2s), priority: 5 }])
+  expect stays(schedule) == ["0: 0s to 4s", "0: 2s to 10s"]
+  schedule.hold([0], until: 10s, now: 1s)
+  expect stays(schedule) == ["0: 0s to 2s", "0: 2s to 10s"]
+}
+
+test "a notice can be held from the earliest time to the latest" {
+  var schedule = plan(lanes(1), [notice(-longest_time), comment(longest_time - 3s)])
+  schedule.hold([0], until: longest_time, now: 1s - longest_time)
+  expect schedule.placement(0)?.leaves == longest_time
+  expect schedule.placement(1)?.enters == longest_time - 2_666_666us
+  expect schedule.positions_at(longest_time - 1us)
+    == [Position { id: 0, x: 400, y: 0 }, Position { id: 1, x: 600, y: 0 }]
+}
