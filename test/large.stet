@@ -1,6 +1,7 @@
 // Plans a crowded two-hour video at its real size, and then feeds its first half hour to `add` as
 // it plays. Each time it checks every item's limit, wait and lane, and frames all the way through.
-// Last, it plays ten minutes with urgent items, a moderator and subtitles that are given live.
+// Last, it plays ten minutes with urgent items, a moderator and subtitles that are given live, and
+// ten in which notices are held.
 import captions { Band, Item, Motion, Placement, Position, Schedule, Screen }
 import random
 import ../tests/reference { Reference }
@@ -32,7 +33,9 @@ fn main() {
 
   check_planned(items, subtitles)
   check_live(items.filter(item => item.arrival < 30m).sorted_by(item => item.arrival), subtitles)
-  check_cuts(items.filter(item => item.arrival < 10m).sorted_by(item => item.arrival), subtitles)
+  opening = items.filter(item => item.arrival < 10m).sorted_by(item => item.arrival)
+  check_cuts(opening, subtitles)
+  check_holds(opening, subtitles)
 }
 
 fn check_planned(items: [Item], subtitles: [Band]) {
@@ -103,6 +106,38 @@ fn check_cuts(items: [Item], subtitles: [Band]) {
 
   if cut < items.size / 50 {
     fail Broken { rule: "too few items are cut for this to test much", time: length }
+  }
+}
+
+// Before each frame, about a twentieth of what's on screen is held for up to 15 s.
+fn check_holds(items: [Item], subtitles: [Band]) {
+  live_screen = Screen { ..screen, urgent_priority: 950 }
+  var schedule = captions.plan(live_screen, [], subtitles)
+  var reference = Reference.new(live_screen, subtitles)
+  var rng = random.new(9), seen = List<List<Position>>(), in_full = 0, in_part = 0
+  while schedule.size() < items.size {
+    now = seen.size * frame_interval
+    batch = items[schedule.size()..items.partition_point(item => item.arrival <= now)]
+    schedule.add(batch, now)
+    reference.add(batch, now)
+
+    ids = schedule.positions_at(now - 1us).map(shown => shown.id).filter(_ => rng.below(20) == 0)
+    before = ids.map(id => schedule.placement(id))
+    until = now + rng.below(15_000) * 1ms
+    schedule.hold(ids, until, now)
+    reference.hold(ids, until, now)
+    for at, id in ids {
+      if schedule.placement(id) == before[at] { continue }
+      if schedule.placement(id)?.leaves == until { in_full += 1 } else { in_part += 1 }
+    }
+
+    seen.push(checked_frame(schedule, reference, items, now))
+  }
+
+  check_placements(schedule, reference, items)
+  check_replay(schedule, seen)
+  if min(in_full, in_part) < 10 {
+    fail Broken { rule: "too few notices are held for this to test much", time: length }
   }
 }
 

@@ -8,6 +8,7 @@ pub type Model {
   items: List<Item> = [],
   pub readonly placements: List<Placement?> = [],
   taken_down: Set<Int> = Set(),
+  cut_short: Set<Int> = Set(),
 }
 
 pub fn Model.new(screen: Screen, bands: [Band]) -> Model { Model { screen, bands } }
@@ -45,12 +46,33 @@ pub fn Model.add_bands(edit self, bands: [Band], now: Duration) {
   @plan(now)
 }
 
+// A notice stays one microsecond more for as long as that puts it in no band, and in the way of
+// nothing that has entered.
+pub fn Model.hold(edit self, ids: [Size], until: Duration, now: Duration) {
+  if ids.is_empty() { return }
+  for id in ids {
+    item = @items[id]
+    if item.motion == :glide or not @has_entered(id, now) or @cut_short.has(id) { continue }
+    while @placements[id] is some(placement) and now < placement.leaves < until {
+      longer = Placement { ..placement, leaves: placement.leaves + 1us }
+      if @bands.any(band => @meets(band, item, longer)) { break }
+      if @in_the_way(item, longer).any(other => other != id and @has_entered(other, now)) { break }
+      @placements[id] = longer
+    }
+  }
+
+  @plan(now)
+}
+
 fn Model.has_entered(self, id: Int, now: Duration) -> Bool {
   @placements[id] is some(placement) and placement.enters < now
 }
 
 fn Model.cut(edit self, id: Int, time: Duration) {
-  if edit @placements[id] is some(placement) { placement.leaves = min(placement.leaves, time) }
+  if edit @placements[id] is some(placement) and time < placement.leaves {
+    placement.leaves = time
+    @cut_short.add(id)
+  }
 }
 
 fn Model.plan(edit self, now: Duration) {

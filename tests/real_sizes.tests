@@ -147,6 +147,30 @@ test "a schedule of real size with cuts agrees with the reference after each cal
   }
 }
 
+test "a schedule of real size with holds agrees with the reference after each call" (seed: Int) {
+  var rng = random.new(seed)
+  stage = any_stage(edit rng)
+  screen = Screen { ..stage.screen, urgent_priority: one_of(edit rng, priorities) }
+  bands = stage.any_bands(edit rng)
+  var schedule = plan(screen, [], bands), reference = Reference.new(screen, bands)
+  var now = stage.start
+  for _ in 0..3 {
+    crowd = Stage { ..stage, start: now }.any_crowd(edit rng)
+    items = crowd[..crowd.size / 3]
+    schedule.add(items, now)
+    reference.add(items, now)
+    expect placements(schedule) == reference.placements
+
+    now += stage.any_beats(edit rng, 12)
+    ids = schedule.positions_at(now).map(position => position.id)
+    until = now + stage.any_beats(edit rng, 30)
+    schedule.hold(ids, until, now)
+    reference.hold(ids, until, now)
+    expect placements(schedule) == reference.placements
+    expect schedule.positions_at(until - 1us) == reference.frame(until - 1us)
+  }
+}
+
 test "equal items fill 1,080 lanes in order of id, from their own end of the screen" {
   motion = each(Motion.all)
   item = Item { arrival: 0s, width: 300, height: 1, motion, max_delay: 0s }

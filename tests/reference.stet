@@ -11,7 +11,8 @@ pub type Reference {
   pub readonly placements: List<Placement?> = [],
   shown: List<Size> = [],    // In order of entry, and then of choosing.
   dropped: List<Size> = [],  // Those that the last call found no room for.
-  longest_duration: Duration = 0s,
+  cut_short: Set<Size> = Set(),
+  longest_stay: Duration = 0s,
 }
 
 pub fn Reference.new(screen: Screen, bands: [Band]) -> Reference { Reference { screen, bands } }
@@ -23,7 +24,7 @@ pub fn Reference.add(edit self, items: [Item], now: Duration) {
     waiting.push(@items.size)
     @items.push(item)
     @placements.push(none)
-    @longest_duration = max(@longest_duration, item.duration)
+    @longest_stay = max(@longest_stay, item.duration)
   }
 
   @plan(waiting, now)
@@ -52,8 +53,39 @@ pub fn Reference.add_bands(edit self, bands: [Band], now: Duration) {
   @plan(waiting, now)
 }
 
+// Whatever rules out one time of leaving rules out all the later ones, so bisection finds the last.
+pub fn Reference.hold(edit self, ids: [Size], until: Duration, now: Duration) {
+  if ids.is_empty() { return }
+  waiting = @withdraw(now)
+  for id in ids {
+    var held = @placements[id] else continue
+    if @items[id].motion == :glide or held.leaves <= now or @cut_short.has(id) { continue }
+    var too_late = until + 1us
+    while too_late - held.leaves > 1us {
+      longer = Placement { ..held, leaves: held.leaves + (too_late - held.leaves) / 2 }
+      if @can_stand(id, longer) { held = longer } else { too_late = longer.leaves }
+    }
+
+    @placements[id] = held
+    @longest_stay = max(@longest_stay, held.leaves - held.enters)
+  }
+
+  @plan(waiting, now)
+}
+
+fn Reference.can_stand(self, id: Size, placement: Placement) -> Bool {
+  item = Item { ..@items[id], duration: placement.leaves - placement.enters }
+  top = placement.lane * @screen.lane_height
+  bands = @bands.filter(band => band.top < top + item.height and top < band.top + band.height)
+  not bands.any(band => @blocks(:band(band), item, placement.enters))
+    and @in_the_way(item, placement).all(other => other == id)
+}
+
 fn Reference.cut(edit self, id: Size, time: Duration) {
-  if edit @placements[id] is some(placement) { placement.leaves = min(placement.leaves, time) }
+  if edit @placements[id] is some(placement) and time < placement.leaves {
+    placement.leaves = time
+    @cut_short.add(id)
+  }
 }
 
 // Returns the items that haven't entered, and takes back their placements.
@@ -114,7 +146,7 @@ fn Reference.count_entered_by(self, time: Duration) -> Size {
 }
 
 fn Reference.shown_during(self, first: Duration, last: Duration) -> List<Size> {
-  recent = @shown[@count_entered_by(first - @longest_duration)..@count_entered_by(last)]
+  recent = @shown[@count_entered_by(first - @longest_stay)..@count_entered_by(last)]
   recent.filter(id => @placement(id).leaves > first)
 }
 

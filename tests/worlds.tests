@@ -152,7 +152,7 @@ test "urgency changes nothing in a first plan" (seed: Int) {
     == placements(plan(Screen { ..screen, urgent_priority: none }, items, bands))
 }
 
-type Call = add(List<Item>) | take_down(List<Size>) | add_bands(List<Band>)
+type Call = add(List<Item>) | take_down(List<Size>) | add_bands(List<Band>) | hold(List<Size>, Time)
 
 // Most ids are of recent items, since those are the likeliest to be waiting or on screen.
 fn any_id(edit rng: random.Rng, size: Size) -> Size {
@@ -175,11 +175,26 @@ fn any_call(edit rng: random.Rng, moment: Int, size: Size) -> Call {
   }
 }
 
+// A hold is for any items, or for most of those that were just on screen. Extra notices give it
+// more to hold.
+fn any_call_or_hold(edit rng: random.Rng, moment: Int, schedule: Schedule) -> Call {
+  size = schedule.size()
+  until = between(edit rng, moment - 3, moment + 40) * 1us
+  shown = schedule.positions_at((moment - 1) * 1us).map(position => position.id)
+  match rng.below(10) {
+    0 if size > 0 => :hold(List.filled_by(rng.below(4), _ => any_id(edit rng, size)), until)
+    1..=3 => :hold(shown.filter(_ => rng.below(4) > 0), until)
+    4 => :add([Item { ..any_item(edit rng, moment, moment + 3), motion: :top }])
+    else => any_call(edit rng, moment, size)
+  }
+}
+
 fn make(edit schedule: Schedule, call: Call, now: Time) {
   match call {
     :add(items) => schedule.add(items, now)
     :take_down(ids) => schedule.take_down(ids, now)
     :add_bands(bands) => schedule.add_bands(bands, now)
+    :hold(ids, until) => schedule.hold(ids, until, now)
   }
 }
 
@@ -188,6 +203,7 @@ fn Model.make(edit self, call: Call, now: Time) {
     :add(items) => @add(items, now)
     :take_down(ids) => @take_down(ids, now)
     :add_bands(bands) => @add_bands(bands, now)
+    :hold(ids, until) => @hold(ids, until, now)
   }
 }
 
@@ -196,10 +212,12 @@ fn Reference.make(edit self, call: Call, now: Time) {
     :add(items) => @add(items, now)
     :take_down(ids) => @take_down(ids, now)
     :add_bands(bands) => @add_bands(bands, now)
+    :hold(ids, until) => @hold(ids, until, now)
   }
 }
 
-test "a schedule with cuts agrees with the model, and can be replayed as it was seen" (seed: Int) {
+test "cuts and holds agree with the model, and can be replayed as they were seen" (seed: Int) {
+  has_holds = each(false, true)
   var rng = random.new(seed)
   World { screen, bands, .. } = any_urgent_world(edit rng)
   var schedule = plan(screen, [], bands), model = Model.new(screen, bands)
@@ -207,8 +225,13 @@ test "a schedule with cuts agrees with the model, and can be replayed as it was 
   var items = List<Item>(), seen = List<List<Position>>()
   for moment in 0..50 {
     now = moment * 1us
-    while rng.below(3) == 0 {
-      call = any_call(edit rng, moment, items.size)
+    while rng.below(if has_holds { 2 } else { 3 }) == 0 {
+      call = if has_holds {
+        any_call_or_hold(edit rng, moment, schedule)
+      } else {
+        any_call(edit rng, moment, items.size)
+      }
+
       if call is :add(added) { items.extend(added) }
       make(edit schedule, call, now)
       model.make(call, now)
