@@ -97,6 +97,18 @@ fn time_notices(comments_a_second: Size, urgent_priority: Int?) {
   Console.print("  {shown} of its {notices.size} notices are shown")
 }
 
+// Before each add of a live stream, holds a speaker's name for ten more seconds.
+fn play_with_hold(items: [Item]) -> Schedule {
+  var schedule = plan(screen, [Item { arrival: -1s, width: 600, height: 36, motion: :bottom }])
+  for batch in items.chunks_by(item => item.arrival / 16_667us) {
+    now = batch[0].arrival
+    schedule.hold([0], until: now + 10s, now: now) catch e { panic("{e}") }
+    schedule.add(batch, now) catch e { panic("{e}") }
+  }
+
+  schedule
+}
+
 fn main() {
   _ = time_plan(10_000, 24m)
   _ = time_plan(100_000, 2h)
@@ -111,6 +123,11 @@ fn main() {
     time_notices(comments_a_second, none)
     time_notices(comments_a_second, 100)
   }
+
+  _ = timed(
+    "20 live comments a second, with a held name",
+    () => play_with_hold(comments(12_000, 10m)),
+  )
 
   queue = comments(30_000, 1s).map(item => Item { ..item, max_delay: longest_time })
   _ = timed("30,000 items that all wait their turn", () => plan(screen, queue))
