@@ -234,13 +234,41 @@ pub fn Schedule.hold(edit self, ids: [Size], until: Time, now: Time) fails Clock
   claim if succeeds { @now == now }
   claim @board.screen == old @board.screen and @board.closures.bands == old @board.closures.bands
   claim @board.items == old @board.items and @board.is_taken_down == old @board.is_taken_down
+  claim @board.has_same_frames(old @board, now)
+
+  // Just these items are held. No item is cut, except to make way for a more important, urgent one.
+  claim every id in 0..@size() {
+    if succeeds and ids.has(id) and (old @board).can_hold(id, until, now) {
+      @board.is_held(old @board, id, until, now)
+    } else {
+      @board.keeps_past_of(old @board, id, now)
+        and @board.is_cut_only_for_urgent(old @board, id, now)
+    }
+  }
+
+  // No notice that has entered moves or blinks.
+  claim every id, place in old @board.slots {
+    if @board.items[id].motion != :glide and if_entered(place, now) is not none {
+      @board.stands_as_before(old @board, id)
+    }
+  }
 
   if now < @now { fail ClockWentBack { from: @now, to: now } }
   @now = now
   if ids.is_empty() { return }
 
   @board.withdraw(now)
-  for id in ids { @board.hold(id, until, now) }
+  for at, id in ids {
+    invariant every other, place in old @board.slots {
+      if ids[..at].has(other) and (old @board).can_hold(other, until, now) {
+        @board.slots[other] is some(held) and (old @board).is_longest_hold(other, held, until, now)
+      } else {
+        @board.slots[other] == if_entered(place, now)
+      }
+    }
+
+    @board.hold(id, until, now)
+  }
 
   place_undecided(edit @board, edit @undecided, now)
 }

@@ -125,6 +125,16 @@ pub fn Closures.clear_until(
   until: Duration,
 ) -> Duration {
   require first_lane <= lane < @screen.lanes_with_strip(), from <= until
+  claim from <= result <= until
+  claim every band in @bands {
+    if touches(@screen, band, lane) and covers(@screen, band, item, first_lane) {
+      min(result, band.until) <= max(from, band.from)
+    }
+  }
+
+  claim result == until or any band in @bands {
+    covers(@screen, band, item, first_lane) and band.from <= result < band.until
+  }
 
   bottom = first_lane * @screen.lane_height + item.height
   closures = @lanes[lane]

@@ -287,19 +287,82 @@ pub spec fn Board.is_cut_only_for_urgent(self, before: Board, id: Int, now: Dura
     }
 }
 
-// Whether the same items enter before `now` on both boards, in the same lanes and at the same
-// times, and none of them leaves later than it did, or has been cut before `now`. Each cut is
-// remembered.
-pub spec fn Board.has_same_past(self, before: Board, now: Duration) -> Bool {
-  before.slots.size <= @slots.size and every id, place in @slots {
-    if id < before.slots.size and if_entered(before.slots[id], now) is some(was) {
-      place is some(slot)
-        and slot.lane == was.lane
-        and slot.enters == was.enters
-        and min(was.leaves, now) <= slot.leaves <= was.leaves
-        and slot.is_cut == (was.is_cut or slot.leaves < was.leaves)
+// Whether a slot has the lane and the entry that it had, doesn't end later than it did, and hasn't
+// been cut before `now`. Each cut is remembered.
+spec fn is_at_most_cut(slot: Slot, was: Slot, now: Duration) -> Bool {
+  slot.lane == was.lane
+    and slot.enters == was.enters
+    and min(was.leaves, now) <= slot.leaves <= was.leaves
+    and slot.is_cut == (was.is_cut or slot.leaves < was.leaves)
+}
+
+// Whether an item enters before `now` on neither board, or on both and has at most been cut.
+pub spec fn Board.keeps_past_of(self, before: Board, id: Int, now: Duration) -> Bool {
+  0 <= id < @slots.size
+    and if id < before.slots.size and if_entered(before.slots[id], now) is some(was) {
+      @slots[id] is some(slot) and is_at_most_cut(slot, was, now)
     } else {
-      if_entered(place, now) is none
+      if_entered(@slots[id], now) is none
+    }
+}
+
+pub spec fn Board.has_same_past(self, before: Board, now: Duration) -> Bool {
+  before.slots.size <= @slots.size
+    and every id in 0..@slots.size { @keeps_past_of(before, id, now) }
+}
+
+// Whether an item is stationary, has entered, hasn't left or been cut, and leaves before `until`.
+pub spec fn Board.can_hold(self, id: Int, until: Duration, now: Duration) -> Bool {
+  0 <= id < @items.size
+    and @items[id].motion != :glide
+    and @slots[id] is some(slot)
+    and not slot.is_cut
+    and slot.enters < now < slot.leaves < until
+}
+
+// Whether an item with this slot would meet a band, or a gliding item that entered before `now`.
+spec fn Board.is_obstructed(self, id: Int, slot: Slot, now: Duration) -> Bool {
+  0 <= id < @items.size
+    and (meets_band(@screen, @closures.bands, visit(@items[id], slot), slot.lane)
+      or any other, place in @slots {
+        @items[other].motion == :glide
+          and if_entered(place, now) is not none
+          and @runs_into(id, slot, other)
+      })
+}
+
+// Whether `held` is an item's slot, made to last until `until`, or else until one more microsecond
+// wouldn't be safe.
+pub spec fn Board.is_longest_hold(
+  self,
+  id: Int,
+  held: Slot,
+  until: Duration,
+  now: Duration,
+) -> Bool {
+  0 <= id < @items.size
+    and @slots[id] is some(slot)
+    and held == Slot { ..slot, leaves: held.leaves }
+    and slot.leaves <= held.leaves <= until
+    and (held.leaves == until
+      or @is_obstructed(id, Slot { ..slot, leaves: held.leaves + 1us }, now))
+}
+
+// Whether an item has been held for as long as it could be, or else made way for an urgent one.
+pub spec fn Board.is_held(self, before: Board, id: Int, until: Duration, now: Duration) -> Bool {
+  if not (0 <= id < before.slots.size <= @slots.size) { return false }
+  slot = @slots[id] else return false
+  was = before.slots[id] else return false
+  asked = Slot { ..was, leaves: until }
+  before.is_longest_hold(id, slot, until, now)
+    or (is_at_most_cut(slot, asked, now) and @made_way(id, asked, now))
+}
+
+// Whether an item is in every frame from when it enters until it leaves, just where it first was.
+pub spec fn Board.stands_as_before(self, before: Board, id: Size) -> Bool {
+  id < before.items.size <= @items.size and @slots[id] is some(slot) and every time: Duration {
+    if slot.enters <= time < slot.leaves {
+      @position(id, time) is some(position) and before.position(id, slot.enters) == position
     }
   }
 }

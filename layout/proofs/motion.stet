@@ -248,6 +248,61 @@ pub proof fn collides_until_headway(
   }
 }
 
+// A stationary item that stays longer meets just the gliding items that get to it in the extra
+// time.
+pub proof fn meets_what_reaches_it(screen: Screen, other: Visit, held: Visit, leaves: Int) {
+  require held.item.motion != :glide, held.enters < held.leaves <= leaves
+  require other.enters < other.leaves, other.enters < held.leaves, not collide(screen, other, held)
+
+  spec longer = Visit { ..held, leaves }
+  spec reaches = other.enters + time_to_reach(screen, other.item, held.item).micros()
+  claim collide(screen, other, longer)
+    == (other.item.motion == :glide and held.leaves <= reaches < min(other.leaves, leaves))
+
+  if share_time(other, held) {
+    ends_decide(screen, other, held)
+    ends_decide(screen, held, other)
+    ends_decide(screen, other, longer)
+    ends_decide(screen, longer, other)
+
+    first = max(other.enters, held.enters)
+    last = min(other.leaves, held.leaves)
+    new_last = min(other.leaves, leaves)
+    if other.item.motion == :glide {
+      sides_of_stationary(screen, other, held, first)
+      sides_of_stationary(screen, other, held, last)
+      sides_of_stationary(screen, other, held, new_last)
+      mul_monotonic(last, new_last, journey(screen, other.item))
+    } else {
+      neither_glides(screen, other.item, first - other.enters, held.item, first - held.enters)
+      neither_glides(screen, held.item, first - held.enters, other.item, first - other.enters)
+    }
+  }
+}
+
+// Which side of a stationary item a gliding one is on at a time.
+proof fn sides_of_stationary(screen: Screen, glider: Visit, held: Visit, time: Int) {
+  require glider.item.motion == :glide, held.item.motion != :glide
+
+  spec elapsed = time - glider.enters
+  spec is_behind = is_ahead(screen, held.item, time - held.enters, glider.item, elapsed)
+  spec is_past = is_ahead(screen, glider.item, elapsed, held.item, time - held.enters)
+  spec left = centered_left(screen, held.item)
+  claim not (is_behind and is_past)
+  claim if elapsed > 0 {
+    is_behind == (elapsed <= time_to_reach(screen, glider.item, held.item).micros())
+  }
+
+  claim is_past
+    == (scaled_left(screen, glider.item, elapsed)
+      <= (left - glider.item.width - screen.gap) * glider.item.duration.micros())
+
+  right = centered_right(screen, held.item)
+  ahead_of_point(screen, glider.item, elapsed, held.item, time - held.enters, left)
+  behind_point(screen, held.item, time - held.enters, glider.item, elapsed, right)
+  if elapsed > 0 { approaches_on_time(screen, glider.item, right, elapsed) }
+}
+
 // Rounding both items down can't close the gap between them.
 proof fn drawn_ahead(
   screen: Screen,
