@@ -36,7 +36,6 @@ fn Board.safe_until(self, id: Size, slot: Slot, until: Time) -> Duration {
   item = @items[id]
   var leaves: Duration = until
   for lane in slot.lane..slot.lane + @screen.lanes_for(item) {
-    invariant slot.leaves <= leaves <= until
     invariant every done in slot.lane..lane {
       every band in @closures.bands {
         if touches(@screen, band, done) and covers(@screen, band, item, slot.lane) {
@@ -46,8 +45,6 @@ fn Board.safe_until(self, id: Size, slot: Slot, until: Time) -> Duration {
     }
 
     invariant every done in slot.lane..lane { not @is_reached(item, done, slot.leaves, leaves) }
-    invariant leaves == until
-      or @is_obstructed(id, Slot { ..slot, leaves: leaves + 1us }, slot.leaves)
 
     leaves = @unreached_until(item, lane, slot.leaves, leaves)
     proof runs_into_what_reaches(self, id, slot, leaves + 1us)
@@ -108,9 +105,7 @@ fn Board.unreached_until(
   traffic = @traffic[lane]
   var first = until
   for at in traffic.first_unfinished(from)..traffic.spans.size {
-    invariant from <= first <= until
     invariant every i in 0..at { not @reaches(traffic.spans[i].id, item, from, first) }
-    invariant first == until or @is_reached(item, lane, from, first + 1us)
 
     span = traffic.spans[at]
     other = @items[span.id]

@@ -197,8 +197,6 @@ proof fn leads_a_retimed_item(screen: Screen, a: Visit, stay: Duration, b: Item,
     behind_point(screen, b, 0, a.item, lag, x)
     behind_point(screen, b, last - lag, a.item, last, x)
     approaches_on_time(screen, a.item, x, last)
-  } else {
-    neither_glides(screen, b, 0, a.item, lag)
   }
 }
 
@@ -260,22 +258,14 @@ pub proof fn meets_what_reaches_it(screen: Screen, other: Visit, held: Visit, le
     == (other.item.motion == :glide and held.leaves <= reaches < min(other.leaves, leaves))
 
   if share_time(other, held) {
-    ends_decide(screen, other, held)
-    ends_decide(screen, held, other)
-    ends_decide(screen, other, longer)
     ends_decide(screen, longer, other)
 
-    first = max(other.enters, held.enters)
     last = min(other.leaves, held.leaves)
     new_last = min(other.leaves, leaves)
     if other.item.motion == :glide {
-      sides_of_stationary(screen, other, held, first)
       sides_of_stationary(screen, other, held, last)
       sides_of_stationary(screen, other, held, new_last)
       mul_monotonic(last, new_last, journey(screen, other.item))
-    } else {
-      neither_glides(screen, other.item, first - other.enters, held.item, first - held.enters)
-      neither_glides(screen, held.item, first - held.enters, other.item, first - other.enters)
     }
   }
 }
@@ -299,7 +289,6 @@ proof fn sides_of_stationary(screen: Screen, glider: Visit, held: Visit, time: I
 
   right = centered_right(screen, held.item)
   ahead_of_point(screen, glider.item, elapsed, held.item, time - held.enters, left)
-  behind_point(screen, held.item, time - held.enters, glider.item, elapsed, right)
   if elapsed > 0 { approaches_on_time(screen, glider.item, right, elapsed) }
 }
 
