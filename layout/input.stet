@@ -53,7 +53,7 @@ pub fn Item.deadline(self) -> Duration { @arrival + @max_delay }
 
 // Whether an item can be on screen for so long. A stationary one can outlast its duration, and at
 // most be held from the earliest time to the latest.
-internal fn Item.can_stay(self, stay: Duration) -> Bool {
+internal spec fn Item.can_stay(self, stay: Duration) -> Bool {
   0s < stay <= if @motion == :glide { @duration } else { 2 * longest_time }
 }
 

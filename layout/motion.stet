@@ -11,7 +11,7 @@ part proofs/motion
 // Returns the item's left edge, rounded down, when it has been on screen for `elapsed`. A gliding
 // item starts just beyond the right edge of the screen, and ends just beyond the left.
 pub fn left_edge(screen: Screen, item: Item, elapsed: Duration) -> Int {
-  require elapsed == 0s or item.can_stay(elapsed)
+  require elapsed >= 0s, item.motion != :glide or elapsed <= item.duration
   claim rounds_to(screen, item, elapsed.micros(), result)
 
   if item.motion != :glide { return centered_left(screen, item) }
@@ -24,7 +24,7 @@ pub fn left_edge(screen: Screen, item: Item, elapsed: Duration) -> Int {
 // behind it. That's negative if the leader is stationary and can come and go before the follower
 // gets there. The leader is on screen for `stay`, which is its duration unless it's cut or held.
 pub fn headway(screen: Screen, leader: Item, stay: Duration, follower: Item) -> Duration {
-  require leader.can_stay(stay)
+  proved require leader.can_stay(stay)
   claim -follower.duration <= result <= stay
 
   match (leader.motion == :glide, follower.motion == :glide) {
@@ -50,7 +50,7 @@ pub fn clash(
   b: Item,
   b_enters: Duration,
 ) -> Duration? {
-  require a.can_stay(a_stay)
+  proved require a.can_stay(a_stay)
   proved require a_stay == a.duration or a_enters < b_enters
   spec of_a = Visit {
     item: a,
