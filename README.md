@@ -43,10 +43,11 @@ demo/main.stet is a whole program, which draws comments in a terminal.
 | `schedule.add(items, now)` | Adds live items, with ids that go on from `schedule.size()`. Call it before you draw the frame for `now`. |
 | `schedule.take_down(ids, now)` | Cuts those of the items that are on screen at `now`, and drops for good those that haven't entered. One that has left stays as it was. Ids may repeat, and have to be below `schedule.size()`. |
 | `schedule.add_bands(bands, now)` | Adds bands, each of which counts from its start or from `now`, whichever is later. An entered item that one would cover is cut when it begins to count. |
+| `schedule.hold(ids, until, now)` | Keeps those of the items that are stationary and showing where they are until just before `until`, if that's safe (see Holding a notice). Ids may repeat, and have to be below `schedule.size()`. |
 
 A frame's list goes from the top lane down, and a tall item is listed under its first lane. Within a lane, items are in the order in which they entered, which isn't always left to right. Two that entered together go by higher priority, then earlier arrival, then lower id.
 
-`add`, `take_down` and `add_bands` share one clock. They never move an item that has entered, which means before `now`, and they plan the rest again from `now`. Given an empty list, they only move the clock. They fail with `ClockWentBack` if `now` is earlier than it was last time, and then change nothing. To change the past or the screen, or to remove a band, make a new plan.
+`add`, `take_down`, `add_bands` and `hold` share one clock. They never move an item that has entered, which means before `now`, and they plan the rest again from `now`. Given an empty list, they only move the clock. They fail with `ClockWentBack` if `now` is earlier than it was last time, and then change nothing. To change the past or the screen, or to remove a band, make a new plan.
 
 | An `Item`'s field | Default | Meaning |
 |-|-|-|
@@ -72,18 +73,28 @@ Give a `Screen` an `urgent_priority`, and items of that priority or higher are u
 
 In a first plan nothing has entered, so urgency changes nothing.
 
+## Holding a notice
+`schedule.hold([id], until: 30s, now: 3s)` keeps a `:top` or `:bottom` item up for longer, with the same id, lane and entry. It can be held again, and cut like any other item. A hold does nothing to an item that glides, hasn't entered, has left or was to stay that long anyway. One that leaves at `now` has left.
+
+A notice may leave before `until`, so read `placement(id)` to see when:
+- A hold ends when a band would cover the notice, or when a gliding item that has already entered gets to within the gap of it. That's so even for an urgent notice. If that item is taken down, you can hold the notice again. Comments start to enter behind a notice a few seconds before it's due to leave, so hold it well ahead of that.
+- A hold does nothing to a notice that has been cut, even if the cut is still to come.
+- A more important, urgent item that hasn't entered cuts a held notice that's now in its way. If that item glides, the cut can come before the notice would have left without the hold.
+
 ## What's proved
-For every screen, list of items and list of bands, and after any number of calls to `add`, `take_down` and `add_bands`:
+For every screen, list of items and list of bands, and after any number of calls to `add`, `take_down`, `add_bands` and `hold`:
 - No two items overlap at any instant, or come closer in a lane than the gap.
 - No item is in a band while the band counts, or above or below the screen.
 - No item enters before it arrives, or waits beyond its limit.
 - Unless it was taken down, an item is delayed or dropped only if, at every microsecond that it waited, every lane was blocked: there it would have stuck out below the screen, been in a band, or come closer than the gap to an item that goes before it. Items go by higher priority, then earlier arrival, then lower id.
 - Of the lanes that aren't blocked in that way when it enters, it has the highest, or the lowest if it's a `:bottom` item. An urgent item has the one that the four preferences pick, as things stood at its turn, and cuts just the items in its way there.
 - A frame lists each item that's on screen once, in the order given above, at the position that its placement and the time determine. So seeking gives what playing through would.
-- No call changes a position before its `now`. An item that has entered keeps its lane and its entry, and never leaves later than it was to.
-- An item leaves early only if it was taken down, and then at `now`, or as a new band that would cover it begins to count, or as a more important, urgent item enters that it was in the way of.
+- No call changes a position before its `now`. An item that has entered keeps its lane and its entry, and never leaves later than it was to unless it's held. A cut is never put off.
+- `hold` holds just those of its items that are stationary, have entered, haven't left or been cut, and were to leave before `until`. Each then leaves at `until`, or at the last microsecond before it would meet a band or a gliding item that has entered, unless an urgent item cuts it.
+- A held notice is in every frame from when it entered until its placement says that it leaves, just where it first stood.
+- An item that has entered leaves sooner than it was to only if it was taken down, and then at `now`, or as a new band that would cover it begins to count, or as a more important, urgent item enters that it was in the way of.
 - An item that's taken down is never on screen from then on. If it hadn't entered, it has no placement.
-- Those three calls fail only if the clock went back, and then change nothing. Given an empty list, they only move the clock.
+- Those four calls fail only if the clock went back, and then change nothing. Given an empty list, they only move the clock.
 - Each call in the table of calls finishes, with no panic and no overflow, provided that an id is below `size()`.
 
 Where the proofs stop:
@@ -97,7 +108,7 @@ Where the proofs stop:
 - That a call with an empty list stays cheap, however many lanes and items there are, and that a lasting item doesn't slow later frames once it's taken down.
 - That urgency changes nothing in a first plan.
 - The example above. test/readme.sh runs it from this file, in a project of its own, and compares what it prints.
-- That the proofs' definitions say what this page does. In tiny worlds, the package is compared with a model that tries every lane at every microsecond, and with a player that moves items step by step. At real sizes, it's compared with a plain scheduler that finds each wait by bisection. test/large.stet does that for a plan of 200,000 items, for about 50,000 that are added live, and for about 17,000 with all three kinds of cut.
+- That the proofs' definitions say what this page does. In tiny worlds, the package is compared with a model that tries every lane at every microsecond, and with a player that moves items step by step. At real sizes, it's compared with a plain scheduler that finds each wait by bisection. test/large.stet does that for a plan of 200,000 items, for about 50,000 that are added live, and for about 17,000 with all three kinds of cut, and again with holds.
 
 ## What's checked at run time
 A size or a time that's out of range, a band that ends before it begins, and an id that isn't below `size()` each panic in the caller's code.
@@ -112,9 +123,10 @@ bench/main.stet measured these on one core, with 27 lanes.
 | Get a frame from that two-hour plan | 8 µs |
 | Add 100 live items a second, a frame at a time | 0.6 ms a frame |
 | Add 20 live comments a second for ten minutes, and an urgent notice every second | 0.3 s, and all 600 notices are shown, where 2 are without urgency |
+| Add 20 live comments a second for ten minutes, and hold a name before each | 0.5 s |
 | Plan 30,000 items that arrive in one second and wait without limit | 16 s |
 
-The last grows with the square of the queue's length, so give items a real `max_delay` if they can arrive faster than they're shown. An `add`, `take_down` or `add_bands` with an empty list costs next to nothing, so you can call it on every frame. Any other costs as much as planning all that hasn't entered yet, so feed a live schedule as it plays, and don't load hours ahead. With 500,000 items ahead, taking one down takes 3 s. A schedule keeps every item, so that you can seek back.
+The last grows with the square of the queue's length, so give items a real `max_delay` if they can arrive faster than they're shown. An `add`, `take_down`, `add_bands` or `hold` with an empty list costs next to nothing, so you can call it on every frame. Any other costs as much as planning all that hasn't entered yet, so feed a live schedule as it plays, and don't load hours ahead. With 500,000 items ahead, taking one down or holding one takes 2 to 3 s. A schedule keeps every item, so that you can seek back.
 
 These were measured by hand, and also grow faster than you might expect:
 - **A live queue.** Each call plans the whole queue again. Adding 1,000 headlines that wait without limit, one at a time and much faster than one lane can show them, takes 5 s in all, and 2,000 take 40 s.
