@@ -82,24 +82,33 @@ A notice may leave before `until`, so read `placement(id)` to see when:
 - A more important, urgent item that hasn't entered cuts a held notice that's now in its way. If that item glides, the cut can come before the notice would have left without the hold.
 
 ## What's proved
-For every screen, list of items and list of bands, and after any number of calls to `add`, `take_down`, `add_bands` and `hold`:
+These hold for every screen, list of items and list of bands, and after any number of live calls, which are `add`, `take_down`, `add_bands` and `hold`.
+
+On screen:
 - No two items overlap at any instant, or come closer in a lane than the gap.
 - No item is in a band while the band counts, or above or below the screen.
+- A frame lists each item that's on screen once, in the order given under Calls, at the position that its placement and the time determine. So seeking gives what playing through would.
+
+Waiting, and the choice of lane:
 - No item enters before it arrives, or waits beyond its limit.
-- Unless it was taken down, an item is delayed or dropped only if, at every microsecond that it waited, every lane was blocked: there it would have stuck out below the screen, been in a band, or come closer than the gap to an item that goes before it. Items go by higher priority, then earlier arrival, then lower id.
-- Of the lanes that aren't blocked in that way when it enters, it has the highest, or the lowest if it's a `:bottom` item. An urgent item has the one that the four preferences pick, as things stood at its turn, and cuts just the items in its way there.
-- A frame lists each item that's on screen once, in the order given above, at the position that its placement and the time determine. So seeking gives what playing through would.
+- An item is delayed or dropped only if every lane is blocked for all the time that it waits, or it's taken down. A lane is blocked if the item would stick out below the screen, be in a band, or come closer than the gap to an item that goes before it.
+- Items go by higher priority, then earlier arrival, then lower id. In a live call, an item that has already entered goes before all that haven't, apart from urgent ones of higher priority.
+- An item takes the highest lane that isn't blocked, or the lowest if it's a `:bottom` item. An urgent item follows the four preferences instead, and cuts just the items in its way.
+
+Live calls:
 - No call changes a position before its `now`. An item that has entered keeps its lane and its entry, and never leaves later than it was to unless it's held. A cut is never put off.
-- `hold` holds just those of its items that are stationary, have entered, haven't left or been cut, and were to leave before `until`. Each then leaves at `until`, or at the last microsecond before it would meet a band or a gliding item that has entered, unless an urgent item cuts it.
-- A held notice is in every frame from when it entered until its placement says that it leaves, just where it first stood.
-- An item that has entered leaves sooner than it was to only if it was taken down, and then at `now`, or as a new band that would cover it begins to count, or as a more important, urgent item enters that it was in the way of.
+- An item that has entered is only cut at the `now` when it's taken down, or as a new band that would cover it begins to count, or as a more important, urgent item enters that it's in the way of. A hold can put it in that item's way.
 - An item that's taken down is never on screen from then on. If it hadn't entered, it has no placement.
-- Those four calls fail only if the clock went back, and then change nothing. Given an empty list, they only move the clock.
-- Each call in the table of calls finishes, with no panic and no overflow, provided that an id is below `size()`.
+- `hold` holds just those of its items that are stationary, have entered, haven't left or been cut, and were to leave before `until`. Each then stays until `until`, or until it would meet a band or a gliding item that has entered, whichever comes first. An urgent item can still cut it.
+- A held notice is in every frame from when it entered until its placement says that it leaves, just where it first stood.
+- A live call fails only if the clock went back, and then changes nothing. Given an empty list, it only moves the clock.
+
+Each call in the table of calls finishes, with no panic and no overflow, provided that an id is below `size()`. Nothing is proved about how long it takes.
 
 Where the proofs stop:
-- After one of those calls, the rules on waiting and on the choice of lane cover the time from its `now` on. Any item that has already entered can block another, unless that one is urgent and more important. An earlier wait was needed by the plan as it stood then, though the item that it was for may since have been displaced. In the same way, the urgent item that a cut was for may since have been displaced or taken down.
-- An urgent item's choice of lane is proved of the step that places one item, and not of the finished schedule, since later cuts change what it chose among.
+- After a live call, the rules on blocked lanes cover only the time from its `now` on. So an item that's added after its arrival waits until `now`, and if its limit has passed by then, it's dropped even from an empty screen.
+- A wait, a drop or a cut was needed by the plan as it stood then. The item that it was for may since have been moved, dropped or taken down.
+- An urgent item's lane is proved to be the best at its turn to choose. It may not be the best in the finished schedule, since later cuts can free other lanes.
 - "Blocked" is judged by items' exact positions, before `x` is rounded, and over their whole paths, including the parts that are beyond the screen's edge. layout/geometry.stet and layout/rules.stet have the definitions.
 - They assume that Stet's own library does what it claims, and that memory doesn't run out. That can happen on a screen with a huge number of lanes (see Speed).
 
