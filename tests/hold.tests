@@ -89,6 +89,40 @@ test "a hold ends as a comment that has entered gets there, even if the notice i
   expect stays(schedule) == ["0: 0s to 20s", "0: 3s to 5s"]
 }
 
+test "an urgent notice's hold cuts a lesser comment as that reaches it" {
+  var schedule = plan(urgent_lane, [notice(0s, 9), comment(2s)])
+  schedule.hold([0], until: 10s, now: 3s)
+  expect stays(schedule) == ["0: 0s to 10s", "0: 2s to 4.666666s"]
+}
+
+test "a hold cuts nothing unless the notice is urgent, more important and held long enough" {
+  (of_notice, priority, until) = each((4, 0, 10s), (9, 9, 10s), (9, 0, 4.666666s))
+  var schedule = plan(urgent_lane, [notice(0s, of_notice), Item { ..comment(2s), priority }])
+  schedule.hold([0], until, now: 3s)
+  expect stays(schedule) == ["0: 0s to 4.666666s", "0: 2s to 10s"]
+}
+
+test "an urgent notice's hold ends for an equal, and cuts only what gets there before that" {
+  var schedule =
+    plan(urgent_lane, [notice(0s, 9), comment(1.5s), Item { ..comment(3s), priority: 9 }])
+  schedule.hold([0], until: 10s, now: 3.5s)
+  expect stays(schedule) == ["0: 0s to 5.666666s", "0: 1.5s to 4.166666s", "0: 3s to 11s"]
+
+  schedule = plan(urgent_lane, [notice(0s, 9), Item { ..comment(1.5s), priority: 9 }, comment(3s)])
+  schedule.hold([0], until: 10s, now: 3.5s)
+  expect stays(schedule) == ["0: 0s to 4.166666s", "0: 1.5s to 9.5s", "0: 3s to 11s"]
+}
+
+test "each hold is judged by the placements before the call" {
+  screen = Screen { ..lanes(2), urgent_priority: 5 }
+  var schedule = plan(screen, [notice(0s, 9), notice(0s, 1), Item { ..comment(2s), height: 80 }])
+  ids: List<Size> = each([0, 1], [1, 0], [1, 0, 1, 0])
+  schedule.hold(ids, until: 10s, now: 3s)
+  expect stays(schedule) == ["0: 0s to 10s", "1: 0s to 4.666666s", "0: 2s to 4.666666s"]
+  schedule.hold([1], until: 10s, now: 3s)
+  expect stays(schedule) == ["0: 0s to 10s", "1: 0s to 10s", "0: 2s to 4.666666s"]
+}
+
 test "a comment that has gone past doesn't end a hold" {
   var schedule = plan(lanes(1), [comment(0s), Item { ..notice(6s), duration: 1s }])
   schedule.hold([1], until: 20s, now: 6.5s)
