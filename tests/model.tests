@@ -46,22 +46,49 @@ pub fn Model.add_bands(edit self, bands: [Band], now: Duration) {
   @plan(now)
 }
 
-// A notice stays one microsecond more for as long as that puts it in no band, and in the way of
-// nothing that has entered.
 pub fn Model.hold(edit self, ids: [Size], until: Duration, now: Duration) {
   if ids.is_empty() { return }
-  for id in ids {
-    item = @items[id]
-    if item.motion == :glide or not @has_entered(id, now) or @cut_short.has(id) { continue }
-    while @placements[id] is some(placement) and now < placement.leaves < until {
+  ends = ids.map(id => @end_of_hold(id, until, now))
+  for at, id in ids {
+    end = ends[at] else continue
+
+    // Whatever would run into the notice in its next microsecond is cut.
+    while @placements[id] is some(placement) and placement.leaves < end {
       longer = Placement { ..placement, leaves: placement.leaves + 1us }
-      if @bands.any(band => @meets(band, item, longer)) { break }
-      if @in_the_way(item, longer).any(other => other != id and @has_entered(other, now)) { break }
+      for other in @entered_in_the_way(id, longer, now) { @cut(other, placement.leaves) }
       @placements[id] = longer
     }
   }
 
   @plan(now)
+}
+
+// A notice stays one microsecond more for as long as that puts it in no band, and in the way of
+// nothing that has entered, apart from lesser items if it's urgent.
+fn Model.end_of_hold(self, id: Int, until: Duration, now: Duration) -> Duration? {
+  item = @items[id]
+  if item.motion == :glide or not @has_entered(id, now) or @cut_short.has(id) { return none }
+  var held = try @placements[id]
+  while now < held.leaves < until {
+    longer = Placement { ..held, leaves: held.leaves + 1us }
+    if @bands.any(band => @meets(band, item, longer)) { break }
+    if @entered_in_the_way(id, longer, now).any(other => not @may_cut(item, other)) { break }
+    held = longer
+  }
+
+  held.leaves
+}
+
+fn Model.entered_in_the_way(self, id: Int, placement: Placement, now: Duration) -> List<Int> {
+  @in_the_way(@items[id], placement).filter(other => other != id and @has_entered(other, now))
+}
+
+fn Model.is_urgent(self, item: Item) -> Bool {
+  @screen.urgent_priority is some(urgent) and item.priority >= urgent
+}
+
+fn Model.may_cut(self, item: Item, other: Int) -> Bool {
+  @is_urgent(item) and @items[other].priority < item.priority
 }
 
 fn Model.has_entered(self, id: Int, now: Duration) -> Bool {
@@ -125,9 +152,7 @@ fn Model.cost(self, item: Item, placement: Placement) -> (Bool, Int, Int) {
 fn Model.is_safe(self, item: Item, placement: Placement, now: Duration) -> Bool {
   if placement.lane * @screen.lane_height + item.height > @screen.height { return false }
   if @bands.any(band => @meets(band, item, placement)) { return false }
-  is_urgent = @screen.urgent_priority is some(urgent) and item.priority >= urgent
-  @in_the_way(item, placement)
-    .all(id => is_urgent and @has_entered(id, now) and @items[id].priority < item.priority)
+  @in_the_way(item, placement).all(id => @has_entered(id, now) and @may_cut(item, id))
 }
 
 fn Model.in_the_way(self, item: Item, placement: Placement) -> List<Int> {

@@ -53,17 +53,14 @@ pub fn Reference.add_bands(edit self, bands: [Band], now: Duration) {
   @plan(waiting, now)
 }
 
-// Whatever rules out one time of leaving rules out all the later ones, so bisection finds the last.
 pub fn Reference.hold(edit self, ids: [Size], until: Duration, now: Duration) {
   if ids.is_empty() { return }
   waiting = @withdraw(now)
-  for id in ids {
-    var held = @placements[id] else continue
-    if @items[id].motion == :glide or held.leaves <= now or @cut_short.has(id) { continue }
-    var too_late = until + 1us
-    while too_late - held.leaves > 1us {
-      longer = Placement { ..held, leaves: held.leaves + (too_late - held.leaves) / 2 }
-      if @can_stand(id, longer) { held = longer } else { too_late = longer.leaves }
+  holds = ids.map(id => @longest_hold(id, until, now))
+  for at, id in ids {
+    held = holds[at] else continue
+    for other in @run_into(id, held) {
+      @cut(other, @reaches(@items[other], @placement(other).enters, @items[id]))
     }
 
     @placements[id] = held
@@ -73,12 +70,44 @@ pub fn Reference.hold(edit self, ids: [Size], until: Duration, now: Duration) {
   @plan(waiting, now)
 }
 
+// Whatever rules out one time of leaving rules out all the later ones, so bisection finds the last.
+fn Reference.longest_hold(self, id: Size, until: Duration, now: Duration) -> Placement? {
+  var held = try @placements[id]
+  if @items[id].motion == :glide or held.leaves <= now or @cut_short.has(id) { return none }
+  var too_late = until + 1us
+  while too_late - held.leaves > 1us {
+    longer = Placement { ..held, leaves: held.leaves + (too_late - held.leaves) / 2 }
+    if @can_stand(id, longer) { held = longer } else { too_late = longer.leaves }
+  }
+
+  held
+}
+
 fn Reference.can_stand(self, id: Size, placement: Placement) -> Bool {
   item = Item { ..@items[id], duration: placement.leaves - placement.enters }
   top = placement.lane * @screen.lane_height
   bands = @bands.filter(band => band.top < top + item.height and top < band.top + band.height)
   not bands.any(band => @blocks(:band(band), item, placement.enters))
-    and @in_the_way(item, placement).all(other => other == id)
+    and @run_into(id, placement)
+      .all(other => @is_urgent(item) and @items[other].priority < item.priority)
+}
+
+// The items that would run into a stationary one, if it had this placement.
+fn Reference.run_into(self, id: Size, placement: Placement) -> List<Size> {
+  item = Item { ..@items[id], duration: placement.leaves - placement.enters }
+  @in_the_way(item, placement).filter(other => other != id)
+}
+
+// The last time at which a gliding item is still to the right of a stationary one, or else when it
+// enters.
+fn Reference.reaches(self, glider: Item, enters: Duration, notice: Item) -> Duration {
+  var behind = 0s, too_far: Duration = glider.duration
+  while too_far - behind > 1us {
+    middle = behind + (too_far - behind) / 2
+    if @is_left_of(notice, 0s, glider, middle) { behind = middle } else { too_far = middle }
+  }
+
+  enters + behind
 }
 
 fn Reference.cut(edit self, id: Size, time: Duration) {

@@ -248,3 +248,53 @@ test "cuts and holds agree with the model, and can be replayed as they were seen
     expect schedule.positions_at(moment * 1us).sorted_by(position => position.id) == frame
   }
 }
+
+// A schedule that has been played up to `now`, with calls of every kind.
+data Playing { screen: Screen, items: List<Item> = [], schedule: Schedule, now: Time = 0s }
+
+// Returns it as it was after each call.
+fn any_history(edit rng: random.Rng) -> List<Playing> {
+  World { screen, bands, .. } = any_urgent_world(edit rng)
+  var playing = Playing { screen, schedule: plan(screen, [], bands) }
+  List.filled_by(50, _ => {
+    playing.now += rng.below(3) * 1us
+    call = any_call_or_hold(edit rng, playing.now.micros(), playing.schedule)
+    if call is :add(added) { playing.items.extend(added) }
+    make(edit playing.schedule, call, playing.now)
+    playing
+  })
+}
+
+test "an urgent notice is held for as long as if no lesser item were there" (seed: Int) {
+  var rng = random.new(seed)
+  for Playing { screen, items, schedule, now } in any_history(edit rng) {
+    urgent = screen.urgent_priority else return
+    ids = List.filled_by(items.size, id => Size(id))
+    to_come = ids.filter(id => (schedule.placement(id)?.enters else now) >= now)
+    for Position { id, .. } in schedule.positions_at(now) {
+      if items[id].motion == :glide or items[id].priority < urgent { continue }
+      var crowded = copy schedule, alone = copy schedule
+      crowded.take_down(to_come, now)
+      alone.take_down(
+        to_come + ids.filter(other => items[other].priority < items[id].priority),
+        now,
+      )
+      crowded.hold([id], until: now + 40us, now: now)
+      alone.hold([id], until: now + 40us, now: now)
+      expect crowded.placement(id) == alone.placement(id)
+    }
+  }
+}
+
+test "the order of a hold's ids doesn't matter, and nor do repeats" (seed: Int) {
+  var rng = random.new(seed)
+  for Playing { schedule, now, .. } in any_history(edit rng) {
+    ids = schedule.positions_at(now).map(position => position.id)
+    var mixed = ids + ids
+    rng.shuffle(edit mixed)
+    var one = copy schedule, other = copy schedule
+    one.hold(ids, until: now + 40us, now: now)
+    other.hold(mixed, until: now + 40us, now: now)
+    expect placements(one) == placements(other)
+  }
+}
