@@ -65,6 +65,8 @@ Distances are whole numbers below 2^31, in any unit, and `x` is rounded down. Fo
 ## Cuts and urgent items
 An item that's cut moves as before, and is on screen until just before its placement's `leaves`. It's in nobody's way from then on. A cut can be brought forward, but is never put off or undone, even if its cause goes away.
 
+A gliding item *reaches* a stationary one at the last microsecond when it's still at least the gap to its right, or as it enters if it never is.
+
 Give a `Screen` an `urgent_priority`, and items of that priority or higher are urgent. By default none is. An urgent item never waits for an entered item of lower priority. It takes the earliest time at which some lane is safe apart from those, and cuts the ones in its way as it enters. If there's no such time within its limit, it's dropped and cuts nothing. Among those lanes, it prefers:
 1. one that needs no cut;
 2. then the one whose most important item to be cut has the lowest priority;
@@ -76,8 +78,10 @@ In a first plan nothing has entered, so urgency changes nothing.
 ## Holding a notice
 `schedule.hold([id], until: 30s, now: 3s)` keeps a `:top` or `:bottom` item up for longer, with the same id, lane and entry. It can be held again, and cut like any other item. A hold does nothing to an item that glides, hasn't entered, has left or was to stay that long anyway. One that leaves at `now` has left.
 
+An urgent notice's hold doesn't stop for entered items of lower priority. Each of those that would run into it while it's held is cut when it reaches the notice. How long each hold lasts is judged by the placements before the call, so the order of ids doesn't matter. If one hold's cut clears the way for another notice, you can hold that one again.
+
 A notice may leave before `until`, so read `placement(id)` to see when:
-- A hold ends when a band would cover the notice, or when a gliding item that has already entered gets to within the gap of it. That's so even for an urgent notice. If that item is taken down, you can hold the notice again. Comments start to enter behind a notice a few seconds before it's due to leave, so hold it well ahead of that.
+- A hold ends when a band would cover the notice, or when it's reached by a gliding item that has already entered and that it may not cut. If that item is taken down, you can hold the notice again. Comments start to enter behind a notice a few seconds before it's due to leave, so hold it well ahead of that, or make it urgent.
 - A hold does nothing to a notice that has been cut, even if the cut is still to come.
 - A more important, urgent item that hasn't entered cuts a held notice that's now in its way. If that item glides, the cut can come before the notice would have left without the hold.
 

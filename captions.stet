@@ -221,9 +221,10 @@ spec fn is_cut_by_band(board: Board, before: Board, id: Int, bands: [Band], now:
 }
 
 // Keeps stationary items that are showing where they are until just before `until`. One stops short
-// of that when a band would cover it, or a gliding item that has entered would run into it. Nothing
-// happens to an item that glides, hasn't entered, has left, has been cut or was to stay that long
-// anyway. All that hasn't entered is then planned again.
+// of that when a band would cover it, or a gliding item that has entered would run into it, as
+// things stood before the call. But an urgent one doesn't stop for lesser items, which are cut as
+// they reach it. Nothing happens to an item that glides, hasn't entered, has left, has been cut or
+// was to stay that long anyway. All that hasn't entered is then planned again.
 pub fn Schedule.hold(edit self, ids: [Size], until: Time, now: Time) fails ClockWentBack {
   require every id in ids { id < @size() }
   claim terminates
@@ -236,13 +237,15 @@ pub fn Schedule.hold(edit self, ids: [Size], until: Time, now: Time) fails Clock
   claim @board.items == old @board.items and @board.is_taken_down == old @board.is_taken_down
   claim @board.has_same_frames(old @board, now)
 
-  // Just these items are held. No item is cut, except to make way for a more important, urgent one.
+  // Just these items are held. No item is cut, except for a more important, urgent one that enters
+  // or is held.
   claim every id in 0..@size() {
     if succeeds and ids.has(id) and (old @board).can_hold(id, until, now) {
       @board.is_held(old @board, id, until, now)
     } else {
       @board.keeps_past_of(old @board, id, now)
-        and @board.is_cut_only_for_urgent(old @board, id, now)
+        and (@board.is_cut_only_for_urgent(old @board, id, now)
+          or @board.is_cut_for_hold(old @board, id, ids, until, now))
     }
   }
 
@@ -258,18 +261,7 @@ pub fn Schedule.hold(edit self, ids: [Size], until: Time, now: Time) fails Clock
   if ids.is_empty() { return }
 
   @board.withdraw(now)
-  for at, id in ids {
-    invariant every other, place in old @board.slots {
-      if ids[..at].has(other) and (old @board).can_hold(other, until, now) {
-        @board.slots[other] is some(held) and (old @board).is_longest_hold(other, held, until, now)
-      } else {
-        @board.slots[other] == if_entered(place, now)
-      }
-    }
-
-    @board.hold(id, until, now)
-  }
-
+  @board.hold(ids, until, now)
   place_undecided(edit @board, edit @undecided, now)
 }
 

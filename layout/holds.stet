@@ -1,39 +1,84 @@
-// How long a stationary item can be kept where it is.
+// How long a stationary item can be kept where it is, and which items are cut for that.
 part of board
 
-// Keeps a stationary item that's showing at `now` until a later time, or for as long as that's
-// safe. A cut is never put off. Whatever hasn't entered has to have been withdrawn.
-pub fn Board.hold(edit self, id: Size, until: Time, now: Time) {
-  require id < @items.size
+// A gliding item that would get to where a stationary one stands, if that stayed longer.
+data Follower { id: Size, reaches: Duration }
+
+// Keeps stationary items that are showing at `now` until a later time, or for as long as that's
+// safe. An urgent one cuts the lesser items that would run into it. A cut is never put off.
+// Whatever hasn't entered has to have been withdrawn.
+pub fn Board.hold(edit self, ids: [Size], until: Time, now: Time) {
+  require every id in ids { id < @items.size }
   proved require @has_only_entered(now)
   claim @screen == old @screen and @closures.bands == old @closures.bands and @items == old @items
   claim @is_taken_down == old @is_taken_down
-  claim every other, place in old @slots {
-    if other == id and (old self).can_hold(id, until, now) {
+  claim every id, place in old @slots {
+    if ids.has(id) and (old self).can_hold(id, until, now) {
       @slots[id] is some(held) and (old self).is_longest_hold(id, held, until, now)
     } else {
-      @slots[other] == place
+      @slots[id] == place or @is_cut_for_hold(old self, id, ids, until, now)
     }
   }
 
-  slot = @slots[id] else return
-  if @items[id].motion == :glide or slot.is_cut or not (now < slot.leaves < until) { return }
-  @retime(id, Slot { ..slot, leaves: @safe_until(id, slot, until) }, now)
+  // One hold's cuts mustn't lengthen another, so they're all judged before any is made.
+  holds = ids.map(id => @longest_hold(id, until, now))
+  for at, id in ids {
+    invariant @has_only_entered(now)
+    invariant every other, place in old @slots {
+      if ids[..at].has(other) and (old self).can_hold(other, until, now) {
+        @slots[other] == (old self).longest_hold(other, until, now)
+      } else {
+        @slots[other] == place
+          or (@items[other].motion == :glide and @is_cut_for_hold(old self, other, ids, until, now))
+      }
+    }
+
+    if holds[at] is some(held) { @prolong(id, held, now) }
+  }
 }
 
-// Returns the latest time, up to `until`, at which a stationary item can leave its slot without
-// having met a band or a gliding item.
-fn Board.safe_until(self, id: Size, slot: Slot, until: Time) -> Duration {
+// Returns the slot that a hold would give an item, or none if the item can't be held.
+fn Board.longest_hold(self, id: Size, until: Time, now: Time) -> Slot? {
   require id < @items.size
-  proved require @slots[id] == slot and @items[id].motion != :glide and slot.leaves <= until
-  proved require @has_only_entered(slot.leaves)
-  spec held = Slot { ..slot, leaves: result }
-  claim slot.leaves <= result <= until
-  claim not meets_band(@screen, @closures.bands, visit(@items[id], held), slot.lane)
-  claim every other in 0..@items.size { not @runs_into(id, held, other) }
-  claim result == until or @is_obstructed(id, Slot { ..slot, leaves: result + 1us }, slot.leaves)
+  proved require @has_only_entered(now)
+  claim (result is not none) == @can_hold(id, until, now)
+  claim if result is some(held) { @is_longest_hold(id, held, until, now) }
 
   item = @items[id]
+  slot = try @slots[id]
+  if item.motion == :glide or slot.is_cut or not (now < slot.leaves < until) { return none }
+
+  var leaves = @uncovered_until(item, slot, until)
+  spec clear = leaves
+  followers = @followers(item, slot)
+  for at, follower in followers {
+    invariant slot.leaves <= leaves <= clear
+    invariant every done in followers[..at] {
+      may_cut(@screen, item, @items[done.id]) or leaves <= done.reaches
+    }
+
+    invariant leaves == clear or any done in followers {
+      not may_cut(@screen, item, @items[done.id]) and leaves == done.reaches
+    }
+
+    if @screen.is_urgent(item) and @items[follower.id].priority < item.priority { continue }
+    leaves = min(leaves, follower.reaches)
+  }
+
+  proof runs_into_followers(self, id, slot, leaves)
+  proof runs_into_followers(self, id, slot, leaves + 1us)
+  Slot { ..slot, leaves }
+}
+
+// Returns the latest time, up to `until`, at which an item can leave its slot without having met a
+// band.
+fn Board.uncovered_until(self, item: Item, slot: Slot, until: Time) -> Duration {
+  proved require is_allowed(@screen, @closures.bands, item, slot) and slot.leaves <= until
+  spec held = visit(item, Slot { ..slot, leaves: result })
+  claim slot.leaves <= result <= until and not meets_band(@screen, @closures.bands, held, slot.lane)
+  claim result == until
+    or meets_band(@screen, @closures.bands, Visit { ..held, leaves: held.leaves + 1 }, slot.lane)
+
   var leaves: Duration = until
   for lane in slot.lane..slot.lane + @screen.lanes_for(item) {
     invariant every done in slot.lane..lane {
@@ -44,14 +89,9 @@ fn Board.safe_until(self, id: Size, slot: Slot, until: Time) -> Duration {
       }
     }
 
-    invariant every done in slot.lane..lane { not @is_reached(item, done, slot.leaves, leaves) }
-
-    leaves = @unreached_until(item, lane, slot.leaves, leaves)
-    proof runs_into_what_reaches(self, id, slot, leaves + 1us)
     leaves = @closures.clear_until(item, slot.lane, lane, slot.leaves, leaves)
   }
 
-  proof runs_into_what_reaches(self, id, slot, leaves)
   prove every band in @closures.bands {
     if covers(@screen, band, item, slot.lane) {
       min(leaves, band.until) <= max(slot.leaves, band.from)
@@ -60,61 +100,117 @@ fn Board.safe_until(self, id: Size, slot: Slot, until: Time) -> Duration {
     touches_a_lane(@screen, band, item, slot.lane)
   }
 
-  prove every other in 0..@items.size { not @runs_into(id, Slot { ..slot, leaves }, other) } by {
-    if @slots[other] is some(theirs) and theirs.lane < slot.lane + @screen.lanes_for(item) {
-      prove not @is_reached(item, max(slot.lane, theirs.lane), slot.leaves, leaves)
-    }
-  }
-
   leaves
 }
 
-// Whether `other` glides, and gets to where a stationary item stands from `from` until just before
-// `until`.
-spec fn Board.reaches(self, other: Int, item: Item, from: Duration, until: Duration) -> Bool {
-  0 <= other < @items.size
-    and @items[other].motion == :glide
-    and @slots[other] is some(slot)
-    and from
-      <= slot.enters + motion.time_to_reach(@screen, @items[other], item)
-      < min(slot.leaves, until)
-}
-
-// Whether any item that takes up this lane does.
-spec fn Board.is_reached(self, item: Item, lane: Int, from: Duration, until: Duration) -> Bool {
-  any other, place in @slots {
-    place is some(slot)
-      and takes_lane(@screen, @items[other], slot, lane)
-      and @reaches(other, item, from, until)
-  }
-}
-
-// Returns the first time from `from` on at which a gliding item in this lane gets to where a
-// stationary one stands, or `until` if that's sooner.
-fn Board.unreached_until(
-  self,
-  item: Item,
-  lane: Size,
-  from: Duration,
-  until: Duration,
-) -> Duration {
-  require lane < @screen.lanes_with_strip(), from <= until <= longest_time
-  claim from <= result <= until and not @is_reached(item, lane, from, result)
-  claim result == until or @is_reached(item, lane, from, result + 1us)
-
-  traffic = @traffic[lane]
-  var first = until
-  for at in traffic.first_unfinished(from)..traffic.spans.size {
-    invariant every i in 0..at { not @reaches(traffic.spans[i].id, item, from, first) }
-
-    span = traffic.spans[at]
-    other = @items[span.id]
-    if other.motion != :glide { continue }
-
-    // It may have gone past already, or be cut before it gets there.
-    reaches = span.from + motion.time_to_reach(@screen, other, item)
-    if from <= reaches < span.until { first = min(first, reaches) }
+// Gives a stationary item a longer slot, and cuts each item that would run into it as that gets
+// there.
+fn Board.prolong(edit self, id: Size, held: Slot, now: Time) {
+  require id < @items.size
+  proved require @has_only_entered(now) and @items[id].motion != :glide
+  proved require @slots[id] is some(was)
+    and held == Slot { ..was, leaves: held.leaves }
+    and now < was.leaves <= held.leaves
+  proved require is_allowed(@screen, @closures.bands, @items[id], held)
+  claim @screen == old @screen and @closures.bands == old @closures.bands and @items == old @items
+  claim @is_taken_down == old @is_taken_down and @slots[id] == held
+  claim every other, place in old @slots {
+    if (old self).runs_into(id, held, other) {
+      @items[other].motion == :glide
+        and @slots[other] is some(cut)
+        and @slots[other] == cut_at(place, cut.leaves)
+        and cut.leaves < held.leaves
+        and (old self).is_reached_at(id, other, cut.leaves)
+    } else {
+      other == id or @slots[other] == place
+    }
   }
 
-  first
+  slot = @slots[id] else never
+  followers = @followers(@items[id], slot)
+  proof runs_into_followers(self, id, slot, held.leaves)
+  prove every follower in followers { @is_reached_at(id, follower.id, follower.reaches) } by {
+    runs_into_followers(self, id, slot, follower.reaches)
+    runs_into_followers(self, id, slot, follower.reaches + 1us)
+  }
+
+  for at, follower in followers {
+    invariant every other, place in old @slots {
+      @slots[other] == place or any done in followers {
+        done.id == other
+          and done.reaches < held.leaves
+          and @slots[other] == cut_at(place, done.reaches)
+      }
+    }
+
+    invariant every done in followers[..at] {
+      if done.reaches < held.leaves {
+        @slots[done.id] == cut_at((old @slots)[done.id], done.reaches)
+      }
+    }
+
+    if follower.reaches < held.leaves { @cut(follower.id, follower.reaches) }
+  }
+
+  prove every other in 0..@items.size { not @runs_into(id, held, other) } by {
+    runs_into_followers(self, id, slot, held.leaves)
+    prove not (@reaches(other, @items[id], slot) is some(time) and time < held.leaves)
+  }
+
+  @retime(id, held, now)
+}
+
+// Lists the followers of a stationary item in its slot. A tall one may be listed more than once.
+fn Board.followers(self, item: Item, slot: Slot) -> List<Follower> {
+  require slot.lane + @screen.lanes_for(item) <= @screen.lanes_with_strip()
+  claim every follower in result { @reaches(follower.id, item, slot) == follower.reaches }
+  claim every id in 0..@items.size {
+    if @reaches(id, item, slot) is not none {
+      any follower in result { follower.id == id }
+    }
+  }
+
+  var followers = List<Follower>()
+  for lane in slot.lane..slot.lane + @screen.lanes_for(item) {
+    invariant every id, place in @slots {
+      if @reaches(id, item, slot) is not none
+          and place is some(theirs)
+          and max(slot.lane, theirs.lane) < lane {
+        any follower in followers { follower.id == id }
+      }
+    }
+
+    traffic = @traffic[lane]
+    for at in traffic.first_unfinished(slot.leaves)..traffic.spans.size {
+      invariant every follower in followers {
+        @reaches(follower.id, item, slot) == follower.reaches
+      }
+
+      invariant every i in 0..at {
+        if @reaches(traffic.spans[i].id, item, slot) is not none {
+          any follower in followers { follower.id == traffic.spans[i].id }
+        }
+      }
+
+      span = traffic.spans[at]
+      other = @items[span.id]
+      if other.motion != :glide { continue }
+
+      // It may have gone past already, or be cut before it gets there.
+      reaches = span.from + motion.time_to_reach(@screen, other, item)
+      if slot.leaves <= reaches < span.until { followers.push(Follower { id: span.id, reaches }) }
+    }
+  }
+
+  followers
+}
+
+// If `other` is a follower of a stationary item in this slot, returns when it gets there.
+spec fn Board.reaches(self, other: Int, item: Item, slot: Slot) -> Duration? {
+  if not (0 <= other < @items.size) or @items[other].motion != :glide { return none }
+  theirs = @slots[other] else return none
+  time = theirs.enters + motion.time_to_reach(@screen, @items[other], item)
+  shares_lane = theirs.lane < slot.lane + @screen.lanes_for(item)
+    and slot.lane < theirs.lane + @screen.lanes_for(@items[other])
+  if shares_lane and slot.leaves <= time < theirs.leaves { time } else { none }
 }

@@ -320,13 +320,15 @@ pub spec fn Board.can_hold(self, id: Int, until: Duration, now: Duration) -> Boo
     and slot.enters < now < slot.leaves < until
 }
 
-// Whether an item with this slot would meet a band, or a gliding item that entered before `now`.
+// Whether an item with this slot would meet a band, or a gliding item that entered before `now` and
+// that it may not cut.
 spec fn Board.is_obstructed(self, id: Int, slot: Slot, now: Duration) -> Bool {
   0 <= id < @items.size
     and (meets_band(@screen, @closures.bands, visit(@items[id], slot), slot.lane)
       or any other, place in @slots {
         @items[other].motion == :glide
           and if_entered(place, now) is not none
+          and not may_cut(@screen, @items[id], @items[other])
           and @runs_into(id, slot, other)
       })
 }
@@ -344,6 +346,7 @@ pub spec fn Board.is_longest_hold(
     and @slots[id] is some(slot)
     and held == Slot { ..slot, leaves: held.leaves }
     and slot.leaves <= held.leaves <= until
+    and not @is_obstructed(id, held, now)
     and (held.leaves == until
       or @is_obstructed(id, Slot { ..slot, leaves: held.leaves + 1us }, now))
 }
@@ -356,6 +359,44 @@ pub spec fn Board.is_held(self, before: Board, id: Int, until: Duration, now: Du
   asked = Slot { ..was, leaves: until }
   before.is_longest_hold(id, slot, until, now)
     or (is_at_most_cut(slot, asked, now) and @made_way(id, asked, now))
+}
+
+// Whether a stationary item could be held until a time, and not a microsecond more, before `other`
+// ran into it.
+spec fn Board.is_reached_at(self, id: Int, other: Int, time: Duration) -> Bool {
+  0 <= id < @items.size
+    and @slots[id] is some(slot)
+    and slot.leaves <= time
+    and not @runs_into(id, Slot { ..slot, leaves: time }, other)
+    and @runs_into(id, Slot { ..slot, leaves: time + 1us }, other)
+}
+
+// Whether a hold would keep an item on screen at a time, unless it were then cut.
+spec fn Board.is_held_past(self, id: Int, time: Duration, until: Duration, now: Duration) -> Bool {
+  @can_hold(id, until, now)
+    and @slots[id] is some(slot)
+    and time < until
+    and not @is_obstructed(id, Slot { ..slot, leaves: time + 1us }, now)
+}
+
+// Whether an item has been cut as it reaches one of these notices, which is urgent, more important
+// and held past then.
+pub spec fn Board.is_cut_for_hold(
+  self,
+  before: Board,
+  id: Int,
+  notices: [Size],
+  until: Duration,
+  now: Duration,
+) -> Bool {
+  0 <= id < before.slots.size <= @slots.size
+    and @slots[id] is some(slot)
+    and @slots[id] == cut_at(before.slots[id], slot.leaves)
+    and any notice in notices {
+      before.is_reached_at(notice, id, slot.leaves)
+        and before.is_held_past(notice, slot.leaves, until, now)
+        and may_cut(before.screen, before.items[notice], before.items[id])
+    }
 }
 
 // Whether an item is in every frame from when it enters until it leaves, just where it first was.

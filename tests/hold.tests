@@ -76,9 +76,11 @@ test "holding no items only moves the clock, which add shares" {
 // It glides at 100 a second, so it gets to a notice's right edge at 7 s.
 const follower = Item { ..comment(3s), duration: 12s }
 
-test "a hold ends as a comment that has entered gets there, even if the notice is urgent" {
+test "a hold ends as a comment that has entered gets there, unless the notice may cut it" {
   (gap, leaves) = each((0, 7s), (50, 6.5s))
-  var schedule = plan(Screen { ..urgent_lane, gap }, [notice(0s, each(0, 5)), follower])
+  priority = each(0, 5)
+  var schedule =
+    plan(Screen { ..urgent_lane, gap }, [notice(0s, priority), Item { ..follower, priority }])
   schedule.hold([0], until: 20s, now: 3.5s)
   expect stays(schedule) == ["0: 0s to {leaves}", "0: 3s to 15s"]
 
@@ -93,6 +95,13 @@ test "an urgent notice's hold cuts a lesser comment as that reaches it" {
   var schedule = plan(urgent_lane, [notice(0s, 9), comment(2s)])
   schedule.hold([0], until: 10s, now: 3s)
   expect stays(schedule) == ["0: 0s to 10s", "0: 2s to 4.666666s"]
+}
+
+test "a comment reaches a held notice at the gap, which ends the comment and not the hold" {
+  (gap, leaves) = each((0, 7s), (50, 6.5s))
+  var schedule = plan(Screen { ..urgent_lane, gap }, [notice(0s, 5), follower])
+  schedule.hold([0], until: 20s, now: 3.5s)
+  expect stays(schedule) == ["0: 0s to 20s", "0: 3s to {leaves}"]
 }
 
 test "a hold cuts nothing unless the notice is urgent, more important and held long enough" {

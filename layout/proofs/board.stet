@@ -88,17 +88,14 @@ proof fn counts_each_once(board: Board, item: Item, lane: Int, enters: Int, ids:
 }
 
 // A stationary item that stays longer runs into just the items in its lanes that reach it by then.
-proof fn runs_into_what_reaches(board: Board, id: Size, slot: Slot, leaves: Duration) {
+proof fn runs_into_followers(board: Board, id: Size, slot: Slot, leaves: Duration) {
   require id < board.items.size, board.slots[id] == slot, board.items[id].motion != :glide
   require board.has_only_entered(slot.leaves), slot.leaves <= leaves
 
   spec item = board.items[id]
   claim every other, place in board.slots {
     board.runs_into(id, Slot { ..slot, leaves }, other)
-      == (place is some(theirs)
-        and theirs.lane < slot.lane + board.screen.lanes_for(item)
-        and slot.lane < theirs.lane + board.screen.lanes_for(board.items[other])
-        and board.reaches(other, item, slot.leaves, leaves))
+      == (board.reaches(other, item, slot) is some(time) and time < leaves)
   } by {
     if place is some(theirs)
         and not collide(board.screen, visit(board.items[other], theirs), visit(item, slot)) {
