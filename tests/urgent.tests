@@ -78,3 +78,28 @@ test "an urgent item that's waiting makes its cuts when another call frees its w
   schedule.take_down([0], now: 2s)
   expect stays(schedule) == ["0: 0s to 2s", "1: 0s to 2s", "0: 2s to 6s"]
 }
+
+test "adding a comment that's due in a minute doesn't drop an urgent one" {
+  var schedule = plan(urgent_lanes(3), [comment(0s), notice(1s)])
+  schedule.add([Item { ..comment(2s), height: 80, priority: 5 }, notice(3s, 6)], now: 1.5s)
+  before = stays(schedule)
+  expect before[2..] == ["0: 2s to 10s", "2: 3s to 7s"]
+  schedule.add([comment(60s)], now: 1.6s)
+  expect stays(schedule) == before + ["0: {60s} to {68s}"]
+}
+
+test "a hold that holds nothing doesn't make urgent notices swap lanes" {
+  var schedule = plan(urgent_lanes(2), [comment(0s), notice(0s)])
+  schedule.add([notice(2s, 5), notice(4s, 6)], now: 2s)
+  before = stays(schedule)
+  expect before == ["0: 0s to 2s", "1: 0s to 4s", "0: 2s to 6s", "1: 4s to 8s"]
+  schedule.hold([0], until: 0s, now: 2s)
+  expect stays(schedule) == before
+}
+
+test "an urgent item doesn't keep a lane that needs a new cut" {
+  var schedule = plan(urgent_lanes(2), [notice(0s), notice(4s, 5)])
+  expect stays(schedule) == ["0: 0s to 4s", "0: 4s to 8s"]
+  schedule.hold([0], until: 10s, now: 1s)
+  expect stays(schedule) == ["0: 0s to 10s", "1: 4s to 8s"]
+}
