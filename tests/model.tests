@@ -14,8 +14,7 @@ pub type Model {
 pub fn Model.new(screen: Screen, bands: [Band]) -> Model { Model { screen, bands } }
 
 pub fn Model.add(edit self, items: [Item], now: Duration) {
-  // Where nothing is urgent, planning again has to come to the same as only moving the clock.
-  if items.is_empty() and @screen.urgent_priority is not none { return }
+  // With no items, planning again has to come to the same as only moving the clock.
   @items.extend(items)
   @placements.grow_by(items.size, none)
   @plan(now)
@@ -103,6 +102,7 @@ fn Model.cut(edit self, id: Int, time: Duration) {
 }
 
 fn Model.plan(edit self, now: Duration) {
+  before = copy @placements
   var waiting = List<Int>()
   for id in 0..@items.size {
     if @has_entered(id, now) { continue }
@@ -117,7 +117,7 @@ fn Model.plan(edit self, now: Duration) {
     }
 
     id = waiting.remove(best)
-    placement = @first_safe_placement(@items[id], now) else continue
+    placement = @first_safe_placement(@items[id], before[id]?.lane, now) else continue
     for other in @in_the_way(@items[id], placement) { @cut(other, placement.enters) }
     @placements[id] = placement
   }
@@ -127,7 +127,7 @@ fn goes_before(a: Item, b: Item) -> Bool {
   a.priority > b.priority or (a.priority == b.priority and a.arrival < b.arrival)
 }
 
-fn Model.first_safe_placement(self, item: Item, now: Duration) -> Placement? {
+fn Model.first_safe_placement(self, item: Item, had_lane: Size?, now: Duration) -> Placement? {
   var lanes = List.filled_by(@screen.height / @screen.lane_height, lane => lane)
   if item.motion == :bottom { lanes.reverse() }
   for delay in 0..=item.max_delay.micros() {
@@ -136,6 +136,12 @@ fn Model.first_safe_placement(self, item: Item, now: Duration) -> Placement? {
     safe = lanes
       .map(lane => Placement { lane, enters, leaves: enters + item.duration })
       .filter(placement => @is_safe(item, placement, now))
+    if @is_urgent(item)
+        and safe.first_where(placement => placement.lane == had_lane) is some(same)
+        and @in_the_way(item, same).is_empty() {
+      return same
+    }
+
     if safe.min_by(placement => @cost(item, placement)) is some(best) { return best }
   }
 

@@ -9,8 +9,9 @@ pub type Reference {
   bands: List<Band>,
   items: List<Item> = [],
   pub readonly placements: List<Placement?> = [],
-  shown: List<Size> = [],    // In order of entry, and then of choosing.
-  dropped: List<Size> = [],  // Those that the last call found no room for.
+  shown: List<Size> = [],                   // In order of entry, and then of choosing.
+  dropped: List<Size> = [],                 // Those that the last call found no room for.
+  withdrawn_from: Map<Size, Size> = Map(),  // The lane that each item had before this call.
   cut_short: Set<Size> = Set(),
   longest_stay: Duration = 0s,
 }
@@ -18,7 +19,6 @@ pub type Reference {
 pub fn Reference.new(screen: Screen, bands: [Band]) -> Reference { Reference { screen, bands } }
 
 pub fn Reference.add(edit self, items: [Item], now: Duration) {
-  if items.is_empty() and @screen.urgent_priority is not none { return }
   var waiting = @withdraw(now)
   for item in items {
     waiting.push(@items.size)
@@ -120,8 +120,10 @@ fn Reference.cut(edit self, id: Size, time: Duration) {
 // Returns the items that haven't entered, and takes back their placements.
 fn Reference.withdraw(edit self, now: Duration) -> List<Size> {
   var waiting = replace(edit @dropped, [])
+  @withdrawn_from = Map()
   while @shown.last() is some(id) and @placement(id).enters >= now {
     waiting.push(id)
+    @withdrawn_from[id] = @placement(id).lane
     @placements[id] = none
     _ = @shown.pop()
   }
@@ -133,7 +135,7 @@ fn Reference.plan(edit self, take waiting: List<Size>, now: Duration) {
   waiting.retain(id => now - @items[id].arrival <= @items[id].max_delay)
   waiting.sort_with((a, b) => @chooses_before(a, b))
   for id in waiting {
-    if @best_placement(@items[id], now) is some(placement) {
+    if @best_placement(@items[id], @withdrawn_from.get(id), now) is some(placement) {
       if @is_urgent(@items[id]) {
         for other in @in_the_way(@items[id], placement) { @cut(other, placement.enters) }
       }
@@ -179,7 +181,7 @@ fn Reference.shown_during(self, first: Duration, last: Duration) -> List<Size> {
   recent.filter(id => @placement(id).leaves > first)
 }
 
-fn Reference.best_placement(self, item: Item, now: Duration) -> Placement? {
+fn Reference.best_placement(self, item: Item, had_lane: Size?, now: Duration) -> Placement? {
   earliest = max(item.arrival, now)
   gone = item.arrival + item.max_delay + item.duration
   bands = @bands.filter(band => band.from < gone and earliest < band.until)
@@ -219,7 +221,8 @@ fn Reference.best_placement(self, item: Item, now: Duration) -> Placement? {
   if not is_urgent { return safe.sorted_by(placement => placement.enters).first() }
   safe.min_by(placement => {
     priorities = @in_the_way(item, placement).map(id => @items[id].priority)
-    (placement.enters, priorities.size > 0, priorities.max() else 0, priorities.size)
+    is_kept = placement.lane == had_lane and priorities.is_empty()
+    (placement.enters, not is_kept, priorities.size > 0, priorities.max() else 0, priorities.size)
   })
 }
 

@@ -298,3 +298,21 @@ test "the order of a hold's ids doesn't matter, and nor do repeats" (seed: Int) 
     expect placements(one) == placements(other)
   }
 }
+
+test "a call with nothing new changes no placement, at the same time or later" (seed: Int) {
+  var rng = random.new(seed)
+  for Playing { schedule, now, .. } in any_history(edit rng) {
+    before = placements(schedule)
+    ids = List.filled_by(before.size, id => Size(id))
+    idle: Call = match rng.below(4) {
+      0 => :add([any_item(edit rng, 1000, 1000)])  // This comes after all the others have left.
+      1 => :take_down(ids.filter(id => before[id] is some(placement) and placement.leaves <= now))
+      2 => :add_bands([Band { top: 0, height: 20, from: now - 5us, until: now }])
+      else => :hold(ids, now)
+    }
+
+    var again = copy schedule
+    make(edit again, idle, now + rng.below(2) * rng.below(20) * 1us)
+    expect placements(again)[..before.size] == before
+  }
+}
