@@ -67,7 +67,7 @@ An item that's cut moves as before, and is on screen until just before its place
 
 A gliding item *reaches* a stationary one at the last microsecond when it's still at least the gap to its right, or as it enters if it never is.
 
-Give a `Screen` an `urgent_priority`, and items of that priority or higher are urgent. By default none is. An urgent item never waits for an entered item of lower priority. It takes the earliest time at which some lane is safe apart from those, and cuts the ones in its way as it enters. If there's no such time within its limit, it's dropped and cuts nothing. Among those lanes, it prefers:
+Give a `Screen` an `urgent_priority`, and items of that priority or higher are urgent. By default none is. An urgent item never waits for an entered item of lower priority. It takes the earliest time at which some lane is safe apart from those, and cuts the ones in its way as it enters. If there's no such time within its limit, it's dropped and cuts nothing. When it has a placement and is planned again, it keeps its lane if it can enter there at that earliest time with no further cut. Otherwise, among those lanes, it prefers:
 1. one that needs no cut;
 2. then the one whose most important item to be cut has the lowest priority;
 3. then the one with the fewest items to cut;

@@ -5,7 +5,7 @@ pub module
 
 must only panic explicitly
 
-import ./layout/board { Board, cut_at, goes_before, if_entered }
+import ./layout/board { Board, LanesById, cut_at, goes_before, if_entered }
 import ./layout/input
 
 pub type Screen = input.Screen
@@ -138,7 +138,7 @@ pub fn Schedule.take_down(edit self, ids: [Size], now: Time) fails ClockWentBack
   @now = now
   if ids.is_empty() { return }
 
-  @board.withdraw(now)
+  had_lanes = @board.withdraw(now)
   for at, id in ids {
     invariant every other, was_down in old @board.is_taken_down {
       @board.is_taken_down[other] == (was_down or ids[..at].has(other))
@@ -156,7 +156,7 @@ pub fn Schedule.take_down(edit self, ids: [Size], now: Time) fails ClockWentBack
     @board.take_down(id, now)
   }
 
-  place_undecided(edit @board, edit @undecided, now)
+  place_undecided(edit @board, edit @undecided, had_lanes, now)
 }
 
 // Adds bands, which count from their start or from `now`, whichever is later. An item that has
@@ -188,7 +188,7 @@ pub fn Schedule.add_bands(edit self, bands: [Band], now: Time) fails ClockWentBa
   @now = now
   if bands.is_empty() { return }
 
-  @board.withdraw(now)
+  had_lanes = @board.withdraw(now)
   for at, band in bands {
     invariant @board.closures.bands
       == old @board.closures.bands + bands[..at].map(done => counted_from(done, now))
@@ -201,7 +201,7 @@ pub fn Schedule.add_bands(edit self, bands: [Band], now: Time) fails ClockWentBa
     @board.add_band(counted_from(band, now))
   }
 
-  place_undecided(edit @board, edit @undecided, now)
+  place_undecided(edit @board, edit @undecided, had_lanes, now)
 }
 
 // The part of a band that counts if it's given at `now`. That lasts no time if the band is over.
@@ -260,9 +260,9 @@ pub fn Schedule.hold(edit self, ids: [Size], until: Time, now: Time) fails Clock
   @now = now
   if ids.is_empty() { return }
 
-  @board.withdraw(now)
+  had_lanes = @board.withdraw(now)
   @board.hold(ids, until, now)
-  place_undecided(edit @board, edit @undecided, now)
+  place_undecided(edit @board, edit @undecided, had_lanes, now)
 }
 
 fn Schedule.replan(edit self, newcomers: [Item], now: Time) {
@@ -274,14 +274,15 @@ fn Schedule.replan(edit self, newcomers: [Item], now: Time) {
   claim @board.screen == old @board.screen and @board.closures.bands == old @board.closures.bands
 
   @now = now
-  @board.withdraw(now)
+  had_lanes = @board.withdraw(now)
   for item in newcomers { @undecided.push(@board.add(item)) }
 
-  place_undecided(edit @board, edit @undecided, now)
+  place_undecided(edit @board, edit @undecided, had_lanes, now)
 }
 
 // Plans the items that aren't settled, on a board that holds only what has entered.
-fn place_undecided(edit board: Board, edit undecided: List<Size>, now: Time) {
+fn place_undecided(edit board: Board, edit undecided: List<Size>, had_lanes: LanesById, now: Time) {
+  proved require every id, lane in had_lanes { board.could_keep(id, lane) }
   proved require are_distinct(undecided) and every id in undecided { id < board.items.size }
   proved require every id in 0..board.items.size { undecided.has(id) or board.is_settled(id, now) }
   proved require board.has_only_entered(now) and board.hides_taken_down(now)
@@ -297,7 +298,7 @@ fn place_undecided(edit board: Board, edit undecided: List<Size>, now: Time) {
   claim every id in 0..board.items.size { board.has_best_lane(id, now) }
 
   undecided = turn_order(board, undecided, now)
-  place_in_turn(edit board, undecided, now)
+  place_in_turn(edit board, undecided, had_lanes, now)
 }
 
 // Returns those of the items that aren't settled, in the order in which they choose their slots.
@@ -315,7 +316,8 @@ fn turn_order(board: Board, take ids: List<Size>, now: Time) -> List<Size> {
   ids
 }
 
-fn place_in_turn(edit board: Board, ids: [Size], now: Time) {
+fn place_in_turn(edit board: Board, ids: [Size], had_lanes: LanesById, now: Time) {
+  proved require every id, lane in had_lanes { board.could_keep(id, lane) }
   proved require are_distinct(ids) and are_in_turn(board.items, ids)
   proved require every id in ids { board.slots[id] is none }
   proved require board.has_only_entered(now)
@@ -346,7 +348,7 @@ fn place_in_turn(edit board: Board, ids: [Size], now: Time) {
     invariant every done in 0..at { board.waits_only_as_needed(ids[done], now) }
     invariant every done in 0..at { board.has_best_lane(ids[done], now) }
 
-    board.place(id, now)
+    board.place(id, had_lanes.get(id), now)
   }
 }
 

@@ -18,6 +18,8 @@ pub data Slot {
   is_cut: Bool = false,  // The times can't tell this, since it may have been held first.
 }
 
+pub type LanesById = Map<Size, Size>
+
 // The top left corner of an item that's on screen.
 pub data Position { id: Size, x: Int, y: Int }
 
@@ -80,9 +82,11 @@ pub fn Board.add(edit self, item: Item) -> Size {
 }
 
 // Gives an item the earliest safe slot from `now` until its deadline, if there is one. It has to be
-// that item's turn. If it's urgent, the lesser items in its way are cut as it enters.
-pub fn Board.place(edit self, id: Size, now: Time) {
+// that item's turn. If it's urgent, it keeps the lane that it had if that's free, and otherwise the
+// lesser items in its way are cut.
+pub fn Board.place(edit self, id: Size, had_lane: Size?, now: Time) {
   require id < @items.size
+  proved require if had_lane is some(lane) { @could_keep(id, lane) }
   proved require @slots[id] is none and @has_retimed_only_before(now)
   proved require every other, place in @slots {
     if place is some(slot) { slot.enters < now or goes_before(@items, other, id) }
@@ -101,9 +105,9 @@ pub fn Board.place(edit self, id: Size, now: Time) {
     }
   }
 
-  // As things stood at its turn, there was no safe lane that it would rather have had.
+  // As things stood at its turn, it has the lane that the rules give it.
   claim if @slots[id] is some(slot) {
-    (old self).is_first_choice(@items[id], slot.lane, slot.enters.micros())
+    (old self).is_right_lane(@items[id], slot.lane, had_lane, slot.enters.micros())
   }
 
   claim if @slots[id] is some(slot) { slot.enters >= now and not is_retimed(@items[id], slot) }
@@ -123,7 +127,7 @@ pub fn Board.place(edit self, id: Size, now: Time) {
 
   item = @items[id]
   var slot = @find_slot(item, max(item.arrival, now)) else return
-  if @screen.is_urgent(item) { slot.lane = @make_room(item, slot) }
+  if @screen.is_urgent(item) { slot.lane = @make_room(item, slot, had_lane) }
   spec before = @slots
   @slots[id] = slot
   for lane in slot.lane..slot.lane + @screen.lanes_for(item) {
@@ -241,13 +245,26 @@ pub fn Board.is_settled(self, id: Size, now: Time) -> Bool {
   @is_taken_down[id] or @items[id].deadline() < now
 }
 
-// Takes back the slots of all the items that haven't entered before `now`.
-pub fn Board.withdraw(edit self, now: Time) {
+// Takes back the slots of all the items that haven't entered before `now`, and returns the lanes
+// that the urgent ones had.
+pub fn Board.withdraw(edit self, now: Time) -> LanesById {
   claim @screen == old @screen and @closures.bands == old @closures.bands and @items == old @items
   claim @is_taken_down == old @is_taken_down
   claim every id, place in old @slots { @slots[id] == if_entered(place, now) }
+  claim every id: Size { result.get(id) == (old self).lane_to_keep(id, now) }
+  claim every id, lane in result { @could_keep(id, lane) }
 
+  var urgent_lanes = LanesById()
   for lane in 0..@traffic.size {
+    invariant every id: Size {
+      urgent_lanes.get(id)
+        == if id < @slots.size and @slots[id] is none {
+          (old self).lane_to_keep(id, now)
+        } else {
+          none
+        }
+    }
+
     invariant every at in 0..lane {
       every span: Span {
         @traffic[at].spans.has(span) == ((old @traffic)[at].spans.has(span) and span.from < now)
@@ -266,9 +283,24 @@ pub fn Board.withdraw(edit self, now: Time) {
         @slots[id] == if withdrawn[..at].any(done => done.id == id) { none } else { before[id] }
       }
 
+      invariant every id: Size {
+        urgent_lanes.get(id)
+          == if id < @slots.size and @slots[id] is none {
+            (old self).lane_to_keep(id, now)
+          } else {
+            none
+          }
+      }
+
+      if @screen.is_urgent(@items[span.id]) and @slots[span.id] is some(slot) {
+        urgent_lanes[span.id] = slot.lane
+      }
+
       @slots[span.id] = none
     }
   }
+
+  urgent_lanes
 }
 
 fn Board.find_slot(self, item: Item, earliest: Duration) -> Slot? {

@@ -197,7 +197,7 @@ spec fn Board.blocks_better_lanes(self, item: Item, slot: Slot) -> Bool {
 }
 
 // Whether an item that enters at `now` or later is kept out of every lane that it would rather
-// have. This says nothing about an urgent item, whose choice `is_first_choice` covers.
+// have. This says nothing about an urgent item, whose choice `is_right_lane` covers.
 pub spec fn Board.has_best_lane(self, id: Int, now: Duration) -> Bool {
   if id < 0 or id >= @items.size { return false }
   if counts_as_urgent(@screen, @items[id]) { return true }
@@ -264,6 +264,30 @@ spec fn Board.is_first_choice(self, item: Item, chosen: Int, enters: Int) -> Boo
         not @would_rather(item, lane, chosen, enters)
       }
     }
+}
+
+// The lane of an urgent item that has a slot, and hasn't entered before `now`.
+spec fn Board.lane_to_keep(self, id: Size, now: Duration) -> Size? {
+  if id >= @items.size or not counts_as_urgent(@screen, @items[id]) { return none }
+  if @slots[id] is some(slot) and slot.enters >= now { slot.lane } else { none }
+}
+
+pub spec fn Board.could_keep(self, id: Size, lane: Size) -> Bool {
+  id < @items.size and counts_as_urgent(@screen, @items[id]) and fits(@screen, @items[id], lane)
+}
+
+// Whether an item can enter a lane at a time with no cut.
+spec fn Board.is_free(self, item: Item, lane: Int, enters: Int) -> Bool {
+  not @is_blocked(item, lane, enters) and @cut_count(item, lane, enters) == 0
+}
+
+// Whether an item has kept the lane that it had, if that's free, and else has its first choice.
+spec fn Board.is_right_lane(self, item: Item, chosen: Int, had_lane: Size?, enters: Int) -> Bool {
+  if had_lane is some(lane) and @is_free(item, lane, enters) {
+    chosen == lane
+  } else {
+    @is_first_choice(item, chosen, enters)
+  }
 }
 
 // Whether an item that had the slot `was` now leaves just as a more important, urgent one enters,

@@ -18,9 +18,11 @@ spec fn Board.is_harm(self, harm: Harm, item: Item, lane: Int, enters: Int) -> B
     and harm.top_priority == @top_cut(item, lane, enters, @items.size)
 }
 
-// Cuts what's in an urgent item's way in the lane where that does least harm, and returns that
-// lane. `first` is the slot that the item would take if lesser ones weren't there.
-fn Board.make_room(edit self, item: Item, first: Slot) -> Size {
+// Returns the lane that an urgent item had, if that needs no cut. Otherwise it cuts what's in the
+// item's way in the lane where that does least harm, and returns that lane. `first` is the slot
+// that the item would take if lesser ones weren't there.
+fn Board.make_room(edit self, item: Item, first: Slot, had_lane: Size?) -> Size {
+  proved require if had_lane is some(lane) { fits(@screen, item, lane) }
   proved require fits(@screen, item, first.lane) and first.enters <= item.deadline()
   proved require @has_retimed_only_before(first.enters) and @blocks_better_lanes(item, first)
   proved require not @is_blocked(item, first.lane, first.enters.micros())
@@ -31,7 +33,8 @@ fn Board.make_room(edit self, item: Item, first: Slot) -> Size {
   spec enters = first.enters.micros()
   claim @screen == old @screen and @closures.bands == old @closures.bands and @items == old @items
   claim @is_taken_down == old @is_taken_down
-  claim (old self).is_first_choice(item, result, enters)
+  claim fits(@screen, item, result) and not (old self).is_blocked(item, result, enters)
+  claim (old self).is_right_lane(item, result, had_lane, enters)
   claim every id, place in old @slots {
     @slots[id]
       == if (old self).needs_cut(id, item, result, enters) {
@@ -39,6 +42,12 @@ fn Board.make_room(edit self, item: Item, first: Slot) -> Size {
       } else {
         place
       }
+  }
+
+  if had_lane is some(same)
+      and @first_safe_time(item, same, first.enters, first.enters) is not none
+      and @harm_of(item, same, first.enters).count == 0 {
+    return same
   }
 
   lane = @gentlest_lane(item, first)

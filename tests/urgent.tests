@@ -103,3 +103,19 @@ test "an urgent item doesn't keep a lane that needs a new cut" {
   schedule.hold([0], until: 10s, now: 1s)
   expect stays(schedule) == ["0: 0s to 10s", "1: 4s to 8s"]
 }
+
+test "an urgent item keeps its lane when a higher one is freed, and a plain one moves up" {
+  (priority, lane) = each((5, 1), (4, 0))
+  var schedule = plan(urgent_lanes(2), [notice(0s, 9), notice(2s, priority)])
+  schedule.take_down([0], now: 1s)
+  expect stays(schedule) == ["0: 0s to 1s", "{lane}: 2s to 6s"]
+}
+
+test "an urgent item that can enter sooner does, and keeps its lane only if that's free then" {
+  crowded = [Item { ..notice(0s, 9), duration: 10s }, notice(0s, 9), notice(3s, 5)]
+  var schedule = plan(urgent_lanes(2), crowded)
+  expect stays(schedule)[2] == "1: 4s to 8s"
+  is_freed = each(false, true)
+  schedule.take_down(if is_freed { [0, 1] } else { [0] }, now: 1s)
+  expect stays(schedule)[2] == if is_freed { "1: 3s to 7s" } else { "0: 3s to 7s" }
+}
