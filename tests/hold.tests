@@ -179,6 +179,13 @@ test "a hold that puts a notice in an urgent comment's way has it cut as that en
   expect stays(schedule) == ["0: 0s to 2s", "0: 2s to 10s"]
 }
 
+test "a notice that's held into an urgent comment's way stays until that reaches it" {
+  var schedule = plan(urgent_lane, [notice(0s), Item { ..comment(2s), priority: 5 }])
+  expect stays(schedule) == ["0: 0s to 4s", "0: 2s to 10s"]
+  schedule.hold([0], until: 10s, now: 1s)
+  expect stays(schedule) == ["0: 0s to 4.666666s", "0: 2s to 10s"]
+}
+
 test "a notice can be held from the earliest time to the latest" {
   var schedule = plan(lanes(1), [notice(-longest_time), comment(longest_time - 3s)])
   schedule.hold([0], until: longest_time, now: 1s - longest_time)

@@ -83,7 +83,7 @@ test "adding a comment that's due in a minute doesn't drop an urgent one" {
   var schedule = plan(urgent_lanes(3), [comment(0s), notice(1s)])
   schedule.add([Item { ..comment(2s), height: 80, priority: 5 }, notice(3s, 6)], now: 1.5s)
   before = stays(schedule)
-  expect before[2..] == ["0: 2s to 10s", "2: 3s to 7s"]
+  expect before == ["0: 0s to 8s", "1: 1s to 4.666666s", "0: 2s to 10s", "2: 3s to 7s"]
   schedule.add([comment(60s)], now: 1.6s)
   expect stays(schedule) == before + ["0: {60s} to {68s}"]
 }
@@ -118,4 +118,19 @@ test "an urgent item that can enter sooner does, and keeps its lane only if that
   is_freed = each(false, true)
   schedule.take_down(if is_freed { [0, 1] } else { [0] }, now: 1s)
   expect stays(schedule)[2] == if is_freed { "1: 3s to 7s" } else { "0: 3s to 7s" }
+}
+
+test "a notice is cut when an urgent comment reaches it, or as an urgent notice enters" {
+  (urgent, leaves) = each((Item { ..comment(2s), priority: 5 }, 4.666666s), (notice(2s, 5), 2s))
+  var schedule = plan(urgent_lanes(1), [Item { ..notice(0s), duration: 10s }])
+  schedule.add([urgent], now: 2s)
+  expect stays(schedule) == ["0: 0s to {leaves}", "0: 2s to {2s + urgent.duration}"]
+}
+
+test "an urgent comment reaches a notice at the gap, or as it enters if it's never that far off" {
+  (width, gap, leaves) = each((200, 100, 4s), (200, 400, 2s), (200, 500, 2s), (1200, 0, 2s))
+  var schedule =
+    plan(Screen { ..urgent_lanes(1), gap }, [Item { ..notice(0s), width, duration: 10s }])
+  schedule.add([Item { ..comment(2s), priority: 5 }], now: 2s)
+  expect stays(schedule) == ["0: 0s to {leaves}", "0: 2s to 10s"]
 }
