@@ -118,8 +118,17 @@ fn Model.plan(edit self, now: Duration) {
 
     id = waiting.remove(best)
     placement = @first_safe_placement(@items[id], before[id]?.lane, now) else continue
-    for other in @in_the_way(@items[id], placement) { @cut(other, placement.enters) }
+    for other in @in_the_way(@items[id], placement) { @make_way(other, @items[id], placement) }
     @placements[id] = placement
+  }
+}
+
+// A gliding item is cut as the urgent one enters. A stationary one loses a microsecond at a time,
+// until it's out of the way.
+fn Model.make_way(edit self, id: Int, urgent: Item, placement: Placement) {
+  if @items[id].motion == :glide { @cut(id, placement.enters) }
+  while @in_the_way(urgent, placement).has(id) and @placements[id] is some(theirs) {
+    @cut(id, theirs.leaves - 1us)
   }
 }
 

@@ -137,7 +137,13 @@ fn Reference.plan(edit self, take waiting: List<Size>, now: Duration) {
   for id in waiting {
     if @best_placement(@items[id], @withdrawn_from.get(id), now) is some(placement) {
       if @is_urgent(@items[id]) {
-        for other in @in_the_way(@items[id], placement) { @cut(other, placement.enters) }
+        for other in @in_the_way(@items[id], placement) {
+          if @items[id].motion == :glide and @items[other].motion != :glide {
+            @cut(other, @reaches(@items[id], placement.enters, @items[other]))
+          } else {
+            @cut(other, placement.enters)
+          }
+        }
       }
 
       @placements[id] = placement

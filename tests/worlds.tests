@@ -316,3 +316,26 @@ test "a call with nothing new changes no placement, at the same time or later" (
     expect placements(again)[..before.size] == before
   }
 }
+
+test "a notice is never cut for an urgent item that's still further off than the gap" (seed: Int) {
+  var rng = random.new(seed)
+  for Playing { screen, items, schedule, now } in any_history(edit rng) {
+    added = [Item { ..any_item(edit rng, now.micros(), now.micros() + 4), priority: 2 }]
+    all_items = items + added
+    var later = copy schedule
+    later.add(added, now)
+    for notice in schedule.positions_at(now - 1us) {
+      item = items[notice.id]
+      leaves = later.placement(notice.id)?.leaves else panic("it has entered")
+      if item.motion == :glide or schedule.placement(notice.id)?.leaves == leaves { continue }
+
+      // In the next microsecond, a more important item comes within the gap or goes right past.
+      expect later.positions_at(leaves).any(other => {
+        next = later.position(other.id, leaves + 1us)
+        all_items[other.id].priority > item.priority
+          and -all_items[other.id].height < other.y - notice.y < item.height
+          and not (next is some(position) and position.x >= notice.x + item.width + screen.gap)
+      })
+    }
+  }
+}
