@@ -1,7 +1,7 @@
 # Notes
 
 ## Open questions about the spec
-- Should a hold ever make a notice leave sooner? An urgent comment that's due at 2 s can follow a notice that leaves at 4 s. Once the notice is held until 10 s it's in the way, so today it's cut at 2 s (rules 5 and 10).
+None.
 
 ## Rules that must always hold
 1. No two items overlap at any instant while they're on screen. Stationary and gliding items share the same lanes.
@@ -13,7 +13,7 @@
 7. No call changes a frame before its `now`. An item that has entered, which means before `now`, is never moved, and can only be cut short or held.
 8. Items choose in order of priority, then of arrival, then of id. Each takes the earliest safe time, and then the highest safe lane, or the lowest for a `:bottom` item. An urgent item that has a placement keeps its lane, if it can enter there at that time with no further cut. Otherwise it first prefers a lane that needs no cut, then the one whose most important item to cut has the lowest priority, and then the one with the fewest to cut.
 9. A frame lists items by first lane from the top, then by when they entered, and then in the order in which they chose.
-10. An item leaves early only because it was taken down, a new band would cover it, or it was in the way of a more important, urgent item. It's cut at `now`, when the band begins to count, or when the urgent item enters. If it's in the way of an urgent notice's hold, it's cut when it reaches that notice.
+10. An item leaves early only because it was taken down, a new band would cover it, or it was in the way of a more important, urgent item. It's cut at `now`, when the band begins to count, or when the urgent item enters. But a stationary item stays until an urgent gliding one reaches it, and an item that's in the way of an urgent notice's hold stays until it reaches that notice.
 11. An item that's cut moves as before until it leaves, and is in nobody's way from then on. A cut can be brought forward, but is never put off or undone, even if its cause goes away.
 12. An item that's taken down is never on screen from then on.
 13. An item leaves later than it was to only because it's held, which takes a stationary item that has entered, hasn't left and hasn't been cut. It then stays until the time that's asked for, or for as long as rules 1 and 2 allow among the bands and the items that have entered, as they were placed before the call. An urgent notice doesn't stop for lesser items. A held item can still be cut.

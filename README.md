@@ -67,11 +67,13 @@ An item that's cut moves as before, and is on screen until just before its place
 
 A gliding item *reaches* a stationary one at the last microsecond when it's still at least the gap to its right, or as it enters if it never is.
 
-Give a `Screen` an `urgent_priority`, and items of that priority or higher are urgent. By default none is. An urgent item never waits for an entered item of lower priority. It takes the earliest time at which some lane is safe apart from those, and cuts the ones in its way as it enters. If there's no such time within its limit, it's dropped and cuts nothing. When it has a placement and is planned again, it keeps its lane if it can enter there at that earliest time with no further cut. Otherwise, among those lanes, it prefers:
+Give a `Screen` an `urgent_priority`, and items of that priority or higher are urgent. By default none is. An urgent item never waits for an entered item of lower priority. It takes the earliest time at which some lane is safe apart from those, and cuts the ones in its way. If there's no such time within its limit, it's dropped and cuts nothing. When it has a placement and is planned again, it keeps its lane if it can enter there at that earliest time with no further cut. Otherwise, among those lanes, it prefers:
 1. one that needs no cut;
 2. then the one whose most important item to be cut has the lowest priority;
 3. then the one with the fewest items to cut;
 4. then the highest, or the lowest for a `:bottom` item.
+
+Those items leave as it enters. But if it glides, a stationary one stays until it's reached, whether or not it's held.
 
 In a first plan nothing has entered, so urgency changes nothing.
 
@@ -83,7 +85,8 @@ An urgent notice's hold doesn't stop for entered items of lower priority. Each o
 A notice may leave before `until`, so read `placement(id)` to see when:
 - A hold ends when a band would cover the notice, or when it's reached by a gliding item that has already entered and that it may not cut. If that item is taken down, you can hold the notice again. Comments start to enter behind a notice a few seconds before it's due to leave, so hold it well ahead of that, or make it urgent.
 - A hold does nothing to a notice that has been cut, even if the cut is still to come.
-- A more important, urgent item that hasn't entered cuts a held notice that's now in its way. If that item glides, the cut can come before the notice would have left without the hold.
+- A more important, urgent item that hasn't entered cuts a held notice that's now in its way. If that item glides, the notice stays until it's reached.
+- A hold may send urgent items that haven't entered to other lanes. They cut there as usual, even a notice that was just held, which may then leave sooner than it would have without the hold.
 
 ## What's proved
 These hold for every screen, list of items and list of bands, and after any number of live calls, which are `add`, `take_down`, `add_bands` and `hold`.

@@ -99,7 +99,9 @@ pub fn Board.place(edit self, id: Size, had_lane: Size?, now: Time) {
   claim every other, place in old @slots {
     if @slots[id] is some(slot)
         and (old self).needs_cut(other, @items[id], slot.lane, slot.enters.micros()) {
-      may_cut(@screen, @items[id], @items[other]) and @slots[other] == cut_at(place, slot.enters)
+      may_cut(@screen, @items[id], @items[other])
+        and place is some(was)
+        and @is_cut_for(other, was, visit(@items[id], slot))
     } else {
       other == id or @slots[other] == place
     }

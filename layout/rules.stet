@@ -290,13 +290,35 @@ spec fn Board.is_right_lane(self, item: Item, chosen: Int, had_lane: Size?, ente
   }
 }
 
-// Whether an item that had the slot `was` now leaves just as a more important, urgent one enters,
+// Whether an item leaves as an urgent one enters. But if it's stationary and that one glides, it
+// has to stay until one more microsecond wouldn't be safe.
+spec fn leaves_just_in_time(screen: Screen, cut: Visit, urgent: Visit) -> Bool {
+  not collide(screen, cut, urgent)
+    and if cut.item.motion != :glide and urgent.item.motion == :glide {
+      urgent.enters <= cut.leaves
+        and collide(screen, Visit { ..cut, leaves: cut.leaves + 1 }, urgent)
+    } else {
+      urgent.enters == cut.leaves
+    }
+}
+
+// Whether an item that had the slot `was` has been cut just in time for an urgent one.
+spec fn Board.is_cut_for(self, id: Int, was: Slot, urgent: Visit) -> Bool {
+  0 <= id < @items.size
+    and @slots[id] is some(slot)
+    and slot.leaves < was.leaves
+    and slot == Slot { ..was, leaves: slot.leaves, is_cut: true }
+    and leaves_just_in_time(@screen, visit(@items[id], slot), urgent)
+}
+
+// Whether an item that had the slot `was` has been cut for a more important, urgent one that enters
 // at `now` or later, and would have been in that one's way.
 pub spec fn Board.made_way(self, id: Int, was: Slot, now: Duration) -> Bool {
   0 <= id < @items.size and @slots[id] is some(slot) and any other, place in @slots {
     place is some(urgent)
       and may_cut(@screen, @items[other], @items[id])
-      and now <= urgent.enters == slot.leaves
+      and now <= urgent.enters
+      and leaves_just_in_time(@screen, visit(@items[id], slot), visit(@items[other], urgent))
       and is_in_the_way(@screen, @items[id], was, visit(@items[other], urgent), urgent.lane)
   }
 }

@@ -36,12 +36,11 @@ fn Board.make_room(edit self, item: Item, first: Slot, had_lane: Size?) -> Size 
   claim fits(@screen, item, result) and not (old self).is_blocked(item, result, enters)
   claim (old self).is_right_lane(item, result, had_lane, enters)
   claim every id, place in old @slots {
-    @slots[id]
-      == if (old self).needs_cut(id, item, result, enters) {
-        cut_at(place, first.enters)
-      } else {
-        place
-      }
+    if (old self).needs_cut(id, item, result, enters) {
+      place is some(was) and @is_cut_for(id, was, uncut(item, enters))
+    } else {
+      @slots[id] == place
+    }
   }
 
   if had_lane is some(same)
@@ -54,13 +53,32 @@ fn Board.make_room(edit self, item: Item, first: Slot, had_lane: Size?) -> Size 
   ids = @items_in_the_way(item, lane, first.enters)
   for at, id in ids {
     invariant every other, place in old @slots {
-      @slots[other] == if ids[..at].has(other) { cut_at(place, first.enters) } else { place }
+      @slots[other]
+        == if ids[..at].has(other) {
+          cut_at(place, cut_time(@screen, @items[other], item, first.enters))
+        } else {
+          place
+        }
     }
 
-    @cut(id, first.enters)
+    @cut(id, cut_time(@screen, @items[id], item, first.enters))
+  }
+
+  prove every id in ids {
+    (old @slots)[id] is some(was) and @is_cut_for(id, was, uncut(item, enters))
+  } by {
+    if (old @slots)[id] is some(was) {
+      cuts_just_in_time(@screen, @items[id], was, item, first.enters)
+    }
   }
 
   lane
+}
+
+// When an item has to leave, if it's in the way of an urgent one that enters at a time.
+fn cut_time(screen: Screen, item: Item, urgent: Item, enters: Duration) -> Duration {
+  if item.motion == :glide or urgent.motion != :glide { return enters }
+  enters + motion.time_to_reach(screen, urgent, item)
 }
 
 fn Board.gentlest_lane(self, item: Item, first: Slot) -> Size {

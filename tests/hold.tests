@@ -172,18 +172,19 @@ test "nor does it put off a held notice's cut, which may come after its duration
   expect stays(schedule) == ["0: 0s to {cut}", "dropped"]
 }
 
-test "a hold that puts a notice in an urgent comment's way has it cut as that enters" {
-  var schedule = plan(urgent_lane, [notice(0s), Item { ..comment(2s), priority: 5 }])
-  expect stays(schedule) == ["0: 0s to 4s", "0: 2s to 10s"]
-  schedule.hold([0], until: 10s, now: 1s)
-  expect stays(schedule) == ["0: 0s to 2s", "0: 2s to 10s"]
-}
-
 test "a notice that's held into an urgent comment's way stays until that reaches it" {
   var schedule = plan(urgent_lane, [notice(0s), Item { ..comment(2s), priority: 5 }])
   expect stays(schedule) == ["0: 0s to 4s", "0: 2s to 10s"]
   schedule.hold([0], until: 10s, now: 1s)
   expect stays(schedule) == ["0: 0s to 4.666666s", "0: 2s to 10s"]
+}
+
+test "a hold can send an urgent item to another lane, where it cuts a notice that was just held" {
+  screen = Screen { ..lanes(2), urgent_priority: 5 }
+  var schedule = plan(screen, [Item { ..notice(0s, 1), duration: 2s }, notice(0s), notice(3s, 5)])
+  expect stays(schedule) == ["0: 0s to 2s", "1: 0s to 4s", "0: 3s to 7s"]
+  schedule.hold([0, 1], until: 10s, now: 1s)
+  expect stays(schedule) == ["0: 0s to 10s", "1: 0s to 3s", "1: 3s to 7s"]
 }
 
 test "a notice can be held from the earliest time to the latest" {

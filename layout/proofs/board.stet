@@ -108,3 +108,32 @@ proof fn runs_into_followers(board: Board, id: Size, slot: Slot, leaves: Duratio
     }
   }
 }
+
+proof fn cuts_just_in_time(screen: Screen, item: Item, was: Slot, urgent: Item, enters: Duration) {
+  require was.enters < enters <= urgent.deadline(), is_allowed(screen, [], item, was)
+
+  spec comer = uncut(urgent, enters.micros())
+
+  require collide(screen, visit(item, was), comer)
+
+  spec leaves = cut_time(screen, item, urgent, enters)
+  claim leaves < was.leaves
+    and leaves_just_in_time(screen, visit(item, Slot { ..was, leaves }), comer)
+
+  if item.motion != :glide and urgent.motion == :glide {
+    time = cut_time(screen, item, urgent, enters)
+    motion.reaches_what_stays(screen, visit(item, was), urgent, enters.micros())
+    motion.reaches_what_stays(
+      screen,
+      visit(item, Slot { ..was, leaves: time }),
+      urgent,
+      enters.micros(),
+    )
+    motion.reaches_what_stays(
+      screen,
+      visit(item, Slot { ..was, leaves: time + 1us }),
+      urgent,
+      enters.micros(),
+    )
+  }
+}

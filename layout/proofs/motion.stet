@@ -270,6 +270,32 @@ pub proof fn meets_what_reaches_it(screen: Screen, other: Visit, held: Visit, le
   }
 }
 
+// A gliding item meets a stationary one that entered first only if that's still there when it's
+// reached.
+pub proof fn reaches_what_stays(screen: Screen, notice: Visit, item: Item, enters: Int) {
+  require item.motion == :glide, notice.item.motion != :glide, notice.enters < enters
+  claim collide(screen, notice, uncut(item, enters))
+    == (enters + time_to_reach(screen, item, notice.item).micros() < notice.leaves)
+
+  glider = uncut(item, enters)
+  if share_time(notice, glider) {
+    ends_decide(screen, notice, glider)
+    ends_decide(screen, glider, notice)
+    last = min(notice.leaves, glider.leaves)
+    sides_of_stationary(screen, glider, notice, enters)
+    sides_of_stationary(screen, glider, notice, last)
+    behind_point(
+      screen,
+      notice.item,
+      enters - notice.enters,
+      item,
+      0,
+      centered_right(screen, notice.item),
+    )
+    prove time_to_reach(screen, item, notice.item) < item.duration
+  }
+}
+
 // Which side of a stationary item a gliding one is on at a time.
 proof fn sides_of_stationary(screen: Screen, glider: Visit, held: Visit, time: Int) {
   require glider.item.motion == :glide, held.item.motion != :glide
