@@ -1,0 +1,67 @@
+// Times pairs of jobs that have the same answer, and should take about as long as each other.
+import captions { Band, Delay, Item, Placement, Schedule, Screen, longest_time, plan }
+
+const screen = Screen { width: 1920, height: 1080, lane_height: 40, gap: 16 }
+
+data Differs { job: Text }
+data TooSlow { job: Text, took: Duration, usual: Duration }
+
+fn main() {
+  check_limits("a day of comments", screen, a_day_of_comments(), [])
+  check_limits("a day of notices over subtitles", screen, a_day_of_notices(), subtitles(24h))
+}
+
+fn a_day_of_comments() -> List<Item> {
+  List.filled_by(400_000, at => Item {
+    arrival: at * 200ms,
+    width: 40 + at * 37 % 600,
+    height: 36,
+    priority: if at % 10 == 0 { 0 } else { 1 },
+    motion: if at % 20 == 0 { :top } else { :glide },
+  })
+}
+
+fn a_day_of_notices() -> List<Item> {
+  List.filled_by(86_400, at => Item {
+    arrival: at * 1s,
+    width: 300,
+    height: 36,
+    motion: :bottom,
+    duration: 4s,
+  })
+}
+
+fn subtitles(length: Duration) -> List<Band> {
+  List.filled_by(length / 5s, at => Band {
+    top: 960,
+    height: 120,
+    from: at * 5s,
+    until: at * 5s + 3s,
+  })
+}
+
+// The items have to enter within their own limits, so that having none changes nothing.
+fn check_limits(job: Str, on: Screen, items: [Item], bands: [Band]) {
+  patient = items.map(item => Item { ..item, max_delay: longest_time })
+  compare("{job}, with no limit", () => plan(on, items, bands), () => plan(on, patient, bands))
+}
+
+// A busy machine can slow down either job, so the margin is wide and there are three tries. What
+// this looks for grows with the square of the input.
+fn compare(job: Str, usual: fn() -> Schedule, other: fn() -> Schedule) {
+  for tries_left in reverse 0..3 {
+    (expected, usual_time) = timed(usual)
+    (placements, took) = timed(other)
+    Console.print("{job}: {took.ms()} ms, against {usual_time.ms()}")
+    if placements != expected { fail Differs { job } }
+    if took <= 3 * usual_time + 50ms { return }
+    if tries_left == 0 { fail TooSlow { job, took, usual: usual_time } }
+  }
+}
+
+fn timed(make: fn() -> Schedule) -> (List<Placement?>, Duration) {
+  start = Clock.monotonic()
+  schedule = make()
+  took = Clock.monotonic() - start
+  (List.filled_by(schedule.size(), id => schedule.placement(id)), took)
+}
