@@ -1,5 +1,6 @@
 // Times pairs of jobs that have the same answer, and should take about as long as each other.
-import captions { Band, Delay, Item, Placement, Schedule, Screen, longest_time, plan }
+import captions { Band, Item, Motion, Placement, Schedule, Screen, longest_time, plan }
+import random { Rng }
 
 const screen = Screen { width: 1920, height: 1080, lane_height: 40, gap: 16 }
 
@@ -7,8 +8,13 @@ data Differs { job: Text }
 data TooSlow { job: Text, took: Duration, usual: Duration }
 
 fn main() {
-  check_limits("a day of comments", screen, a_day_of_comments(), [])
-  check_limits("a day of notices over subtitles", screen, a_day_of_notices(), subtitles(24h))
+  check_limits("a day of comments", a_day_of_comments(), [])
+  check_limits("a day of notices over subtitles", a_day_of_notices(), subtitles(24h))
+  for seed in 0..12 {
+    var rng = random.new(seed)
+    (items, bands) = any_stream(edit rng)
+    check_limits("stream {seed}", those_shown(items, bands), bands)
+  }
 }
 
 fn a_day_of_comments() -> List<Item> {
@@ -40,10 +46,50 @@ fn subtitles(length: Duration) -> List<Band> {
   })
 }
 
+// From 2 to 8 items arrive on each beat. Bands come and go in a few lanes, with no pause that's
+// long enough for an item.
+fn any_stream(edit rng: Rng) -> (List<Item>, List<Band>) {
+  beat = [100us, 1s, 1h][rng.below(3)]
+  count = 100_000
+  beats = count / rng.between(2, 8)
+  priorities = rng.between(1, 4)
+  items = List.filled_by(count, at => Item {
+    arrival: beat * beats * at / count,
+    width: rng.between(40, 640),
+    height: if rng.below(20) == 0 { 100 } else { 36 },
+    priority: rng.below(priorities),
+    motion: if rng.below(5) == 0 { Motion.all[rng.below(3)] } else { :glide },
+    duration: beat * rng.between(4, 10),
+    max_delay: 2 * beat,
+  })
+
+  top = [0, 500, 960][rng.below(3)]
+  bands = List.filled_by(beats / 2, at => Band {
+    top,
+    height: 120,
+    from: 2 * at * beat,
+    until: (2 * at + 1) * beat,
+  })
+
+  (items, bands)
+}
+
+fn those_shown(items: [Item], bands: [Band]) -> List<Item> {
+  schedule = plan(screen, items, bands)
+  List
+    .filled_by(items.size, id => id)
+    .filter(id => schedule.placement(id) is not none)
+    .map(id => items[id])
+}
+
 // The items have to enter within their own limits, so that having none changes nothing.
-fn check_limits(job: Str, on: Screen, items: [Item], bands: [Band]) {
+fn check_limits(job: Str, items: [Item], bands: [Band]) {
   patient = items.map(item => Item { ..item, max_delay: longest_time })
-  compare("{job}, with no limit", () => plan(on, items, bands), () => plan(on, patient, bands))
+  compare(
+    "{job}, with no limit",
+    () => plan(screen, items, bands),
+    () => plan(screen, patient, bands),
+  )
 }
 
 // A busy machine can slow down either job, so the margin is wide and there are three tries. What
