@@ -308,12 +308,7 @@ pub fn Board.withdraw(edit self, now: Time) -> LanesById {
 fn Board.find_slot(self, item: Item, earliest: Duration) -> Slot? {
   proved require @has_retimed_only_before(earliest)
   spec end = if result is some(slot) { slot.enters.micros() } else { item.deadline().micros() + 1 }
-  claim every lane in 0..@screen.lane_count() {
-    if fits(@screen, item, lane) {
-      every time in earliest.micros()..end { @is_blocked(item, lane, time) }
-    }
-  }
-
+  claim @blocks_every_lane(item, earliest.micros(), end)
   claim if result is some(slot) {
     earliest <= slot.enters <= item.deadline()
       and not is_retimed(item, slot)
@@ -323,43 +318,81 @@ fn Board.find_slot(self, item: Item, earliest: Duration) -> Slot? {
 
   claim if result is some(slot) { @blocks_better_lanes(item, slot) }
 
+  // One lane may be busy for hours while the next is free. So the lanes are searched a stretch of
+  // time at once, and each stretch is only a few times as long as the wait so far.
+  deadline = item.deadline()
+  var from = earliest
+  while from <= deadline {
+    invariant from >= earliest and @blocks_every_lane(item, earliest.micros(), from.micros())
+
+    // Starting a stretch costs about as much as a short one, so the last may be longer.
+    stretch = item.duration + 3 * (from - earliest)
+    latest = if deadline - from <= 4 * stretch { deadline } else { from + stretch }
+    match @search_lanes(item, from, latest) {
+      :found(slot) => return slot
+      :none_before(time) => from = time
+    }
+  }
+
+  none
+}
+
+type Search = found(Slot) | none_before(Duration)
+
+// Finds the item's slot if it can enter from `earliest` to `latest`. Otherwise it returns a time
+// after those, before which the item can't.
+fn Board.search_lanes(self, item: Item, earliest: Duration, latest: Duration) -> Search {
+  require earliest <= latest <= item.deadline()
+  proved require @has_retimed_only_before(earliest)
+  claim match result {
+    :found(slot) => earliest <= slot.enters <= latest
+      and not is_retimed(item, slot)
+      and fits(@screen, item, slot.lane)
+      and not @is_blocked(item, slot.lane, slot.enters.micros())
+      and @blocks_better_lanes(item, slot)
+      and @blocks_every_lane(item, earliest.micros(), slot.enters.micros())
+    :none_before(time) =>
+      time > latest and @blocks_every_lane(item, earliest.micros(), time.micros())
+  }
+
   choices = @screen.choices_for(item)
-  var best: Slot? = none, latest = item.deadline()
+  var best: Slot? = none, soonest = item.deadline() + 1us
   for choice in 0..choices {
-    invariant latest.micros()
-      == if best is some(slot) { slot.enters.micros() - 1 } else { item.deadline().micros() }
+    invariant soonest > earliest
+    invariant if best is some(slot) { slot.enters == soonest <= latest } else { soonest > latest }
     invariant every lane in 0..choices {
       if (if item.motion == :bottom { lane >= choices - choice } else { lane < choice }) {
-        every time in earliest.micros()..=latest.micros() { @is_blocked(item, lane, time) }
+        every time in earliest.micros()..soonest.micros() { @is_blocked(item, lane, time) }
       }
     }
 
+    // Another lane is only better if it's safe sooner.
     lane = if item.motion == :bottom { choices - 1 - choice } else { choice }
-    enters = @first_safe_time(item, lane, earliest, latest) else continue
-    best = Slot { lane, enters, leaves: enters + item.duration }
+    enters = @first_safe_time(item, lane, earliest, min(latest, soonest - 1us))
+    if enters >= soonest { continue }
+    soonest = enters
+    if enters <= latest { best = Slot { lane, enters, leaves: enters + item.duration } }
     if enters == earliest { break }
-    latest = enters - 1us  // Another lane is only better if it's safe sooner.
   }
 
-  best
+  if best is some(slot) { :found(slot) } else { :none_before(soonest) }
 }
 
-// Returns the first time from `earliest` to `latest` at which the item can safely enter a lane.
+// Returns the first time from `earliest` to `latest` at which the item can safely enter a lane. If
+// there's none, it returns a later time, before which the item can't.
 fn Board.first_safe_time(
   self,
   item: Item,
   first_lane: Size,
   earliest: Duration,
   latest: Duration,
-) -> Duration? {
+) -> Duration {
   require first_lane + @screen.lanes_for(item) <= @screen.lanes_with_strip()
   require latest <= item.deadline()
   proved require @has_retimed_only_before(earliest)
-  spec end = if result is some(time) { time.micros() } else { latest.micros() + 1 }
-  claim every time in earliest.micros()..end { @is_blocked(item, first_lane, time) }
-  claim if result is some(time) {
-    earliest <= time <= latest and not @is_blocked(item, first_lane, time.micros())
-  }
+  claim result >= earliest
+  claim every time in earliest.micros()..result.micros() { @is_blocked(item, first_lane, time) }
+  claim if result <= latest { not @is_blocked(item, first_lane, result.micros()) }
 
   var time = earliest
   while time <= latest {
@@ -386,7 +419,7 @@ fn Board.first_safe_time(
     }
   }
 
-  none
+  time
 }
 
 // Returns `earliest` if the item can enter then without a clash in this lane. Otherwise it returns

@@ -114,6 +114,15 @@ spec fn Board.is_blocked(self, item: Item, lane: Int, enters: Int) -> Bool {
   }
 }
 
+// Whether an item can't enter any lane from `from` until just before `until`.
+spec fn Board.blocks_every_lane(self, item: Item, from: Int, until: Int) -> Bool {
+  every lane in 0..@screen.lane_count() {
+    if fits(@screen, item, lane) {
+      every time in from..until { @is_blocked(item, lane, time) }
+    }
+  }
+}
+
 // Whether an item would collide with one that takes up this lane, and that it may not cut.
 spec fn Board.meets_traffic(self, item: Item, lane: Int, enters: Int) -> Bool {
   any id, place in @slots {

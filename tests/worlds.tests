@@ -59,6 +59,20 @@ test "a plan agrees with the model" (seed: Int) {
   expect placements(plan(screen, items, bands)) == model.placements
 }
 
+test "brief items that wait for many times their duration agree with the model" (seed: Int) {
+  var rng = random.new(seed)
+  World { screen, bands, items } = any_world(edit rng)
+  mixed = items.map(item => if item.priority > 0 {
+    item
+  } else {
+    Item { ..item, duration: between(edit rng, 1, 3) * 1us, max_delay: rng.below(200) * 1us }
+  })
+
+  var model = Model.new(screen, bands)
+  model.add(mixed, first_moment * 1us)
+  expect placements(plan(screen, mixed, bands)) == model.placements
+}
+
 test "seeking in any order gives the frames that playing through does" (seed: Int) {
   var rng = random.new(seed)
   World { screen, bands, items } = any_world(edit rng)
