@@ -3,6 +3,7 @@ import captions { Band, Item, Motion, Placement, Schedule, Screen, longest_time,
 import random { Rng }
 
 const screen = Screen { width: 1920, height: 1080, lane_height: 40, gap: 16 }
+const ticker = Screen { ..screen, height: 80 }
 
 data Differs { job: Text }
 data TooSlow { job: Text, took: Duration, usual: Duration }
@@ -10,6 +11,7 @@ data TooSlow { job: Text, took: Duration, usual: Duration }
 fn main() {
   check_limits("a day of comments", a_day_of_comments(), [])
   check_limits("a day of notices over subtitles", a_day_of_notices(), subtitles(24h))
+  check_live_limits("a ticker", ticker, two_days_of_headlines(), [Band { top: 40, height: 40 }])
   for seed in 0..12 {
     var rng = random.new(seed)
     (items, bands) = any_stream(edit rng)
@@ -34,6 +36,15 @@ fn a_day_of_notices() -> List<Item> {
     height: 36,
     motion: :bottom,
     duration: 4s,
+  })
+}
+
+// One in ten has two lines.
+fn two_days_of_headlines() -> List<Item> {
+  List.filled_by(48h / 5s, at => Item {
+    arrival: at * 5s,
+    width: 40 + at * 37 % 600,
+    height: if at % 10 == 0 { 76 } else { 36 },
   })
 }
 
@@ -90,6 +101,25 @@ fn check_limits(job: Str, items: [Item], bands: [Band]) {
     () => plan(screen, items, bands),
     () => plan(screen, patient, bands),
   )
+}
+
+// Here an item may also be one that the screen and the bands never have room for.
+fn check_live_limits(job: Str, live_screen: Screen, items: [Item], bands: [Band]) {
+  patient = items.map(item => Item { ..item, max_delay: longest_time })
+  compare(
+    "{job}, live with no limit",
+    () => play(live_screen, items, bands),
+    () => play(live_screen, patient, bands),
+  )
+}
+
+fn play(live_screen: Screen, items: [Item], bands: [Band]) -> Schedule {
+  var schedule = plan(live_screen, [], bands)
+  for item in items {
+    schedule.add([item], now: item.arrival) catch e { panic("{e}") }
+  }
+
+  schedule
 }
 
 // A busy machine can slow down either job, so the margin is wide and there are three tries. What
