@@ -16,6 +16,8 @@ fn main() {
     var rng = random.new(seed)
     (items, bands) = any_stream(edit rng)
     check_limits("stream {seed}", those_shown(items, bands), bands)
+    (headlines, covers) = any_cramped_stream(edit rng)
+    check_live_limits("cramped stream {seed}", Screen { ..screen, height: 300 }, headlines, covers)
   }
 }
 
@@ -83,6 +85,27 @@ fn any_stream(edit rng: Rng) -> (List<Item>, List<Band>) {
   })
 
   (items, bands)
+}
+
+// Items of any height come one at a time, and each waits a second for a band to go. Other bands
+// stay for good, from the start or from some later time.
+fn any_cramped_stream(edit rng: Rng) -> (List<Item>, List<Band>) {
+  items = List.filled_by(20_000, at => Item {
+    arrival: at * 10s,
+    width: 300,
+    height: rng.between(1, 320),
+    motion: Motion.all[rng.below(3)],
+  })
+
+  brief =
+    items.map(item => Band { top: 0, height: 300, from: item.arrival, until: item.arrival + 1s })
+  lasting = List.filled_by(rng.below(4), _ => Band {
+    top: rng.below(300),
+    height: rng.between(1, 100),
+    from: rng.between(-10, 10) * 1h,
+  })
+
+  (items, brief + lasting)
 }
 
 fn those_shown(items: [Item], bands: [Band]) -> List<Item> {
