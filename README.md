@@ -122,7 +122,7 @@ Where the proofs stop:
 ## What's only tested
 - The defaults, and the ranges of sizes and times.
 - That a call with an empty list stays cheap, however many lanes and items there are, and that a lasting item doesn't slow later frames once it's taken down.
-- That a long limit costs about what a short one does, where items wait briefly or not at all. test/speed.stet times that.
+- That a long limit costs about what a short one does, where items wait briefly or not at all, or can never fit. test/speed.stet times that.
 - That urgency changes nothing in a first plan.
 - The example above. test/readme.sh runs it from this file, in a project of its own, and compares what it prints.
 - That the proofs' definitions say what this page does. In tiny worlds, the package is compared with a model that tries every lane at every microsecond, and with a player that moves items step by step. At real sizes, it's compared with a plain scheduler that finds each wait by bisection. test/large.stet does that for a plan of 200,000 items, for about 50,000 that are added live, and for about 17,000 with all three kinds of cut, and again with holds.

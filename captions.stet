@@ -39,7 +39,7 @@ pub type Schedule {
   claim every id in @undecided { id < @board.items.size }
   claim are_distinct(@undecided)
   claim @board.has_retimed_only_before(@now)
-  claim every id in 0..@board.items.size { @undecided.has(id) or @board.is_settled(id, @now) }
+  claim every id in 0..@board.items.size { @undecided.has(id) or @board.is_decided(id, @now) }
 
   // An item that has been taken down is never on screen again.
   claim @board.hides_taken_down(@now)
@@ -284,13 +284,13 @@ fn Schedule.replan(edit self, newcomers: [Item], now: Time) {
 fn place_undecided(edit board: Board, edit undecided: List<Size>, had_lanes: LanesById, now: Time) {
   proved require every id, lane in had_lanes { board.could_keep(id, lane) }
   proved require are_distinct(undecided) and every id in undecided { id < board.items.size }
-  proved require every id in 0..board.items.size { undecided.has(id) or board.is_settled(id, now) }
+  proved require every id in 0..board.items.size { undecided.has(id) or board.is_decided(id, now) }
   proved require board.has_only_entered(now) and board.hides_taken_down(now)
   claim board.items == old board.items and board.screen == old board.screen
   claim board.closures.bands == old board.closures.bands
   claim board.is_taken_down == old board.is_taken_down
   claim are_distinct(undecided) and every id in undecided { id < board.items.size }
-  claim every id in 0..board.items.size { undecided.has(id) or board.is_settled(id, now) }
+  claim every id in 0..board.items.size { undecided.has(id) or board.is_decided(id, now) }
   claim board.has_same_past(old board, now)
   claim every id in 0..board.items.size { board.is_cut_only_for_urgent(old board, id, now) }
   claim board.has_retimed_only_before(now) and board.hides_taken_down(now)
@@ -299,6 +299,9 @@ fn place_undecided(edit board: Board, edit undecided: List<Size>, had_lanes: Lan
 
   undecided = turn_order(board, undecided, now)
   place_in_turn(edit board, undecided, had_lanes, now)
+
+  // With a long limit, an item that can never fit would otherwise slow every later call.
+  undecided.retain(id => not board.is_shut_out(id, now))
 }
 
 // Returns those of the items that aren't settled, in the order in which they choose their slots.

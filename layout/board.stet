@@ -1,5 +1,5 @@
 // Records which item is in which lane at what time, and finds room for one more.
-import ./closures { Closures }
+import ./closures { Closures, leave_no_room }
 import ./geometry {
   Visit, collide, covers, fits, is_up_during, meets_band, rounds_to, touches, uncut,
 }
@@ -245,6 +245,14 @@ pub fn Board.is_settled(self, id: Size, now: Time) -> Bool {
 
   if @slots[id] is some(slot) { return slot.enters < now }
   @is_taken_down[id] or @items[id].deadline() < now
+}
+
+// Whether an item has no slot, and it's plain from the screen and the bands that it never will.
+pub fn Board.is_shut_out(self, id: Size, now: Time) -> Bool {
+  require id < @items.size
+  claim if result { @is_decided(id, now) }
+
+  @slots[id] is none and @closures.shut_out(@items[id], max(@items[id].arrival, now))
 }
 
 // Takes back the slots of all the items that haven't entered before `now`, and returns the lanes

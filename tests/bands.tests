@@ -52,3 +52,12 @@ test "no item can outwait a permanent band" {
   patient = comment(each(-longest_time, longest_time), max_delay: longest_time)
   expect outcomes(plan(screen_with(1), [patient], [Band { top: 0, height: 1 }])) == ["dropped"]
 }
+
+test "an item that just outwaits a band keeps its chance while it's crowded out" {
+  band = Band { top: 0, height: 20, from: 0s, until: 1h }
+  var schedule =
+    plan(screen_with(1), [comment(0s, max_delay: 1h), comment(1h, priority: 1)], [band])
+  expect schedule.placement(0) is none
+  schedule.take_down([1], now: 1s)
+  expect schedule.placement(0)?.enters == 1h
+}
