@@ -1,5 +1,5 @@
 // Times pairs of jobs that have the same answer, and should take about as long as each other.
-import captions { Band, Item, Motion, Placement, Schedule, Screen, longest_time, plan }
+import captions { Band, Distance, Item, Motion, Placement, Schedule, Screen, longest_time, plan }
 import random { Rng }
 
 const screen = Screen { width: 1920, height: 1080, lane_height: 40, gap: 16 }
@@ -9,6 +9,27 @@ data Differs { job: Text }
 data TooSlow { job: Text, took: Duration, usual: Duration }
 
 fn main() {
+  check_band_orders()
+  check_long_limits()
+}
+
+fn check_band_orders() {
+  check_order("two faces", face(200) + face(300))
+  check_order("a face, latest first", face(200)[..100_000].reversed())
+}
+
+// A band for each frame of a two-hour film.
+fn face(top: Distance) -> List<Band> {
+  List.filled_by(180_000, at => Band { top, height: 300, from: at * 40ms, until: (at + 1) * 40ms })
+}
+
+fn check_order(job: Str, bands: [Band]) {
+  items = List.filled_by(7200, at => Item { arrival: at * 1s, width: 200, height: 36 })
+  sorted = bands.sorted_by(band => band.from)
+  compare(job, () => plan(screen, items, sorted), () => plan(screen, items, bands))
+}
+
+fn check_long_limits() {
   check_limits("a day of comments", a_day_of_comments(), [])
   check_limits("a day of notices over subtitles", a_day_of_notices(), subtitles(24h))
   check_live_limits("a ticker", ticker, two_days_of_headlines(), [Band { top: 40, height: 40 }])
