@@ -16,6 +16,10 @@ fn main() {
 fn check_band_orders() {
   check_order("two faces", face(200) + face(300))
   check_order("a face, latest first", face(200)[..100_000].reversed())
+  for seed in 0..6 {
+    var rng = random.new(seed)
+    check_order("drawn bands {seed}", any_bands(edit rng))
+  }
 }
 
 // A band for each frame of a two-hour film.
@@ -23,10 +27,44 @@ fn face(top: Distance) -> List<Band> {
   List.filled_by(180_000, at => Band { top, height: 300, from: at * 40ms, until: (at + 1) * 40ms })
 }
 
+// Bands come from a few sources, each of which lists them in order, latest first or at random.
+fn any_bands(edit rng: Rng) -> List<Band> {
+  var bands = List<Band>()
+  for _ in 0..rng.between(2, 4) {
+    var source = List.filled_by(20_000, at => Band {
+      top: rng.below(200),
+      height: rng.between(100, 300),
+      from: at * 360ms,
+      until: at * 360ms + rng.below(1000) * 1ms,
+    })
+
+    match rng.below(3) {
+      0 => source.reverse()
+      1 => rng.shuffle(edit source)
+      else => {}
+    }
+
+    bands.append(source)
+  }
+
+  bands
+}
+
+// Gives the bands to `plan`, and then in three parts to `add_bands`.
 fn check_order(job: Str, bands: [Band]) {
   items = List.filled_by(7200, at => Item { arrival: at * 1s, width: 200, height: 36 })
   sorted = bands.sorted_by(band => band.from)
   compare(job, () => plan(screen, items, sorted), () => plan(screen, items, bands))
+  compare("{job}, live", () => add_in_parts(items, sorted), () => add_in_parts(items, bands))
+}
+
+fn add_in_parts(items: [Item], bands: [Band]) -> Schedule {
+  var schedule = plan(screen, items)
+  for some_bands in bands.chunks(bands.size / 3 + 1) {
+    schedule.add_bands(some_bands, now: 0s) catch e { panic("{e}") }
+  }
+
+  schedule
 }
 
 fn check_long_limits() {

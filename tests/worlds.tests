@@ -353,3 +353,28 @@ test "a notice is never cut for an urgent item that's still further off than the
     }
   }
 }
+
+test "many bands in any order agree with the model, in a plan or given live" (seed: Int) {
+  var rng = random.new(seed)
+  screen = any_screen(edit rng)
+  items = List.filled_by(20, _ => any_item(edit rng, 0, 3000))
+  bands = List.filled_by(rng.below(400), _ => {
+    from = rng.below(1000) * 3us
+    Band {
+      top: rng.below(12),
+      height: between(edit rng, 1, 8),
+      from,
+      until: from + rng.below(9) * 1us,
+    }
+  })
+
+  split = rng.below(bands.size + 1)
+  var schedule = plan(screen, items, bands[..split]), model = Model.new(screen, bands[..split])
+  model.add(items, 0s)
+  expect placements(schedule) == model.placements
+
+  now = rng.below(1000) * 1us
+  schedule.add_bands(bands[split..], now)
+  model.add_bands(bands[split..], now)
+  expect placements(schedule) == model.placements
+}
