@@ -122,7 +122,7 @@ Where the proofs stop:
 ## What's only tested
 - The defaults, and the ranges of sizes and times.
 - That a call with an empty list stays cheap, however many lanes and items there are, and that a lasting item doesn't slow later frames once it's taken down.
-- That a long limit costs about what a short one does, where items wait briefly or not at all, or can never fit. test/speed.stet times that.
+- That a long limit costs about what a short one does, where items wait briefly or not at all, or can never fit, and that bands cost about the same in any order. test/speed.stet times those.
 - That urgency changes nothing in a first plan.
 - The example above. test/readme.sh runs it from this file, in a project of its own, and compares what it prints.
 - That the proofs' definitions say what this page does. In tiny worlds, the package is compared with a model that tries every lane at every microsecond, and with a player that moves items step by step. At real sizes, it's compared with a plain scheduler that finds each wait by bisection. test/large.stet does that for a plan of 200,000 items, for about 50,000 that are added live, and for about 17,000 with all three kinds of cut, and again with holds.
@@ -148,5 +148,5 @@ The last grows with the square of the queue's length, so give items a real `max_
 These were measured by hand, and also grow faster than you might expect:
 - **A live queue.** Each call plans the whole queue again. Adding 1,000 headlines that wait without limit, one at a time and much faster than one lane can show them, takes 5 s in all, and 2,000 take 40 s.
 - **Lanes.** Each takes about 100 bytes, and every frame looks at all of them. So don't give a huge height to mean "no limit": 2^31 - 1 with lanes of 40 takes 5 GB, and a second a frame. Lanes that are much lower than the items are slow too. With 1,080 lanes of one pixel, 10,000 items take 6 to 9 s.
-- **A very long schedule.** Putting an item or a band into a lane moves all the later ones along. One lane with 100,000 headlines of mixed priority takes 3 s, and with 400,000 it takes 40 s. 100,000 bands take 14 s if they're listed latest first.
+- **A very long schedule.** Putting an item or a band into a lane moves all the later ones along. One lane with 100,000 headlines of mixed priority takes 3 s, and with 400,000 it takes 40 s. A list of bands is sorted for you, so give `add_bands` many at once if they aren't in order of time.
 - **A band that stays up and begins inside a lane.** An item that passes above it looks through all the earlier bands in that lane. With 20,000 subtitles there, 1,000,000 `:bottom` items take 18 s.

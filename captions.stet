@@ -189,18 +189,7 @@ pub fn Schedule.add_bands(edit self, bands: [Band], now: Time) fails ClockWentBa
   if bands.is_empty() { return }
 
   had_lanes = @board.withdraw(now)
-  for at, band in bands {
-    invariant @board.closures.bands
-      == old @board.closures.bands + bands[..at].map(done => counted_from(done, now))
-    invariant @board.has_only_entered(now) and @board.has_same_past(old @board, now)
-    invariant every id, place in old @board.slots {
-      @board.slots[id] == if_entered(place, now)
-        or is_cut_by_band(@board, old @board, id, bands, now)
-    }
-
-    @board.add_band(counted_from(band, now))
-  }
-
+  @board.add_bands(bands.map(band => counted_from(band, now)))
   place_undecided(edit @board, edit @undecided, had_lanes, now)
 }
 

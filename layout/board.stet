@@ -163,12 +163,30 @@ pub fn Board.take_down(edit self, id: Size, now: Time) {
   @cut(id, now)
 }
 
-// Adds a band, and cuts the items that it would cover when it begins. They all have to have entered
-// before then.
-pub fn Board.add_band(edit self, band: Band) {
-  proved require @has_only_entered(band.from)
+// Adds bands, and cuts the items that each would cover when it begins. They all have to have
+// entered before then.
+pub fn Board.add_bands(edit self, bands: [Band]) {
+  proved require every band in bands { @has_only_entered(band.from) }
   claim @screen == old @screen and @items == old @items and @is_taken_down == old @is_taken_down
-  claim @closures.bands == old @closures.bands + [band]
+  claim @closures.bands == old @closures.bands + bands
+  claim @is_cut_only_by(old self, bands)
+
+  for at, band in bands {
+    invariant @is_cut_only_by(old self, bands)
+    invariant every id in 0..@items.size {
+      every done in bands[..at] { not @is_covered(id, done) }
+    }
+
+    @cut_covered(band)
+  }
+
+  @closures.add(bands)
+}
+
+fn Board.cut_covered(edit self, band: Band) {
+  proved require @has_only_entered(band.from)
+  claim @screen == old @screen and @closures.bands == old @closures.bands and @items == old @items
+  claim @is_taken_down == old @is_taken_down
   claim every id, place in old @slots {
     @slots[id] == if (old self).is_covered(id, band) { cut_at(place, band.from) } else { place }
   }
@@ -189,8 +207,6 @@ pub fn Board.add_band(edit self, band: Band) {
       if band.top < bottom and position.y < band.top + band.height { @cut(position.id, band.from) }
     }
   }
-
-  @closures.add(band)
 }
 
 // Makes an item leave at a time, unless it has no slot or would leave by then anyway.

@@ -30,37 +30,54 @@ fn span_of(band: Band, id: Size) -> Span { Span { from: band.from, until: band.u
 pub fn Closures.new(screen: Screen, bands: [Band]) -> Closures {
   claim result.screen == screen and result.bands == bands
 
-  var lanes = List<Timeline>()
-  for lane in 0..screen.lanes_with_strip() { lanes.push(closures_of(screen, bands, lane)) }
-
-  Closures { screen, bands, lanes }
+  lanes = List.filled(screen.lanes_with_strip(), Timeline.new())
+  var closures = Closures { screen, bands: [], lanes }
+  closures.add(bands)
+  closures
 }
 
-pub fn Closures.add(edit self, band: Band) {
-  claim @screen == old @screen and @bands == old @bands + [band]
+pub fn Closures.add(edit self, bands: [Band]) {
+  claim @screen == old @screen and @bands == old @bands + bands
 
+  first = @bands.size
+  @bands.extend(bands)
   for lane in 0..@lanes.size {
-    // The lanes that have been passed already list the new band.
+    // The lanes that have been passed already list the new bands.
     invariant every at, timeline in @lanes {
-      lists_closures(timeline, @screen, if at < lane { @bands + [band] } else { @bands }, at)
+      lists_closures(timeline, @screen, if at < lane { @bands } else { old @bands }, at)
     }
 
-    if closes(@screen, band, lane) { @lanes[lane].add(span_of(band, @bands.size)) }
+    @lanes[lane].add_all(closures_of(@screen, @bands, first, lane))
   }
-
-  @bands.push(band)
 }
 
-fn closures_of(screen: Screen, bands: [Band], lane: Size) -> Timeline {
+// Returns a span for each band that closes a lane, from the one at `first` on.
+fn closures_of(screen: Screen, bands: [Band], first: Size, lane: Size) -> List<Span> {
   require lane < screen.lanes_with_strip()
-  claim lists_closures(result, screen, bands, lane)
-
-  var timeline = Timeline.new()
-  for id, band in bands {
-    if closes(screen, band, lane) { timeline.add(span_of(band, id)) }
+  claim every span: Span {
+    result.has(span)
+      == (first <= span.id < bands.size
+        and span == span_of(bands[span.id], span.id)
+        and closes(screen, bands[span.id], lane))
   }
 
-  timeline
+  claim every j in 0..result.size {
+    every i in 0..j { result[i].id < result[j].id }
+  }
+
+  var spans = List<Span>()
+  for id in first..bands.size {
+    invariant every span: Span {
+      spans.has(span)
+        == (first <= span.id < id
+          and span == span_of(bands[span.id], span.id)
+          and closes(screen, bands[span.id], lane))
+    }
+
+    if closes(screen, bands[id], lane) { spans.push(span_of(bands[id], id)) }
+  }
+
+  spans
 }
 
 fn closes(screen: Screen, band: Band, lane: Size) -> Bool {

@@ -56,6 +56,16 @@ pub spec fn Board.is_covered(self, id: Int, band: Band) -> Bool {
     and is_up_during(band, visit(@items[id], slot))
 }
 
+// Whether each item is as it was, or has been cut as one of these bands begins, which would cover
+// it.
+spec fn Board.is_cut_only_by(self, before: Board, bands: [Band]) -> Bool {
+  @slots.size == before.slots.size and every id, place in before.slots {
+    @slots[id] == place or any band in bands {
+      before.is_covered(id, band) and @slots[id] == cut_at(place, band.from)
+    }
+  }
+}
+
 // Whether every item that has been cut or held entered before a time.
 pub spec fn Board.has_retimed_only_before(self, time: Duration) -> Bool {
   every id, place in @slots {

@@ -52,6 +52,39 @@ pub fn Timeline.add(edit self, span: Span) {
   }
 }
 
+// Sorting a list costs about as much as moving it along this many times.
+const few_spans = 32
+
+// Adds spans that may be in any order.
+pub fn Timeline.add_all(edit self, take spans: List<Span>) {
+  proved require have_distinct_ids(@spans + spans)
+  claim every span: Span {
+    @spans.has(span) == ((old spans).has(span) or (old @spans).has(span))
+  }
+
+  // Adding a span moves all the later ones along. So where there are many, those are taken out and
+  // sorted with them, and each then goes at the end.
+  if spans.size > few_spans and spans.min_by(span => span.from) is some(first) {
+    spans = @split_off(first.from) + spans
+    spans.sort_by_int(span => span.from.micros())
+  }
+
+  spec kept = @spans
+  for at, span in spans {
+    invariant every other: Span {
+      @spans.has(other) == (kept.has(other) or spans[..at].has(other))
+    }
+
+    @add(span)
+  }
+}
+
+spec fn have_distinct_ids(spans: [Span]) -> Bool {
+  every j in 0..spans.size {
+    every i in 0..j { spans[i].id != spans[j].id }
+  }
+}
+
 // Returns the position of the first span that hasn't ended by `time`.
 pub fn Timeline.first_unfinished(self, time: Duration) -> Size {
   claim result <= @spans.size and every i in 0..result { @spans[i].until <= time }

@@ -1,3 +1,5 @@
+import random
+
 fn timeline_of(stretches: [(u8, u8)]) -> Timeline {
   var timeline = Timeline.new()
   for id, (from, length) in stretches {
@@ -49,4 +51,14 @@ test "a span whose end is put off is found until then, unless it had already end
   expect timeline.spans.map(span => span.until) == [5s, 30s, 15s]
   expect timeline.first_unfinished(29s) == 1
   expect timeline.first_unfinished(30s) == 3
+}
+
+test "adding a few spans or many at once gives what adding each would" (seed: Int) {
+  var rng = random.new(seed)
+  stretches = List.filled_by(100, _ => (u8(rng.below(256)), u8(rng.below(20))))
+  whole = timeline_of(stretches)
+  known = each(0, 100 - few_spans - 1, 100 - few_spans, 100)
+  var timeline = timeline_of(stretches[..known])
+  timeline.add_all(whole.spans.filter(span => span.id >= known).sorted_by(span => span.id))
+  expect timeline == whole
 }
