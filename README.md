@@ -108,6 +108,7 @@ Live calls:
 - An item that's taken down is never on screen from then on. If it hadn't entered, it has no placement.
 - `hold` holds just those of its items that are stationary, have entered, haven't left or been cut, and were to leave before `until`. Each then stays until `until`, or until it would meet a band or a gliding item that has entered, whichever comes first. An urgent item can still cut it.
 - A held notice is in every frame from when it entered until its placement says that it leaves, just where it first stood.
+- A call with nothing new changes no placement, at the same time or later. That's a `hold` of items that can't be held, a `take_down` of items that have left or been dropped, or an `add_bands` of bands that cover no item as it's placed.
 - A live call fails only if the clock went back, and then changes nothing. Given an empty list, it only moves the clock.
 
 Each call in the table of calls finishes, with no panic and no overflow, provided that an id is below `size()`. Nothing is proved about how long it takes.
@@ -123,6 +124,7 @@ Where the proofs stop:
 - The defaults, and the ranges of sizes and times.
 - That a call with an empty list stays cheap, however many lanes and items there are, and that a lasting item doesn't slow later frames once it's taken down.
 - That a long limit costs about what a short one does, where items wait briefly or not at all, or can never fit, and that bands cost about the same in any order. test/speed.stet times those.
+- That adding an item that's due after all the others have left changes none of their placements.
 - That urgency changes nothing in a first plan.
 - The example above. test/readme.sh runs it from this file, in a project of its own, and compares what it prints.
 - That the proofs' definitions say what this page does. In tiny worlds, the package is compared with a model that tries every lane at every microsecond, and with a player that moves items step by step. At real sizes, it's compared with a plain scheduler that finds each wait by bisection. test/large.stet does that for a plan of 200,000 items, for about 50,000 that are added live, and for about 17,000 with all three kinds of cut, and again with holds.

@@ -5,7 +5,7 @@ pub module
 
 must only panic explicitly
 
-import ./layout/board { Board, LanesById, cut_at, goes_before, if_entered }
+import ./layout/board { Board, LanesById, chooses_as_before, cut_at, goes_before, if_entered }
 import ./layout/input
 
 pub type Screen = input.Screen
@@ -134,6 +134,13 @@ pub fn Schedule.take_down(edit self, ids: [Size], now: Time) fails ClockWentBack
     ids.has(id) or @board.is_cut_only_for_urgent(old @board, id, now)
   }
 
+  // If they have all left or been dropped, no placement changes.
+  spec is_idle = every id in ids {
+    if (old @board).slots[id] is some(slot) { slot.leaves <= now }
+  }
+
+  claim if is_idle { @board.slots == old @board.slots }
+
   if now < @now { fail ClockWentBack { from: @now, to: now } }
   @now = now
   if ids.is_empty() { return }
@@ -154,6 +161,10 @@ pub fn Schedule.take_down(edit self, ids: [Size], now: Time) fails ClockWentBack
     }
 
     @board.take_down(id, now)
+  }
+
+  prove if is_idle {
+    @board.is_only_withdrawn(old @board, @undecided, had_lanes, now)
   }
 
   place_undecided(edit @board, edit @undecided, had_lanes, now)
@@ -184,12 +195,25 @@ pub fn Schedule.add_bands(edit self, bands: [Band], now: Time) fails ClockWentBa
       or is_cut_by_band(@board, old @board, id, bands, now)
   }
 
+  // If they cover no item as it's placed, no placement changes.
+  spec is_idle = every band in bands {
+    every id in 0..old @board.items.size {
+      not (old @board).is_covered(id, counted_from(band, now))
+    }
+  }
+
+  claim if is_idle { @board.slots == old @board.slots }
+
   if now < @now { fail ClockWentBack { from: @now, to: now } }
   @now = now
   if bands.is_empty() { return }
 
   had_lanes = @board.withdraw(now)
   @board.add_bands(bands.map(band => counted_from(band, now)))
+  prove if is_idle {
+    @board.is_only_withdrawn(old @board, @undecided, had_lanes, now)
+  }
+
   place_undecided(edit @board, edit @undecided, had_lanes, now)
 }
 
@@ -238,6 +262,10 @@ pub fn Schedule.hold(edit self, ids: [Size], until: Time, now: Time) fails Clock
     }
   }
 
+  // If none of them can be held, no placement changes.
+  spec is_idle = every id in ids { not (old @board).can_hold(id, until, now) }
+  claim if is_idle { @board.slots == old @board.slots }
+
   // No notice that has entered moves or blinks.
   claim every id, place in old @board.slots {
     if @board.items[id].motion != :glide and if_entered(place, now) is not none {
@@ -251,6 +279,10 @@ pub fn Schedule.hold(edit self, ids: [Size], until: Time, now: Time) fails Clock
 
   had_lanes = @board.withdraw(now)
   @board.hold(ids, until, now)
+  prove if is_idle {
+    @board.is_only_withdrawn(old @board, @undecided, had_lanes, now)
+  }
+
   place_undecided(edit @board, edit @undecided, had_lanes, now)
 }
 
@@ -286,6 +318,13 @@ fn place_undecided(edit board: Board, edit undecided: List<Size>, had_lanes: Lan
   claim every id in 0..board.items.size { board.waits_only_as_needed(id, now) }
   claim every id in 0..board.items.size { board.has_best_lane(id, now) }
 
+  // With nothing new, each item gets back the slot that it had.
+  claim every before: Board {
+    if (old board).is_only_withdrawn(before, old undecided, had_lanes, now) {
+      board.slots == before.slots
+    }
+  }
+
   undecided = turn_order(board, undecided, now)
   place_in_turn(edit board, undecided, had_lanes, now)
 
@@ -311,7 +350,7 @@ fn turn_order(board: Board, take ids: List<Size>, now: Time) -> List<Size> {
 fn place_in_turn(edit board: Board, ids: [Size], had_lanes: LanesById, now: Time) {
   proved require every id, lane in had_lanes { board.could_keep(id, lane) }
   proved require are_distinct(ids) and are_in_turn(board.items, ids)
-  proved require every id in ids { board.slots[id] is none }
+  proved require every id in ids { board.slots[id] is none and not board.is_taken_down[id] }
   proved require board.has_only_entered(now)
 
   claim board.items == old board.items and board.screen == old board.screen
@@ -323,6 +362,12 @@ fn place_in_turn(edit board: Board, ids: [Size], had_lanes: LanesById, now: Time
   claim every id in 0..board.items.size { board.is_cut_only_for_urgent(old board, id, now) }
   claim every id, place in old board.slots {
     ids.has(id) or (board.slots[id] is none) == (place is none)
+  }
+
+  claim every before: Board {
+    if (old board).is_only_withdrawn(before, ids, had_lanes, now) {
+      board.has_put_back(before, ids, now)
+    }
   }
 
   for at, id in ids {
@@ -339,6 +384,20 @@ fn place_in_turn(edit board: Board, ids: [Size], had_lanes: LanesById, now: Time
     // the best.
     invariant every done in 0..at { board.waits_only_as_needed(ids[done], now) }
     invariant every done in 0..at { board.has_best_lane(ids[done], now) }
+
+    invariant every before: Board {
+      if (old board).is_only_withdrawn(before, ids, had_lanes, now) {
+        board.has_put_back(before, ids[..at], now)
+      }
+    }
+
+    prove every before: Board {
+      if (old board).is_only_withdrawn(before, ids, had_lanes, now) {
+        board.is_still_best(board.items[id], before.slots[id], had_lanes.get(id), now)
+      }
+    } by {
+      chooses_as_before(board, before, id, had_lanes, now)
+    }
 
     board.place(id, had_lanes.get(id), now)
   }

@@ -7,7 +7,7 @@ import ./input { Band, Item, Screen, Time, longest_time }
 import ./motion
 import ./timeline { Span, Timeline }
 
-part rules, urgent, holds, proofs/board
+part rules, urgent, holds, proofs/board, proofs/replanning
 
 // An item's place. A tall item also takes up the lanes below `lane`. It leaves when its duration
 // is over, unless it has been cut short or held.
@@ -110,6 +110,13 @@ pub fn Board.place(edit self, id: Size, had_lane: Size?, now: Time) {
   // As things stood at its turn, it has the lane that the rules give it.
   claim if @slots[id] is some(slot) {
     (old self).is_right_lane(@items[id], slot.lane, had_lane, slot.enters.micros())
+  }
+
+  // There's only one right answer, so it gets the same one again.
+  claim every place: Slot? {
+    if (old self).is_still_best(@items[id], place, had_lane, now) {
+      @slots == (old @slots).with_item_at(id, place)
+    }
   }
 
   claim if @slots[id] is some(slot) { slot.enters >= now and not is_retimed(@items[id], slot) }
