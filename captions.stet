@@ -279,6 +279,17 @@ pub fn Schedule.hold(edit self, ids: [Size], until: Time, now: Time) fails Clock
 
   had_lanes = @board.withdraw(now)
   @board.hold(ids, until, now)
+
+  // A hold is judged by what has entered, so withdrawing the rest made no difference to it.
+  prove every id, place in old @board.slots {
+    if ids.has(id) and (old @board).can_hold(id, until, now) {
+      @board.slots[id] is some(held) and (old @board).is_longest_hold(id, held, until, now)
+    } else {
+      @board.slots[id] == if_entered(place, now)
+        or @board.is_cut_for_hold(old @board, id, ids, until, now)
+    }
+  }
+
   prove if is_idle {
     @board.is_only_withdrawn(old @board, @undecided, had_lanes, now)
   }

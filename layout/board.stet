@@ -179,7 +179,6 @@ pub fn Board.add_bands(edit self, bands: [Band]) {
   claim @is_cut_only_by(old self, bands)
 
   for at, band in bands {
-    invariant @is_cut_only_by(old self, bands)
     invariant every id in 0..@items.size {
       every done in bands[..at] { not @is_covered(id, done) }
     }
@@ -354,9 +353,10 @@ fn Board.find_slot(self, item: Item, earliest: Duration) -> Slot? {
   deadline = item.deadline()
   var from = earliest
   while from <= deadline {
+    // No safe time has been skipped.
     invariant from >= earliest and @blocks_every_lane(item, earliest.micros(), from.micros())
 
-    // Starting a stretch costs about as much as a short one, so the last may be longer.
+    // Each stretch looks again at what's on screen as it begins, so a modest limit isn't split.
     stretch = item.duration + 3 * (from - earliest)
     latest = if deadline - from <= 4 * stretch { deadline } else { from + stretch }
     match @search_lanes(item, from, latest) {

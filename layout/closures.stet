@@ -67,13 +67,6 @@ fn closures_of(screen: Screen, bands: [Band], first: Size, lane: Size) -> List<S
 
   var spans = List<Span>()
   for id in first..bands.size {
-    invariant every span: Span {
-      spans.has(span)
-        == (first <= span.id < id
-          and span == span_of(bands[span.id], span.id)
-          and closes(screen, bands[span.id], lane))
-    }
-
     if closes(screen, bands[id], lane) { spans.push(span_of(bands[id], id)) }
   }
 
@@ -137,12 +130,6 @@ pub fn Closures.shut_out(self, item: Item, earliest: Time) -> Bool {
   claim if result { leave_no_room(@screen, @bands, item, earliest) }
 
   for first_lane in 0..@screen.choices_for(item) {
-    invariant every done in 0..first_lane {
-      every time in earliest.micros()..=item.deadline().micros() {
-        meets_band(@screen, @bands, uncut(item, time), done)
-      }
-    }
-
     var opens = earliest
     for lane in first_lane..first_lane + @screen.lanes_for(item) {
       invariant every time in earliest.micros()..opens.micros() {

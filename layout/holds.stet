@@ -81,14 +81,6 @@ fn Board.uncovered_until(self, item: Item, slot: Slot, until: Time) -> Duration 
 
   var leaves: Duration = until
   for lane in slot.lane..slot.lane + @screen.lanes_for(item) {
-    invariant every done in slot.lane..lane {
-      every band in @closures.bands {
-        if touches(@screen, band, done) and covers(@screen, band, item, slot.lane) {
-          min(leaves, band.until) <= max(slot.leaves, band.from)
-        }
-      }
-    }
-
     leaves = @closures.clear_until(item, slot.lane, lane, slot.leaves, leaves)
   }
 

@@ -122,7 +122,6 @@ proof fn cuts_just_in_time(screen: Screen, item: Item, was: Slot, urgent: Item, 
 
   if item.motion != :glide and urgent.motion == :glide {
     time = cut_time(screen, item, urgent, enters)
-    motion.reaches_what_stays(screen, visit(item, was), urgent, enters.micros())
     motion.reaches_what_stays(
       screen,
       visit(item, Slot { ..was, leaves: time }),

@@ -280,7 +280,6 @@ pub proof fn reaches_what_stays(screen: Screen, notice: Visit, item: Item, enter
   glider = uncut(item, enters)
   if share_time(notice, glider) {
     ends_decide(screen, notice, glider)
-    ends_decide(screen, glider, notice)
     last = min(notice.leaves, glider.leaves)
     sides_of_stationary(screen, glider, notice, enters)
     sides_of_stationary(screen, glider, notice, last)
@@ -292,7 +291,6 @@ pub proof fn reaches_what_stays(screen: Screen, notice: Visit, item: Item, enter
       0,
       centered_right(screen, notice.item),
     )
-    prove time_to_reach(screen, item, notice.item) < item.duration
   }
 }
 
