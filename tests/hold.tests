@@ -1,4 +1,4 @@
-import captions { Band, ClockWentBack, Item, Position, Screen, longest_time, plan }
+import captions { Band, ClockWentBack, Item, Position, Screen, Time, longest_time, plan }
 import ./cuts { comment, lanes, notice, stays }
 
 const urgent_lane = Screen { ..lanes(1), urgent_priority: 5 }
@@ -194,4 +194,25 @@ test "a notice can be held from the earliest time to the latest" {
   expect schedule.placement(1)?.enters == longest_time - 2_666_666us
   expect schedule.positions_at(longest_time - 1us)
     == [Position { id: 0, x: 400, y: 0 }, Position { id: 1, x: 600, y: 0 }]
+}
+
+test "at 20 comments a second, every urgent notice is held for as long as is asked" {
+  var schedule =
+    plan(Screen { width: 1920, height: 1080, lane_height: 40, gap: 16, urgent_priority: 5 }, [])
+  var held = List<Size>()
+  for step in 0..2000 {
+    now: Time = step * 50ms
+    schedule.add([Item { ..comment(now), width: 40 + step * 37 % 600 }], now)
+    if step % 100 == 0 {
+      held.push(schedule.size())
+      schedule.add([notice(now, 9)], now)
+    }
+
+    // That's a second before the latest notice would leave.
+    if step % 100 == 60 {
+      schedule.hold(held.last_items(1), until: now + 12s, now: now)
+    }
+  }
+
+  for at, id in held { expect schedule.placement(id)?.leaves == at * 5s + 15s }
 }
