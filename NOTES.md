@@ -27,8 +27,9 @@ None.
 - An item that's added after its limit has passed is dropped.
 - Planning again gives a crowded-out item another chance if its limit hasn't passed, so `placement` can change until an item has entered or timed out. After that, only a cut or a hold can change it.
 - A band that's given live cuts nothing if it's already over, or lasts no time.
-- A list that isn't empty makes a call plan again, even if its ids have all left or can't be held, or its bands are all over.
 - A hold that stops short isn't a cut. If what stopped it goes away, the notice can be held again, but doesn't stay longer by itself.
+- A hold's cuts stay, even if the same call then has a more important, urgent item cut the notice before they're due.
+- An urgent item that's dropped has no lane to keep if it gets another chance.
 - A tall item counts once among the items to cut, however many lanes it shares with the urgent one.
 - Times and limits can be up to 10,000 years, so that their sums fit in a Duration.
 - On a live schedule, rules 4, 5 and 8 are judged by what's known at each call. So an item may lose its turn to one that's never shown. On one lane, A arrives at 1 s and is dropped for B, which is due at 2 s. At 1.5 s, `add` brings C, which displaces B, and A stays dropped if its limit has passed.

@@ -100,13 +100,14 @@ Waiting, and the choice of lane:
 - No item enters before it arrives, or waits beyond its limit.
 - An item is delayed or dropped only if every lane is blocked for all the time that it waits, or it's taken down. A lane is blocked if the item would stick out below the screen, be in a band, or come closer than the gap to an item that goes before it.
 - Items go by higher priority, then earlier arrival, then lower id. In a live call, an item that has already entered goes before all that haven't, apart from urgent ones of higher priority.
-- An item takes the highest lane that isn't blocked, or the lowest if it's a `:bottom` item. An urgent item follows the four preferences instead, and cuts just the items in its way.
+- An item takes the highest lane that isn't blocked, or the lowest if it's a `:bottom` item. An urgent item instead keeps the lane that it had, if that needs no cut, or else follows the four preferences. It cuts just the items in its way.
 
 Live calls:
 - No call changes a position before its `now`. An item that has entered keeps its lane and its entry, and never leaves later than it was to unless it's held. A cut is never put off.
-- An item that has entered is only cut at the `now` when it's taken down, or as a new band that would cover it begins to count, or as a more important, urgent item enters that it's in the way of. A hold can put it in that item's way.
+- An item that has entered is only cut at the `now` when it's taken down, or as a new band that would cover it begins to count, or for a more important, urgent item that it's in the way of. A hold can put it in that item's way.
+- A cut for an urgent item comes as that enters. But a stationary item stays until an urgent gliding one reaches it, and a gliding item that's cut by a hold stays until it reaches the notice.
 - An item that's taken down is never on screen from then on. If it hadn't entered, it has no placement.
-- `hold` holds just those of its items that are stationary, have entered, haven't left or been cut, and were to leave before `until`. Each then stays until `until`, or until it would meet a band or a gliding item that has entered, whichever comes first. An urgent item can still cut it.
+- `hold` holds just those of its items that are stationary, have entered, haven't left or been cut, and were to leave before `until`. Each then stays until `until`, or until it would meet a band or a gliding item that has entered, as that was placed before the call, whichever comes first. An urgent notice doesn't stop for a lesser item. A more important, urgent item can still cut either kind.
 - A held notice is in every frame from when it entered until its placement says that it leaves, just where it first stood.
 - A call with nothing new changes no placement, at the same time or later. That's a `hold` of items that can't be held, a `take_down` of items that have left or been dropped, or an `add_bands` of bands that cover no item as it's placed.
 - A live call fails only if the clock went back, and then changes nothing. Given an empty list, it only moves the clock.
@@ -115,8 +116,8 @@ Each call in the table of calls finishes, with no panic and no overflow, provide
 
 Where the proofs stop:
 - After a live call, the rules on blocked lanes cover only the time from its `now` on. So an item that's added after its arrival waits until `now`, and if its limit has passed by then, it's dropped even from an empty screen.
-- A wait, a drop or a cut was needed by the plan as it stood then. The item that it was for may since have been moved, dropped or taken down.
-- An urgent item's lane is proved to be the best at its turn to choose. It may not be the best in the finished schedule, since later cuts can free other lanes.
+- A wait, a drop or a cut was needed by the plan as it stood then. The item that it was for may since have been moved, dropped, cut or taken down.
+- An urgent item's lane is proved to be the best at its turn to choose. It may not be the best in the finished schedule, since later cuts can free other lanes. Finding the lane that it had is proved too, but that a call with something new passes that lane on to its turn is only tested.
 - "Blocked" is judged by items' exact positions, before `x` is rounded, and over their whole paths, including the parts that are beyond the screen's edge. layout/geometry.stet and layout/rules.stet have the definitions.
 - They assume that Stet's own library does what it claims, and that memory doesn't run out. That can happen on a screen with a huge number of lanes (see Speed).
 

@@ -109,6 +109,7 @@ proof fn runs_into_followers(board: Board, id: Size, slot: Slot, leaves: Duratio
   }
 }
 
+// `cut_time` gets an item out of an urgent one's way, and no sooner than the rules say.
 proof fn cuts_just_in_time(screen: Screen, item: Item, was: Slot, urgent: Item, enters: Duration) {
   require was.enters < enters <= urgent.deadline(), is_allowed(screen, [], item, was)
 
@@ -121,18 +122,8 @@ proof fn cuts_just_in_time(screen: Screen, item: Item, was: Slot, urgent: Item, 
     and leaves_just_in_time(screen, visit(item, Slot { ..was, leaves }), comer)
 
   if item.motion != :glide and urgent.motion == :glide {
-    time = cut_time(screen, item, urgent, enters)
-    motion.reaches_what_stays(
-      screen,
-      visit(item, Slot { ..was, leaves: time }),
-      urgent,
-      enters.micros(),
-    )
-    motion.reaches_what_stays(
-      screen,
-      visit(item, Slot { ..was, leaves: time + 1us }),
-      urgent,
-      enters.micros(),
-    )
+    cut = visit(item, Slot { ..was, leaves })
+    motion.reaches_what_stays(screen, cut, urgent, comer.enters)
+    motion.reaches_what_stays(screen, Visit { ..cut, leaves: cut.leaves + 1 }, urgent, comer.enters)
   }
 }
