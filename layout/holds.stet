@@ -33,7 +33,18 @@ pub fn Board.hold(edit self, ids: [Size], until: Time, now: Time) {
       }
     }
 
-    if holds[at] is some(held) { @prolong(id, held, now) }
+    held = holds[at] else continue
+    prove every other in 0..@items.size {
+      every time: Duration {
+        if time < held.leaves and @is_reached_at(id, other, time) {
+          (old self).hold_cuts(id, other, time, until, now)
+        }
+      }
+    } by {
+      was_to_be_reached(self, old self, id, held, other, time, until, now)
+    }
+
+    @prolong(id, held, now)
   }
 }
 

@@ -445,16 +445,24 @@ spec fn Board.is_reached_at(self, id: Int, other: Int, time: Duration) -> Bool {
     and @runs_into(id, Slot { ..slot, leaves: time + 1us }, other)
 }
 
-// Whether a hold would keep an item on screen at a time, unless it were then cut.
-spec fn Board.is_held_past(self, id: Int, time: Duration, until: Duration, now: Duration) -> Bool {
-  @can_hold(id, until, now)
-    and @slots[id] is some(slot)
+// Whether a lesser item reaches an urgent notice at a time, and the notice's hold lasts past then.
+spec fn Board.hold_cuts(
+  self,
+  notice: Int,
+  id: Int,
+  time: Duration,
+  until: Duration,
+  now: Duration,
+) -> Bool {
+  @can_hold(notice, until, now)
+    and @is_reached_at(notice, id, time)
+    and may_cut(@screen, @items[notice], @items[id])
     and time < until
-    and not @is_obstructed(id, Slot { ..slot, leaves: time + 1us }, now)
+    and @slots[notice] is some(slot)
+    and not @is_obstructed(notice, Slot { ..slot, leaves: time + 1us }, now)
 }
 
-// Whether an item has been cut as it reaches one of these notices, which is urgent, more important
-// and held past then.
+// Whether an item has been cut by the hold of one of these notices.
 pub spec fn Board.is_cut_for_hold(
   self,
   before: Board,
@@ -466,11 +474,7 @@ pub spec fn Board.is_cut_for_hold(
   0 <= id < before.slots.size <= @slots.size
     and @slots[id] is some(slot)
     and @slots[id] == cut_at(before.slots[id], slot.leaves)
-    and any notice in notices {
-      before.is_reached_at(notice, id, slot.leaves)
-        and before.is_held_past(notice, slot.leaves, until, now)
-        and may_cut(before.screen, before.items[notice], before.items[id])
-    }
+    and any notice in notices { before.hold_cuts(notice, id, slot.leaves, until, now) }
 }
 
 // Whether an item is in every frame from when it enters until it leaves, just where it first was.

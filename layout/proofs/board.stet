@@ -127,3 +127,35 @@ proof fn cuts_just_in_time(screen: Screen, item: Item, was: Slot, urgent: Item, 
     motion.reaches_what_stays(screen, Visit { ..cut, leaves: cut.leaves + 1 }, urgent, comer.enters)
   }
 }
+
+// An item that reaches a notice in spite of other holds' cuts was to reach it then all along.
+proof fn was_to_be_reached(
+  board: Board,
+  before: Board,
+  id: Size,
+  held: Slot,
+  other: Int,
+  time: Duration,
+  until: Time,
+  now: Time,
+) {
+  require board.screen == before.screen, board.items == before.items
+  require before.can_hold(id, until, now), before.is_longest_hold(id, held, until, now)
+  require time < held.leaves, board.is_reached_at(id, other, time)
+  require before.has_only_entered(now), board.has_only_entered(now)
+  require board.slots[id] is some(slot)
+    and before.slots[id] is some(was)
+    and (slot == was or slot == held)
+  require board.items[other].motion != :glide
+    or (board.slots[other] is some(theirs)
+      and board.slots[other] == cut_at(before.slots[other], theirs.leaves))
+  claim before.hold_cuts(id, other, time, until, now)
+
+  if board.slots[id] is some(slot) and before.slots[id] is some(was) {
+    runs_into_followers(board, id, slot, time)
+    runs_into_followers(board, id, slot, time + 1us)
+    prove before.reaches(other, before.items[id], was) == time
+    runs_into_followers(before, id, was, time)
+    runs_into_followers(before, id, was, time + 1us)
+  }
+}
