@@ -1,7 +1,5 @@
 import captions { Band, ClockWentBack, Item, Position, Screen, Time, longest_time, plan }
-import ./cuts { comment, lanes, notice, stays }
-
-const urgent_lane = Screen { ..lanes(1), urgent_priority: 5 }
+import ./helpers { comment, lanes, notice, stays, urgent_lanes }
 
 test "a notice that's held stays until the latest time that it's given" {
   var schedule = plan(lanes(1), [notice(0s)])
@@ -45,7 +43,7 @@ test "a hold does nothing to an item that has left, glides or hasn't entered" {
 }
 
 test "a held notice can be cut for an urgent one, or taken down" {
-  var schedule = plan(urgent_lane, [notice(0s)])
+  var schedule = plan(urgent_lanes(1), [notice(0s)])
   schedule.hold([0], until: 20s, now: 1s)
   schedule.add([notice(6s, 5)], now: 6s)
   expect stays(schedule) == ["0: 0s to 6s", "0: 6s to 10s"]
@@ -80,7 +78,7 @@ test "a hold ends as a comment that has entered gets there, unless the notice ma
   (gap, leaves) = each((0, 7s), (50, 6.5s))
   priority = each(0, 5)
   var schedule =
-    plan(Screen { ..urgent_lane, gap }, [notice(0s, priority), Item { ..follower, priority }])
+    plan(Screen { ..urgent_lanes(1), gap }, [notice(0s, priority), Item { ..follower, priority }])
   schedule.hold([0], until: 20s, now: 3.5s)
   expect stays(schedule) == ["0: 0s to {leaves}", "0: 3s to 15s"]
 
@@ -92,38 +90,37 @@ test "a hold ends as a comment that has entered gets there, unless the notice ma
 }
 
 test "an urgent notice's hold cuts a lesser comment as that reaches it" {
-  var schedule = plan(urgent_lane, [notice(0s, 9), comment(2s)])
+  var schedule = plan(urgent_lanes(1), [notice(0s, 9), comment(2s)])
   schedule.hold([0], until: 10s, now: 3s)
   expect stays(schedule) == ["0: 0s to 10s", "0: 2s to 4.666666s"]
 }
 
 test "a comment reaches a held notice at the gap, which ends the comment and not the hold" {
   (gap, leaves) = each((0, 7s), (50, 6.5s))
-  var schedule = plan(Screen { ..urgent_lane, gap }, [notice(0s, 5), follower])
+  var schedule = plan(Screen { ..urgent_lanes(1), gap }, [notice(0s, 5), follower])
   schedule.hold([0], until: 20s, now: 3.5s)
   expect stays(schedule) == ["0: 0s to 20s", "0: 3s to {leaves}"]
 }
 
 test "a hold cuts nothing unless the notice is urgent, more important and held long enough" {
   (of_notice, priority, until) = each((4, 0, 10s), (9, 9, 10s), (9, 0, 4.666666s))
-  var schedule = plan(urgent_lane, [notice(0s, of_notice), Item { ..comment(2s), priority }])
+  var schedule = plan(urgent_lanes(1), [notice(0s, of_notice), comment(2s, priority)])
   schedule.hold([0], until, now: 3s)
   expect stays(schedule) == ["0: 0s to 4.666666s", "0: 2s to 10s"]
 }
 
 test "an urgent notice's hold ends for an equal, and cuts only what gets there before that" {
-  var schedule =
-    plan(urgent_lane, [notice(0s, 9), comment(1.5s), Item { ..comment(3s), priority: 9 }])
+  var schedule = plan(urgent_lanes(1), [notice(0s, 9), comment(1.5s), comment(3s, 9)])
   schedule.hold([0], until: 10s, now: 3.5s)
   expect stays(schedule) == ["0: 0s to 5.666666s", "0: 1.5s to 4.166666s", "0: 3s to 11s"]
 
-  schedule = plan(urgent_lane, [notice(0s, 9), Item { ..comment(1.5s), priority: 9 }, comment(3s)])
+  schedule = plan(urgent_lanes(1), [notice(0s, 9), comment(1.5s, 9), comment(3s)])
   schedule.hold([0], until: 10s, now: 3.5s)
   expect stays(schedule) == ["0: 0s to 4.166666s", "0: 1.5s to 9.5s", "0: 3s to 11s"]
 }
 
 test "each hold is judged by the placements before the call" {
-  screen = Screen { ..lanes(2), urgent_priority: 5 }
+  screen = urgent_lanes(2)
   var schedule = plan(screen, [notice(0s, 9), notice(0s, 1), Item { ..comment(2s), height: 80 }])
   ids: List<Size> = each([0, 1], [1, 0], [1, 0, 1, 0])
   schedule.hold(ids, until: 10s, now: 3s)
@@ -155,7 +152,7 @@ test "a hold ends as a band that would cover the notice begins" {
 }
 
 test "a hold doesn't put off a cut, even if its cause has gone" {
-  var schedule = plan(urgent_lane, [notice(0s)])
+  var schedule = plan(urgent_lanes(1), [notice(0s)])
   schedule.add([notice(3s, 5)], now: 1s)
   schedule.take_down([1], now: 2s)
   schedule.hold([0], until: 20s, now: 2s)
@@ -164,7 +161,7 @@ test "a hold doesn't put off a cut, even if its cause has gone" {
 
 test "nor does it put off a held notice's cut, which may come after its duration" {
   cut = each(3s, 4s, 6s)
-  var schedule = plan(urgent_lane, [notice(0s)])
+  var schedule = plan(urgent_lanes(1), [notice(0s)])
   schedule.hold([0], until: 10s, now: 1s)
   schedule.add([notice(cut, 5)], now: 1s)
   schedule.take_down([1], now: 2s)
@@ -173,14 +170,14 @@ test "nor does it put off a held notice's cut, which may come after its duration
 }
 
 test "a notice that's held into an urgent comment's way stays until that reaches it" {
-  var schedule = plan(urgent_lane, [notice(0s), Item { ..comment(2s), priority: 5 }])
+  var schedule = plan(urgent_lanes(1), [notice(0s), comment(2s, 5)])
   expect stays(schedule) == ["0: 0s to 4s", "0: 2s to 10s"]
   schedule.hold([0], until: 10s, now: 1s)
   expect stays(schedule) == ["0: 0s to 4.666666s", "0: 2s to 10s"]
 }
 
 test "a hold can send an urgent item to another lane, where it cuts a notice that was just held" {
-  screen = Screen { ..lanes(2), urgent_priority: 5 }
+  screen = urgent_lanes(2)
   var schedule = plan(screen, [Item { ..notice(0s, 1), duration: 2s }, notice(0s), notice(3s, 5)])
   expect stays(schedule) == ["0: 0s to 2s", "1: 0s to 4s", "0: 3s to 7s"]
   schedule.hold([0, 1], until: 10s, now: 1s)

@@ -1,5 +1,5 @@
 import captions { Band, ClockWentBack, Item, Position, plan }
-import ./cuts { comment, lanes, notice, stays }
+import ./helpers { comment, lanes, notice, stays }
 
 test "a new band cuts what it covers, and other items are planned around it" {
   var schedule = plan(lanes(2), [Item { ..comment(0s), height: 30 }, comment(0s), comment(4s)])

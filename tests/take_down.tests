@@ -1,5 +1,5 @@
 import captions { ClockWentBack, Item, Position, longest_time, plan }
-import ./cuts { comment, lanes, notice, stays }
+import ./helpers { comment, lanes, notice, stays }
 
 test "an item that's taken down leaves at once, and one that's waiting takes its place" {
   var schedule = plan(lanes(1), [notice(0s), notice(1s, max_delay: 5s)])

@@ -1,7 +1,5 @@
-import captions { Band, Item, Length, Screen, plan }
-import ./cuts { comment, lanes, notice, stays }
-
-fn urgent_lanes(count: Length) -> Screen { Screen { ..lanes(count), urgent_priority: 5 } }
+import captions { Band, Item, Screen, plan }
+import ./helpers { comment, lanes, notice, stays, urgent_lanes }
 
 const crowd = [Item { ..notice(0s, 1), duration: 20s }, comment(0s), comment(0s), comment(2s)]
 
@@ -121,7 +119,7 @@ test "an urgent item that can enter sooner does, and keeps its lane only if that
 }
 
 test "a notice is cut when an urgent comment reaches it, or as an urgent notice enters" {
-  (urgent, leaves) = each((Item { ..comment(2s), priority: 5 }, 4.666666s), (notice(2s, 5), 2s))
+  (urgent, leaves) = each((comment(2s, 5), 4.666666s), (notice(2s, 5), 2s))
   var schedule = plan(urgent_lanes(1), [Item { ..notice(0s), duration: 10s }])
   schedule.add([urgent], now: 2s)
   expect stays(schedule) == ["0: 0s to {leaves}", "0: 2s to {2s + urgent.duration}"]
@@ -131,6 +129,6 @@ test "an urgent comment reaches a notice at the gap, or as it enters if it's nev
   (width, gap, leaves) = each((200, 100, 4s), (200, 400, 2s), (200, 500, 2s), (1200, 0, 2s))
   var schedule =
     plan(Screen { ..urgent_lanes(1), gap }, [Item { ..notice(0s), width, duration: 10s }])
-  schedule.add([Item { ..comment(2s), priority: 5 }], now: 2s)
+  schedule.add([comment(2s, 5)], now: 2s)
   expect stays(schedule) == ["0: 0s to {leaves}", "0: 2s to 10s"]
 }
