@@ -2,7 +2,7 @@
 // it plays. Each time it checks every item's limit, wait and lane, and frames all the way through.
 // Last, it plays ten minutes with urgent items, a moderator and subtitles that are given live, and
 // ten in which notices are held.
-import captions { Band, Item, Motion, Placement, Position, Schedule, Screen }
+import captions { Band, ClockWentBack, Item, Motion, Position, Schedule, Screen, Time }
 import random
 import ../tests/reference { Reference }
 
@@ -44,63 +44,41 @@ fn check_planned(items: [Item], subtitles: [Band]) {
   reference.add(items, 0s)
   check_placements(schedule, reference, items)
   for step in 1..length / frame_interval {
-    _ = checked_frame(schedule, reference, items, step * frame_interval)
+    _ = checked_frame(schedule, reference, items, subtitles, step * frame_interval)
   }
 
   check_lesser_items_cost_nothing(schedule, items, subtitles)
 }
 
-// Before each frame, adds the items that have arrived since the last one.
 fn check_live(items: [Item], subtitles: [Band]) {
-  var schedule = captions.plan(screen, [], subtitles), reference = Reference.new(screen, subtitles)
-  var seen = List<List<Position>>()
-  while schedule.size() < items.size {
-    now = seen.size * frame_interval
-    batch = items[schedule.size()..items.partition_point(item => item.arrival <= now)]
-    schedule.add(batch, now)
-    reference.add(batch, now)
-    seen.push(checked_frame(schedule, reference, items, now))
-  }
-
-  check_placements(schedule, reference, items)
-  check_replay(schedule, seen)
+  var pair = Pair.new(screen, subtitles)
+  play(edit pair, items, subtitles, (edit both, arrived, now) => both.add(arrived, now))
 }
 
 // Each subtitle is given less than a second ahead, and an item is taken down after most frames.
 fn check_cuts(items: [Item], subtitles: [Band]) {
-  live_screen = Screen { ..screen, urgent_priority: 800 }
-  var schedule = captions.plan(live_screen, []), reference = Reference.new(live_screen, [])
-  var rng = random.new(8), seen = List<List<Position>>(), taken_down = Set<Size>(), given = 0
-  while schedule.size() < items.size {
-    now = seen.size * frame_interval
+  var pair = Pair.new(Screen { ..screen, urgent_priority: 800 }, [])
+  var rng = random.new(8), taken_down = Set<Size>(), given = 0
+  play(edit pair, items, subtitles, (edit both, arrived, now) => {
     if subtitles[given].from < now + 1s {
-      schedule.add_bands([subtitles[given]], now)
-      reference.add_bands([subtitles[given]], now)
+      both.add_bands([subtitles[given]], now)
       given += 1
     }
 
-    batch = items[schedule.size()..items.partition_point(item => item.arrival <= now)]
-    schedule.add(batch, now)
-    reference.add(batch, now)
-    if Size.of(schedule.size() - 1 - rng.below(200)) is some(id) {
-      schedule.take_down([id], now)
-      reference.take_down([id], now)
+    both.add(arrived, now)
+    if Size.of(both.schedule.size() - 1 - rng.below(200)) is some(id) {
+      both.take_down([id], now)
       taken_down.add(id)
     }
 
-    frame = checked_frame(schedule, reference, items, now)
-    if frame.any(position => taken_down.has(position.id)) {
+    if both.schedule.positions_at(now).any(position => taken_down.has(position.id)) {
       fail Broken { rule: "an item that was taken down is on screen", time: now }
     }
+  })
 
-    seen.push(frame)
-  }
-
-  check_placements(schedule, reference, items)
-  check_replay(schedule, seen)
   var cut = 0
   for id, item in items {
-    placement = schedule.placement(id) else continue
+    placement = pair.schedule.placement(id) else continue
     if placement.leaves < placement.enters + item.duration and not taken_down.has(id) { cut += 1 }
   }
 
@@ -111,41 +89,77 @@ fn check_cuts(items: [Item], subtitles: [Band]) {
 
 // Before each frame, about a twentieth of what's on screen is held for up to 15 s.
 fn check_holds(items: [Item], subtitles: [Band]) {
-  live_screen = Screen { ..screen, urgent_priority: 950 }
-  var schedule = captions.plan(live_screen, [], subtitles)
-  var reference = Reference.new(live_screen, subtitles)
-  var rng = random.new(9), seen = List<List<Position>>(), in_full = 0, in_part = 0
-  while schedule.size() < items.size {
-    now = seen.size * frame_interval
-    batch = items[schedule.size()..items.partition_point(item => item.arrival <= now)]
-    schedule.add(batch, now)
-    reference.add(batch, now)
-
-    ids = schedule.positions_at(now - 1us).map(shown => shown.id).filter(_ => rng.below(20) == 0)
-    before = ids.map(id => schedule.placement(id))
+  var pair = Pair.new(Screen { ..screen, urgent_priority: 950 }, subtitles)
+  var rng = random.new(9), in_full = 0, in_part = 0
+  play(edit pair, items, subtitles, (edit both, arrived, now) => {
+    both.add(arrived, now)
+    showing = both.schedule.positions_at(now - 1us).map(position => position.id)
+    ids = showing.filter(_ => rng.below(20) == 0)
+    before = ids.map(id => both.schedule.placement(id))
     until = now + rng.below(15_000) * 1ms
-    schedule.hold(ids, until, now)
-    reference.hold(ids, until, now)
+    both.hold(ids, until, now)
     for at, id in ids {
-      if schedule.placement(id) == before[at] { continue }
-      if schedule.placement(id)?.leaves == until { in_full += 1 } else { in_part += 1 }
+      if both.schedule.placement(id) == before[at] { continue }
+      if both.schedule.placement(id)?.leaves == until { in_full += 1 } else { in_part += 1 }
     }
+  })
 
-    seen.push(checked_frame(schedule, reference, items, now))
-  }
-
-  check_placements(schedule, reference, items)
-  check_replay(schedule, seen)
   if min(in_full, in_part) < 10 {
     fail Broken { rule: "too few notices are held for this to test much", time: length }
   }
 }
 
-fn check_replay(schedule: Schedule, seen: [List<Position>]) {
+// Plays a stream, and checks each frame, then each placement, and then that the past is as it was
+// seen. Before each frame, `make_calls` has to add the items that have arrived since the last one.
+fn play(
+  edit pair: Pair,
+  items: [Item],
+  subtitles: [Band],
+  make_calls: fn(edit Pair, [Item], Time) fails ClockWentBack | Broken,
+) {
+  var seen = List<List<Position>>()
+  while pair.schedule.size() < items.size {
+    now = seen.size * frame_interval
+    arrived = items[pair.schedule.size()..items.partition_point(item => item.arrival <= now)]
+    make_calls(edit pair, arrived, now)
+    seen.push(checked_frame(pair.schedule, pair.reference, items, subtitles, now))
+  }
+
+  check_placements(pair.schedule, pair.reference, items)
   for step, frame in reverse seen {
     time = step * frame_interval
-    if schedule.positions_at(time) != frame { fail Broken { rule: "the past changed", time } }
+    if pair.schedule.positions_at(time) != frame { fail Broken { rule: "the past changed", time } }
   }
+}
+
+// A live schedule and the reference, which are given the same calls.
+data Pair { schedule: Schedule, reference: Reference }
+
+fn Pair.new(live_screen: Screen, bands: [Band]) -> Pair {
+  Pair {
+    schedule: captions.plan(live_screen, [], bands),
+    reference: Reference.new(live_screen, bands),
+  }
+}
+
+fn Pair.add(edit self, items: [Item], now: Time) {
+  @schedule.add(items, now)
+  @reference.add(items, now)
+}
+
+fn Pair.take_down(edit self, ids: [Size], now: Time) {
+  @schedule.take_down(ids, now)
+  @reference.take_down(ids, now)
+}
+
+fn Pair.add_bands(edit self, bands: [Band], now: Time) {
+  @schedule.add_bands(bands, now)
+  @reference.add_bands(bands, now)
+}
+
+fn Pair.hold(edit self, ids: [Size], until: Time, now: Time) {
+  @schedule.hold(ids, until, now)
+  @reference.hold(ids, until, now)
 }
 
 fn check_placements(schedule: Schedule, reference: Reference, items: [Item]) {
@@ -188,15 +202,17 @@ fn checked_frame(
   schedule: Schedule,
   reference: Reference,
   items: [Item],
+  subtitles: [Band],
   time: Duration,
 ) -> List<Position> {
   frame = schedule.positions_at(time)
   if time > 10s and frame.size < 10 { fail Broken { rule: "the screen is nearly empty", time } }
+  up = subtitles.filter(band => band.from <= time < band.until)
   for at, a in frame {
     right = a.x + items[a.id].width
     bottom = a.y + items[a.id].height
     if a.y < 0 or bottom > screen.height { fail Broken { rule: "above or below the screen", time } }
-    if time % 30s < 4s and a.y < 1040 and bottom > 950 {
+    if up.any(band => a.y < band.top + band.height and band.top < bottom) {
       fail Broken { rule: "in a subtitle", time }
     }
 
