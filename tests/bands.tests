@@ -1,5 +1,5 @@
 import captions { Band, Item, Screen, longest_time, plan }
-import ./helpers { headline, lanes, stays }
+import ./helpers { headline, lanes, notice, stays, urgent_lanes }
 
 const crowd = [headline(0s), headline(0s), headline(0s)]
 
@@ -58,4 +58,15 @@ test "an item that just outwaits a band keeps its chance while it's crowded out"
   expect schedule.placement(0) is none
   schedule.take_down([1], now: 1s)
   expect schedule.placement(0)?.enters == 1h
+}
+
+test "after an hour's wait, an item takes the lane that opens first, even by a microsecond" {
+  (opens, lane) = each((3599.999999s, 1), (3600s, 0))
+  bands = [
+    Band { top: 0, height: 40, from: 0s, until: 3600s },
+    Band { top: 40, height: 40, from: 0s, until: opens },
+  ]
+
+  schedule = plan(urgent_lanes(2), [notice(0s, max_delay: longest_time)], bands)
+  expect stays(schedule) == ["{lane}: {opens} to {opens + 4s}"]
 }

@@ -129,6 +129,25 @@ test "each hold is judged by the placements before the call" {
   expect stays(schedule) == ["0: 0s to 10s", "1: 0s to 10s", "0: 2s to 4.666666s"]
 }
 
+test "a comment that two holds would cut leaves as it reaches the first of the notices" {
+  wide = Item { ..notice(0s, 9), width: 400 }
+  var both = plan(urgent_lanes(2), [notice(0s, 9), wide, Item { ..comment(2s), height: 80 }])
+  var one = copy both
+  ids: List<Size> = each([0, 1], [1, 0])
+  both.hold(ids, until: 10s, now: 3s)
+  expect stays(both) == ["0: 0s to 10s", "1: 0s to 10s", "0: 2s to 4s"]
+  one.hold([0], until: 10s, now: 3s)
+  expect stays(one) == ["0: 0s to 10s", "1: 0s to 4s", "0: 2s to 4.666666s"]
+}
+
+test "a hold's cut stays, even if the same call has the notice cut before then" {
+  flash = Item { ..notice(4s, 9), duration: 0.5s }
+  var schedule = plan(urgent_lanes(1), [notice(0s, 6), comment(2s), flash])
+  expect stays(schedule) == ["0: 0s to 4s", "0: 2s to 10s", "0: 4s to 4.5s"]
+  schedule.hold([0], until: 10s, now: 3s)
+  expect stays(schedule) == ["0: 0s to 4s", "0: 2s to 4.666666s", "0: 4s to 4.5s"]
+}
+
 test "a comment that has gone past doesn't end a hold" {
   var schedule = plan(lanes(1), [comment(0s), Item { ..notice(6s), duration: 1s }])
   schedule.hold([1], until: 20s, now: 6.5s)
@@ -167,6 +186,15 @@ test "nor does it put off a held notice's cut, which may come after its duration
   schedule.take_down([1], now: 2s)
   schedule.hold([0], until: 20s, now: 2s)
   expect stays(schedule) == ["0: 0s to {cut}", "dropped"]
+}
+
+test "a new band cuts a held notice, which can't be held again" {
+  var schedule = plan(urgent_lanes(1), [notice(0s)])
+  schedule.hold([0], until: 20s, now: 1s)
+  schedule.add_bands([Band { top: 0, height: 40, from: 6s, until: 7s }], now: 5s)
+  expect stays(schedule) == ["0: 0s to 6s"]
+  schedule.hold([0], until: 30s, now: 5.5s)
+  expect stays(schedule) == ["0: 0s to 6s"]
 }
 
 test "a notice that's held into an urgent comment's way stays until that reaches it" {

@@ -1,5 +1,5 @@
 import captions { ClockWentBack, plan }
-import ./helpers { headline, lanes, stays }
+import ./helpers { headline, lanes, notice, stays, urgent_lanes }
 
 test "an item that has entered keeps its lane from a more important one" {
   var schedule = plan(lanes(1), [headline(0s)])
@@ -20,6 +20,14 @@ test "an item gets another chance if what crowded it out is displaced in time" {
   expect stays(schedule) == ["dropped", "0: 2.5s to 12.5s"]
   schedule.add([headline(4s, priority: 2)], now: 1s)
   expect stays(schedule) == ["0: 1s to 11s", "dropped", "0: 4s to 14s"]
+}
+
+test "an item that lost its turn to one that's never shown comes back only within its limit" {
+  (now, first) = each((1.5s, "dropped"), (1s, "0: 1s to 5s"))
+  var schedule = plan(urgent_lanes(1), [notice(1s, max_delay: 0s), notice(2s, 1, max_delay: 0s)])
+  expect stays(schedule) == ["dropped", "0: 2s to 6s"]
+  schedule.add([notice(5s, 2)], now)
+  expect stays(schedule) == [first, "dropped", "0: 5s to 9s"]
 }
 
 test "an item that's added late enters now, if its limit allows" {

@@ -132,3 +132,29 @@ test "an urgent comment reaches a notice at the gap, or as it enters if it's nev
   schedule.add([comment(2s, 5)], now: 2s)
   expect stays(schedule) == ["0: 0s to {leaves}", "0: 2s to 10s"]
 }
+
+test "an urgent comment cuts one that isn't all in view yet, up to the last microsecond" {
+  (now, leaves) = each((1.333333s, 1.333333s), (1.333334s, 8s))
+  var schedule = plan(urgent_lanes(1), [comment(0s)])
+  schedule.add([comment(now, 5)], now)
+  expect stays(schedule) == ["0: 0s to {leaves}", "0: {now} to {now + 8s}"]
+}
+
+test "an urgent item that was dropped has no lane to keep when it gets another chance" {
+  var schedule = plan(urgent_lanes(2), [notice(2s, 9), notice(2s, 5)]), undisturbed = copy schedule
+  expect stays(schedule) == ["0: 2s to 6s", "1: 2s to 6s"]
+  schedule.add([notice(2s, 7)], now: 0.5s)
+  expect stays(schedule) == ["0: 2s to 6s", "dropped", "1: 2s to 6s"]
+  schedule.take_down([0, 2], now: 1s)
+  expect stays(schedule) == ["dropped", "0: 2s to 6s", "dropped"]
+
+  undisturbed.take_down([0], now: 1s)
+  expect stays(undisturbed) == ["dropped", "1: 2s to 6s"]
+}
+
+test "a screen that's lower than one lane shows nothing, even an urgent item that would fit" {
+  var schedule =
+    plan(Screen { ..urgent_lanes(1), height: 39 }, [Item { ..comment(0s), height: 20 }])
+  schedule.add([Item { ..comment(1s, 9), height: 20 }], now: 1s)
+  expect stays(schedule) == ["dropped", "dropped"]
+}
