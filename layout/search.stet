@@ -1,0 +1,165 @@
+// Finds the earliest time at which an item can safely enter, and its best lane then.
+part of board
+
+fn Board.find_slot(self, item: Item, earliest: Duration) -> Slot? {
+  proved require @has_retimed_only_before(earliest)
+  spec end = if result is some(slot) { slot.enters.micros() } else { item.deadline().micros() + 1 }
+  claim @blocks_every_lane(item, earliest.micros(), end)
+  claim if result is some(slot) {
+    earliest <= slot.enters <= item.deadline()
+      and not is_retimed(item, slot)
+      and fits(@screen, item, slot.lane)
+      and not @is_blocked(item, slot.lane, slot.enters.micros())
+  }
+
+  claim if result is some(slot) { @blocks_better_lanes(item, slot) }
+
+  // One lane may be busy for hours while the next is free. So the lanes are searched a stretch of
+  // time at once, and each stretch is only a few times as long as the wait so far.
+  deadline = item.deadline()
+  var from = earliest
+  while from <= deadline {
+    // No safe time has been skipped.
+    invariant from >= earliest and @blocks_every_lane(item, earliest.micros(), from.micros())
+
+    // Each stretch looks again at what's on screen as it begins, so a modest limit isn't split.
+    stretch = item.duration + 3 * (from - earliest)
+    latest = if deadline - from <= 4 * stretch { deadline } else { from + stretch }
+    match @search_lanes(item, from, latest) {
+      :found(slot) => return slot
+      :none_before(time) => from = time
+    }
+  }
+
+  none
+}
+
+type Search = found(Slot) | none_before(Duration)
+
+// Finds the item's slot if it can enter from `earliest` to `latest`. Otherwise it returns a time
+// after those, before which the item can't.
+fn Board.search_lanes(self, item: Item, earliest: Duration, latest: Duration) -> Search {
+  require earliest <= latest <= item.deadline()
+  proved require @has_retimed_only_before(earliest)
+  claim match result {
+    :found(slot) => earliest <= slot.enters <= latest
+      and not is_retimed(item, slot)
+      and fits(@screen, item, slot.lane)
+      and not @is_blocked(item, slot.lane, slot.enters.micros())
+      and @blocks_better_lanes(item, slot)
+      and @blocks_every_lane(item, earliest.micros(), slot.enters.micros())
+    :none_before(time) =>
+      time > latest and @blocks_every_lane(item, earliest.micros(), time.micros())
+  }
+
+  choices = @screen.choices_for(item)
+  var best: Slot? = none, soonest = item.deadline() + 1us
+  for choice in 0..choices {
+    invariant soonest > earliest
+    invariant if best is some(slot) { slot.enters == soonest <= latest } else { soonest > latest }
+    invariant every lane in 0..choices {
+      if (if item.motion == :bottom { lane >= choices - choice } else { lane < choice }) {
+        every time in earliest.micros()..soonest.micros() { @is_blocked(item, lane, time) }
+      }
+    }
+
+    // Another lane is only better if it's safe sooner.
+    lane = if item.motion == :bottom { choices - 1 - choice } else { choice }
+    enters = @first_safe_time(item, lane, earliest, min(latest, soonest - 1us))
+    if enters >= soonest { continue }
+    soonest = enters
+    if enters <= latest { best = Slot { lane, enters, leaves: enters + item.duration } }
+    if enters == earliest { break }
+  }
+
+  if best is some(slot) { :found(slot) } else { :none_before(soonest) }
+}
+
+// Returns the first time from `earliest` to `latest` at which the item can safely enter a lane. If
+// there's none, it returns a later time, before which the item can't.
+fn Board.first_safe_time(
+  self,
+  item: Item,
+  first_lane: Size,
+  earliest: Duration,
+  latest: Duration,
+) -> Duration {
+  require first_lane + @screen.lanes_for(item) <= @screen.lanes_with_strip()
+  require latest <= item.deadline()
+  proved require @has_retimed_only_before(earliest)
+  claim result >= earliest
+  claim every time in earliest.micros()..result.micros() { @is_blocked(item, first_lane, time) }
+  claim if result <= latest { not @is_blocked(item, first_lane, result.micros()) }
+
+  var time = earliest
+  while time <= latest {
+    // Waiting for one thing can put the item in the way of another, so this goes on until a whole
+    // round finds nothing to wait for.
+    tried = time
+    for lane in first_lane..first_lane + @screen.lanes_for(item) {
+      invariant time >= tried
+
+      invariant if time == tried {
+        every done in first_lane..lane {
+          @closures.is_clear(item, first_lane, done, time.micros())
+            and not @meets_traffic(item, done, time.micros())
+        }
+      }
+
+      time = @closures.wait_until_clear(item, first_lane, lane, time, latest)
+      time = @wait_for_traffic(item, lane, time, latest)
+    }
+
+    if time == tried {
+      proof safe_in_each_lane(self, item, first_lane, time.micros())
+      return time
+    }
+  }
+
+  time
+}
+
+// Returns `earliest` if the item can enter then without a clash in this lane. Otherwise it returns
+// a later time, before which the item can't. It gives up once that time is past `latest`. An urgent
+// item doesn't wait for lesser ones. At its turn, the only ones with slots are those that have
+// entered.
+fn Board.wait_for_traffic(
+  self,
+  item: Item,
+  lane: Size,
+  earliest: Duration,
+  latest: Duration,
+) -> Duration {
+  require lane < @screen.lanes_with_strip(), latest <= item.deadline()
+  proved require @has_retimed_only_before(earliest)
+  claim result >= earliest
+  claim every time in earliest.micros()..result.micros() { @meets_traffic(item, lane, time) }
+  claim if result == earliest and earliest <= latest {
+    not @meets_traffic(item, lane, earliest.micros())
+  }
+
+  traffic = @traffic[lane]
+  is_urgent = @screen.is_urgent(item)
+  var time = earliest
+  for at in traffic.first_unfinished(earliest)..traffic.spans.size {
+    invariant time >= earliest
+    invariant if time == earliest {
+      every i in 0..at {
+        may_cut(@screen, item, @items[traffic.spans[i].id])
+          or not collide(@screen, @visit_of(traffic.spans[i]), uncut(item, time.micros()))
+      }
+    }
+
+    span = traffic.spans[at]
+    if time > latest or span.from >= time + item.duration { break }
+    other = @items[span.id]
+    if is_urgent and other.priority < item.priority { continue }
+    stay = span.until - span.from
+    if motion.clash(@screen, other, span.from, stay, item, time) is some(headway) {
+      proof motion.collides_until_headway(@screen, @visit_of(span), stay, item, time.micros())
+      time = span.from + headway
+    }
+  }
+
+  time
+}
