@@ -1,6 +1,11 @@
 // Finds the earliest time at which an item can safely enter, and its best lane then.
 part of board
 
+// What a search of a stretch of time gives: the earliest safe slot in it, or else a time after it,
+// before which the item can't enter. That time needn't be safe itself.
+type Search = found(Slot) | none_before(Duration)
+
+// Returns an item's slot, if it can enter from `earliest` to its deadline.
 fn Board.find_slot(self, item: Item, earliest: Duration) -> Slot? {
   proved require @has_retimed_only_before(earliest)
   spec end = if result is some(slot) { slot.enters.micros() } else { item.deadline().micros() + 1 }
@@ -14,18 +19,15 @@ fn Board.find_slot(self, item: Item, earliest: Duration) -> Slot? {
 
   claim if result is some(slot) { @blocks_better_lanes(item, slot) }
 
-  // One lane may be busy for hours while the next is free. So the lanes are searched a stretch of
-  // time at once, and each stretch is only a few times as long as the wait so far.
+  // One lane may be busy for hours while the next is free. So all the lanes are searched for one
+  // stretch of time before any is for the next.
   deadline = item.deadline()
   var from = earliest
   while from <= deadline {
     // No safe time has been skipped.
     invariant from >= earliest and @blocks_every_lane(item, earliest.micros(), from.micros())
 
-    // Each stretch looks again at what's on screen as it begins, so a modest limit isn't split.
-    stretch = item.duration + 3 * (from - earliest)
-    latest = if deadline - from <= 4 * stretch { deadline } else { from + stretch }
-    match @search_lanes(item, from, latest) {
+    match @search_lanes(item, from, end_of_stretch(item, from, waited: from - earliest)) {
       :found(slot) => return slot
       :none_before(time) => from = time
     }
@@ -34,10 +36,24 @@ fn Board.find_slot(self, item: Item, earliest: Duration) -> Slot? {
   none
 }
 
-type Search = found(Slot) | none_before(Duration)
+// Returns the end of the stretch to search next. This only affects speed. A short stretch is
+// wasteful because each one looks again at what's on screen as it begins, and a long one because it
+// follows a busy lane far past the time when another is free.
+fn end_of_stretch(item: Item, from: Duration, waited: Duration) -> Duration {
+  proved require from <= item.deadline() and waited >= 0s
+  claim from <= result <= item.deadline()
 
-// Finds the item's slot if it can enter from `earliest` to `latest`. Otherwise it returns a time
-// after those, before which the item can't.
+  // Adding 3 times the wait so far makes it 4 times as long. So a wait of a thousand durations
+  // takes only six stretches, and none looks more than a few times further ahead than it had to.
+  stretch = item.duration + 3 * waited
+
+  // Up to 4 stretches are searched as one if they reach the deadline. So a limit of up to 4
+  // durations, which is the usual case, is never split.
+  if item.deadline() - from <= 4 * stretch { item.deadline() } else { from + stretch }
+}
+
+// Searches every lane from `earliest` to `latest`. Of two that are safe as soon, it takes the one
+// that the item prefers.
 fn Board.search_lanes(self, item: Item, earliest: Duration, latest: Duration) -> Search {
   require earliest <= latest <= item.deadline()
   proved require @has_retimed_only_before(earliest)
@@ -65,31 +81,52 @@ fn Board.search_lanes(self, item: Item, earliest: Duration, latest: Duration) ->
 
     // Another lane is only better if it's safe sooner.
     lane = if item.motion == :bottom { choices - 1 - choice } else { choice }
-    enters = @first_safe_time(item, lane, earliest, min(latest, soonest - 1us))
-    if enters >= soonest { continue }
-    soonest = enters
-    if enters <= latest { best = Slot { lane, enters, leaves: enters + item.duration } }
-    if enters == earliest { break }
+    match @search_lane(item, lane, earliest, min(latest, soonest - 1us)) {
+      :found(slot) => {
+        best = slot
+        soonest = slot.enters
+        if soonest == earliest { break }
+      }
+      :none_before(time) => soonest = min(soonest, time)
+    }
   }
 
   if best is some(slot) { :found(slot) } else { :none_before(soonest) }
 }
 
-// Returns the first time from `earliest` to `latest` at which the item can safely enter a lane. If
-// there's none, it returns a later time, before which the item can't.
-fn Board.first_safe_time(
+// Whether an item can enter a lane at a time, if it cuts whatever it may.
+fn Board.is_safe_at(self, item: Item, lane: Size, enters: Duration) -> Bool {
+  require lane + @screen.lanes_for(item) <= @screen.lanes_with_strip(), enters <= item.deadline()
+  proved require @has_retimed_only_before(enters)
+  claim result == not @is_blocked(item, lane, enters.micros())
+
+  @search_lane(item, lane, enters, enters) is :found(_)
+}
+
+// Searches from `earliest` to `latest` for a slot that has this first lane. It's inline because
+// most of a plan's time is spent here.
+inline fn Board.search_lane(
   self,
   item: Item,
   first_lane: Size,
   earliest: Duration,
   latest: Duration,
-) -> Duration {
+) -> Search {
   require first_lane + @screen.lanes_for(item) <= @screen.lanes_with_strip()
   require latest <= item.deadline()
   proved require @has_retimed_only_before(earliest)
-  claim result >= earliest
-  claim every time in earliest.micros()..result.micros() { @is_blocked(item, first_lane, time) }
-  claim if result <= latest { not @is_blocked(item, first_lane, result.micros()) }
+  spec end = match result {
+    :found(slot) => slot.enters
+    :none_before(time) => time
+  }
+
+  claim end >= earliest and (end <= latest) == (result is :found(_))
+  claim every time in earliest.micros()..end.micros() { @is_blocked(item, first_lane, time) }
+  claim if result is :found(slot) {
+    slot.lane == first_lane
+      and not is_retimed(item, slot)
+      and not @is_blocked(item, first_lane, end.micros())
+  }
 
   var time = earliest
   while time <= latest {
@@ -112,11 +149,11 @@ fn Board.first_safe_time(
 
     if time == tried {
       proof safe_in_each_lane(self, item, first_lane, time.micros())
-      return time
+      return :found(Slot { lane: first_lane, enters: time, leaves: time + item.duration })
     }
   }
 
-  time
+  :none_before(time)
 }
 
 // Returns `earliest` if the item can enter then without a clash in this lane. Otherwise it returns

@@ -44,7 +44,7 @@ fn Board.make_room(edit self, item: Item, first: Slot, had_lane: Size?) -> Size 
   }
 
   if had_lane is some(same)
-      and @first_safe_time(item, same, first.enters, first.enters) == first.enters
+      and @is_safe_at(item, same, first.enters)
       and @harm_of(item, same, first.enters).count == 0 {
     return same
   }
@@ -105,7 +105,7 @@ fn Board.gentlest_lane(self, item: Item, first: Slot) -> Size {
 
     if least == no_harm { break }
     lane = if item.motion == :bottom { choices - 1 - choice } else { choice }
-    if @first_safe_time(item, lane, first.enters, first.enters) > first.enters { continue }
+    if not @is_safe_at(item, lane, first.enters) { continue }
     harm = @harm_of(item, lane, first.enters)
     if harm.is_less_than(least) {
       best = lane
