@@ -207,8 +207,7 @@ fn Board.cut_covered(edit self, band: Band) {
           }
       }
 
-      bottom = position.y + @items[position.id].height
-      if band.top < bottom and position.y < band.top + band.height { @cut(position.id, band.from) }
+      if band.would_cover(@items[position.id], position.y) { @cut(position.id, band.from) }
     }
   }
 }

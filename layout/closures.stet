@@ -103,22 +103,20 @@ pub fn Closures.wait_until_clear(
     meets_band(@screen, @bands, uncut(item, time), first_lane)
   }
 
-  bottom = first_lane * @screen.lane_height + item.height
+  y = first_lane * @screen.lane_height
   closures = @lanes[lane]
   var time = earliest
   for at in closures.first_unfinished(earliest)..closures.spans.size {
     invariant time >= earliest
     invariant if time == earliest {
       every i in 0..at {
-        closures.spans[i].until <= time or @bands[closures.spans[i].id].top >= bottom
+        closures.spans[i].until <= time or not @bands[closures.spans[i].id].would_cover(item, y)
       }
     }
 
     span = closures.spans[at]
     if time > latest or span.from >= time + item.duration { break }
-
-    // An item may not fill its last lane, and then it can pass above a band that's in it.
-    if @bands[span.id].top < bottom { time = max(time, span.until) }
+    if time < span.until and @bands[span.id].would_cover(item, y) { time = span.until }
   }
 
   time
@@ -176,12 +174,12 @@ pub fn Closures.clear_until(
     covers(@screen, band, item, first_lane) and band.from <= result < band.until
   }
 
-  bottom = first_lane * @screen.lane_height + item.height
+  y = first_lane * @screen.lane_height
   closures = @lanes[lane]
   for at in closures.first_unfinished(from)..closures.spans.size {
     span = closures.spans[at]
     if span.from >= until { break }
-    if from < span.until and @bands[span.id].top < bottom { return max(from, span.from) }
+    if from < span.until and @bands[span.id].would_cover(item, y) { return max(from, span.from) }
   }
 
   until

@@ -72,7 +72,7 @@ fn Board.longest_hold(self, id: Size, until: Time, now: Time) -> Slot? {
       not may_cut(@screen, item, @items[done.id]) and leaves == done.reaches
     }
 
-    if @screen.is_urgent(item) and @items[follower.id].priority < item.priority { continue }
+    if @screen.lets_cut(item, @items[follower.id]) { continue }
     leaves = min(leaves, follower.reaches)
   }
 

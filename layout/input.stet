@@ -51,6 +51,20 @@ pub data Item {
 // The last moment at which an item may enter.
 pub fn Item.deadline(self) -> Duration { @arrival + @max_delay }
 
+// Returns the lane that's an item's first choice, its second and so on, counting from 0. A
+// `:bottom` item counts up from the lowest of its choices, and any other down from the top.
+internal fn Item.lane_of_choice(self, choice: Size, choices: Size) -> Size {
+  require choice < choices
+
+  if @motion == :bottom { choices - 1 - choice } else { choice }
+}
+
+// Whether a band would cover any of an item whose top is at `y`, if both were there at once. An
+// item may not fill its last lane, and then it can pass above a band that's in it.
+internal inline fn Band.would_cover(self, item: Item, y: Int) -> Bool {
+  @top < y + item.height and y < @top + @height
+}
+
 // Whether an item can be on screen for so long. A stationary one can outlast its duration, and at
 // most be held from the earliest time to the latest.
 internal spec fn Item.can_stay(self, stay: Duration) -> Bool {
@@ -73,6 +87,11 @@ internal fn Screen.lanes_with_strip(self) -> Size {
 
 internal fn Screen.is_urgent(self, item: Item) -> Bool {
   @urgent_priority is some(least) and item.priority >= least
+}
+
+// Whether an item may cut another short, which takes being urgent and the more important.
+internal fn Screen.lets_cut(self, item: Item, other: Item) -> Bool {
+  @is_urgent(item) and other.priority < item.priority
 }
 
 // How many neighboring lanes an item takes up.

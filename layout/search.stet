@@ -80,7 +80,7 @@ fn Board.search_lanes(self, item: Item, earliest: Duration, latest: Duration) ->
     }
 
     // Another lane is only better if it's safe sooner.
-    lane = if item.motion == :bottom { choices - 1 - choice } else { choice }
+    lane = item.lane_of_choice(choice, choices)
     match @search_lane(item, lane, earliest, min(latest, soonest - 1us)) {
       :found(slot) => {
         best = slot
@@ -176,7 +176,6 @@ fn Board.wait_for_traffic(
   }
 
   traffic = @traffic[lane]
-  is_urgent = @screen.is_urgent(item)
   var time = earliest
   for at in traffic.first_unfinished(earliest)..traffic.spans.size {
     invariant time >= earliest
@@ -190,7 +189,7 @@ fn Board.wait_for_traffic(
     span = traffic.spans[at]
     if time > latest or span.from >= time + item.duration { break }
     other = @items[span.id]
-    if is_urgent and other.priority < item.priority { continue }
+    if @screen.lets_cut(item, other) { continue }
     stay = span.until - span.from
     if motion.clash(@screen, other, span.from, stay, item, time) is some(headway) {
       proof motion.collides_until_headway(@screen, @visit_of(span), stay, item, time.micros())

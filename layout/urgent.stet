@@ -104,7 +104,7 @@ fn Board.gentlest_lane(self, item: Item, first: Slot) -> Size {
     }
 
     if least == no_harm { break }
-    lane = if item.motion == :bottom { choices - 1 - choice } else { choice }
+    lane = item.lane_of_choice(choice, choices)
     if not @is_safe_at(item, lane, first.enters) { continue }
     harm = @harm_of(item, lane, first.enters)
     if harm.is_less_than(least) {
