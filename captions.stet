@@ -312,7 +312,7 @@ fn Schedule.replan(edit self, newcomers: [Item], now: Time) {
   place_undecided(edit @board, edit @undecided, had_lanes, now)
 }
 
-// Plans the items that aren't settled, on a board that holds only what has entered.
+// Plans the items that it isn't too late for, on a board that holds only what has entered.
 fn place_undecided(edit board: Board, edit undecided: List<Size>, had_lanes: LanesById, now: Time) {
   proved require every id, lane in had_lanes { board.could_keep(id, lane) }
   proved require are_distinct(undecided) and every id in undecided { id < board.items.size }
@@ -340,18 +340,18 @@ fn place_undecided(edit board: Board, edit undecided: List<Size>, had_lanes: Lan
   place_in_turn(edit board, undecided, had_lanes, now)
 
   // With a long limit, an item that can never fit would otherwise slow every later call.
-  undecided.retain(id => not board.is_shut_out(id, now))
+  undecided.retain(id => not board.plainly_has_no_room(id, now))
 }
 
-// Returns those of the items that aren't settled, in the order in which they choose their slots.
+// Returns those of the items that it isn't too late for, in the order in which they choose.
 fn turn_order(board: Board, take ids: List<Size>, now: Time) -> List<Size> {
   proved require are_distinct(ids) and every id in ids { id < board.items.size }
   claim are_distinct(result) and are_in_turn(board.items, result)
   claim every id: Size {
-    result.has(id) == ((old ids).has(id) and not board.is_settled(id, now))
+    result.has(id) == ((old ids).has(id) and not board.is_too_late(id, now))
   }
 
-  ids.retain(id => not board.is_settled(id, now))
+  ids.retain(id => not board.is_too_late(id, now))
 
   // ~ reverses the order of priorities without overflowing.
   ids.sort_by(id => (~board.items[id].priority, board.items[id].arrival, id))

@@ -1,6 +1,6 @@
 // Records which item is in which lane at what time. This file keeps the slots, and is the only one
 // that writes them.
-import ./closures { Closures, leave_no_room }
+import ./closures { Closures }
 import ./geometry {
   Visit, collide, covers, fits, is_up_during, meets_band, rounds_to, touches, uncut,
 }
@@ -8,7 +8,7 @@ import ./input { Band, Item, Screen, Time, longest_time }
 import ./motion
 import ./timeline { Span, Timeline }
 
-part search, urgent, holds, frames, rules, proofs/board, proofs/replanning
+part search, urgent, holds, decided, frames, rules, proofs/board, proofs/replanning
 
 // An item's place. A tall item also takes up the lanes below `lane`. It leaves when its duration
 // is over, unless it has been cut short or held.
@@ -256,22 +256,6 @@ fn Board.retime(edit self, id: Size, slot: Slot, time: Duration) {
 
     @traffic[lane].move_end(id, time, until: slot.leaves)
   }
-}
-
-// Whether it's too late to place an item, which has entered, timed out or been taken down.
-pub fn Board.is_settled(self, id: Size, now: Time) -> Bool {
-  require id < @items.size
-
-  if @slots[id] is some(slot) { return slot.enters < now }
-  @is_taken_down[id] or @items[id].deadline() < now
-}
-
-// Whether an item has no slot, and it's plain from the screen and the bands that it never will.
-pub fn Board.is_shut_out(self, id: Size, now: Time) -> Bool {
-  require id < @items.size
-  claim if result { @is_decided(id, now) }
-
-  @slots[id] is none and @closures.shut_out(@items[id], max(@items[id].arrival, now))
 }
 
 // Takes back the slots of all the items that haven't entered before `now`, and returns the lanes

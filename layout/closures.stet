@@ -1,6 +1,6 @@
 // Which protected bands touch each lane, and when they keep an item out of it.
-import ./geometry { covers, fits, is_up_during, meets_band, touches, uncut }
-import ./input { Band, Item, Screen, Time, longest_time }
+import ./geometry { covers, is_up_during, meets_band, touches, uncut }
+import ./input { Band, Item, Screen, longest_time }
 import ./timeline { Span, Timeline }
 
 pub type Closures {
@@ -120,36 +120,6 @@ pub fn Closures.wait_until_clear(
   }
 
   time
-}
-
-// Whether, wherever an item fits on the screen, the first band that it would wait for from
-// `earliest` outlasts its limit. It looks no further, so that it's quick.
-pub fn Closures.shut_out(self, item: Item, earliest: Time) -> Bool {
-  claim if result { leave_no_room(@screen, @bands, item, earliest) }
-
-  for first_lane in 0..@screen.choices_for(item) {
-    var opens = earliest
-    for lane in first_lane..first_lane + @screen.lanes_for(item) {
-      invariant every time in earliest.micros()..opens.micros() {
-        meets_band(@screen, @bands, uncut(item, time), first_lane)
-      }
-
-      opens = max(opens, @wait_until_clear(item, first_lane, lane, earliest, earliest))
-    }
-
-    if opens <= item.deadline() { return false }
-  }
-
-  true
-}
-
-// Whether bands keep an item out of every lane, from `earliest` right up to its deadline.
-pub spec fn leave_no_room(screen: Screen, bands: [Band], item: Item, earliest: Duration) -> Bool {
-  every time in earliest.micros()..=item.deadline().micros() {
-    every lane in 0..screen.lane_count() {
-      if fits(screen, item, lane) { meets_band(screen, bands, uncut(item, time), lane) }
-    }
-  }
 }
 
 // Returns the first time from `from` on at which a band that touches `lane` covers an item that's

@@ -198,15 +198,6 @@ pub spec fn Board.waits_only_as_needed(self, id: Int, now: Duration) -> Bool {
   }
 }
 
-// Whether an item needn't be planned again. A band is never removed, so that's also true of one
-// that the bands leave no room for.
-pub spec fn Board.is_decided(self, id: Size, now: Time) -> Bool {
-  id < @items.size
-    and (@is_settled(id, now)
-      or (@slots[id] is none
-        and leave_no_room(@screen, @closures.bands, @items[id], max(@items[id].arrival, now))))
-}
-
 // Whether an item would rather have `lane` than `other`.
 spec fn prefers(item: Item, lane: Int, other: Int) -> Bool {
   match item.motion {
