@@ -6,6 +6,7 @@ pub module
 must only panic explicitly
 
 import ./layout/board { Board, LanesById, chooses_as_before, cut_at, goes_before, if_entered }
+import ./layout/closures { counted_from }
 import ./layout/input
 
 pub type Screen = input.Screen
@@ -192,7 +193,7 @@ pub fn Schedule.add_bands(edit self, bands: [Band], now: Time) fails ClockWentBa
   // An item is only cut as a band that would cover it begins to count, or for an urgent item.
   claim every id in 0..@size() {
     @board.is_cut_only_for_urgent(old @board, id, now)
-      or is_cut_by_band(@board, old @board, id, bands, now)
+      or @board.is_cut_by_band(old @board, id, bands, now)
   }
 
   // If they cover no item as it's placed, no placement changes.
@@ -215,22 +216,6 @@ pub fn Schedule.add_bands(edit self, bands: [Band], now: Time) fails ClockWentBa
   }
 
   place_undecided(edit @board, edit @undecided, had_lanes, now)
-}
-
-// The part of a band that counts if it's given at `now`. That lasts no time if the band is over.
-fn counted_from(band: Band, now: Time) -> Band {
-  claim result.top == band.top and result.height == band.height and result.from >= now
-  claim every time: Duration {
-    (result.from <= time < result.until) == (time >= now and band.from <= time < band.until)
-  }
-
-  Band { ..band, from: max(band.from, now), until: max(band.until, now) }
-}
-
-spec fn is_cut_by_band(board: Board, before: Board, id: Int, bands: [Band], now: Time) -> Bool {
-  0 <= id < board.slots.size and board.slots[id] is some(slot) and any band in bands {
-    before.is_covered(id, counted_from(band, now)) and slot.leaves == max(band.from, now)
-  }
 }
 
 // Keeps stationary items that are showing where they are until just before `until`. One stops short

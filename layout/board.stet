@@ -1,6 +1,6 @@
 // Records which item is in which lane at what time. This file keeps the slots, and is the only one
 // that writes them.
-import ./closures { Closures }
+import ./closures { Closures, counted_from }
 import ./geometry {
   Visit, collide, covers, fits, is_up_during, meets_band, rounds_to, touches, uncut,
 }
@@ -8,7 +8,11 @@ import ./input { Band, Item, Screen, Time, longest_time }
 import ./motion
 import ./timeline { Span, Timeline }
 
-part search, urgent, holds, decided, frames, rules, proofs/board, proofs/replanning
+part search, urgent, holds, decided, frames
+
+// The definitions that the claims are written in, and the lemmas. None of these runs.
+part rules/slots, rules/waiting, rules/urgent, rules/cuts, rules/holds, rules/frames
+part proofs/board, proofs/replanning
 
 // An item's place. A tall item also takes up the lanes below `lane`. It leaves when its duration
 // is over, unless it has been cut short or held.

@@ -1,6 +1,6 @@
 // Which protected bands touch each lane, and when they keep an item out of it.
 import ./geometry { covers, is_up_during, meets_band, touches, uncut }
-import ./input { Band, Item, Screen, longest_time }
+import ./input { Band, Item, Screen, Time, longest_time }
 import ./timeline { Span, Timeline }
 
 pub type Closures {
@@ -23,6 +23,16 @@ spec fn lists_closures(timeline: Timeline, screen: Screen, bands: [Band], lane: 
         and span.from < span.until
         and touches(screen, bands[span.id], lane)
     }
+}
+
+// The part of a band that counts if it's given at `now`. That lasts no time if the band is over.
+pub fn counted_from(band: Band, now: Time) -> Band {
+  claim result.top == band.top and result.height == band.height and result.from >= now
+  claim every time: Duration {
+    (result.from <= time < result.until) == (time >= now and band.from <= time < band.until)
+  }
+
+  Band { ..band, from: max(band.from, now), until: max(band.until, now) }
 }
 
 fn span_of(band: Band, id: Size) -> Span { Span { from: band.from, until: band.until, id } }

@@ -207,13 +207,3 @@ fn Board.followers(self, item: Item, slot: Slot) -> List<Follower> {
 
   followers
 }
-
-// If `other` is a follower of a stationary item in this slot, returns when it gets there.
-spec fn Board.reaches(self, other: Int, item: Item, slot: Slot) -> Duration? {
-  if not (0 <= other < @items.size) or @items[other].motion != :glide { return none }
-  theirs = @slots[other] else return none
-  time = theirs.enters + motion.time_to_reach(@screen, @items[other], item)
-  shares_lane = theirs.lane < slot.lane + @screen.lanes_for(item)
-    and slot.lane < theirs.lane + @screen.lanes_for(@items[other])
-  if shares_lane and slot.leaves <= time < theirs.leaves { time } else { none }
-}
