@@ -92,7 +92,9 @@ pub fn Schedule.add(edit self, items: [Item], now: Time) fails ClockWentBack {
   claim @board.has_same_past(old @board, now)
 
   // None of it is cut, except to make way for a more important, urgent item.
-  claim every id in 0..old @board.items.size { @board.is_cut_only_for_urgent(old @board, id, now) }
+  claim every id in 0..old @board.items.size {
+    @board.is_same_or_cut_for_urgent(old @board, id, now)
+  }
 
   // Every earlier frame shows the same items in the same places as it did.
   claim @board.has_same_frames(old @board, now)
@@ -132,7 +134,7 @@ pub fn Schedule.take_down(edit self, ids: [Size], now: Time) fails ClockWentBack
 
   // No other is cut, except to make way for a more important, urgent item.
   claim every id in 0..@size() {
-    ids.has(id) or @board.is_cut_only_for_urgent(old @board, id, now)
+    ids.has(id) or @board.is_same_or_cut_for_urgent(old @board, id, now)
   }
 
   // If they have all left or been dropped, no placement changes.
@@ -192,8 +194,8 @@ pub fn Schedule.add_bands(edit self, bands: [Band], now: Time) fails ClockWentBa
 
   // An item is only cut as a band that would cover it begins to count, or for an urgent item.
   claim every id in 0..@size() {
-    @board.is_cut_only_for_urgent(old @board, id, now)
-      or @board.is_cut_by_band(old @board, id, bands, now)
+    @board.is_same_or_cut_for_urgent(old @board, id, now)
+      or @board.is_cut_for_band(old @board, id, bands, now)
   }
 
   // If they cover no item as it's placed, no placement changes.
@@ -239,10 +241,10 @@ pub fn Schedule.hold(edit self, ids: [Size], until: Time, now: Time) fails Clock
   // or is held.
   claim every id in 0..@size() {
     if succeeds and ids.has(id) and (old @board).can_hold(id, until, now) {
-      @board.is_held(old @board, id, until, now)
+      @board.is_held_or_cut_for_urgent(old @board, id, until, now)
     } else {
       @board.keeps_past_of(old @board, id, now)
-        and (@board.is_cut_only_for_urgent(old @board, id, now)
+        and (@board.is_same_or_cut_for_urgent(old @board, id, now)
           or @board.is_cut_for_hold(old @board, id, ids, until, now))
     }
   }
@@ -284,7 +286,10 @@ pub fn Schedule.hold(edit self, ids: [Size], until: Time, now: Time) fails Clock
 
 fn Schedule.replan(edit self, newcomers: [Item], now: Time) {
   require now >= @now
-  claim every id in 0..old @board.items.size { @board.is_cut_only_for_urgent(old @board, id, now) }
+  claim every id in 0..old @board.items.size {
+    @board.is_same_or_cut_for_urgent(old @board, id, now)
+  }
+
   claim @board.has_same_past(old @board, now)
   claim @now == now and @board.items == old @board.items + newcomers
   claim @board.is_taken_down == old @board.is_taken_down + newcomers.map(_ => false)
@@ -309,7 +314,7 @@ fn place_undecided(edit board: Board, edit undecided: List<Size>, had_lanes: Lan
   claim are_distinct(undecided) and every id in undecided { id < board.items.size }
   claim every id in 0..board.items.size { undecided.has(id) or board.is_decided(id, now) }
   claim board.has_same_past(old board, now)
-  claim every id in 0..board.items.size { board.is_cut_only_for_urgent(old board, id, now) }
+  claim every id in 0..board.items.size { board.is_same_or_cut_for_urgent(old board, id, now) }
   claim board.has_retimed_only_before(now) and board.hides_taken_down(now)
   claim every id in 0..board.items.size { board.waits_only_as_needed(id, now) }
   claim every id in 0..board.items.size { board.has_best_lane(id, now) }
@@ -355,7 +360,7 @@ fn place_in_turn(edit board: Board, ids: [Size], had_lanes: LanesById, now: Time
   claim board.has_same_past(old board, now) and board.has_retimed_only_before(now)
   claim every id in ids { board.waits_only_as_needed(id, now) }
   claim every id in ids { board.has_best_lane(id, now) }
-  claim every id in 0..board.items.size { board.is_cut_only_for_urgent(old board, id, now) }
+  claim every id in 0..board.items.size { board.is_same_or_cut_for_urgent(old board, id, now) }
   claim every id, place in old board.slots {
     ids.has(id) or (board.slots[id] is none) == (place is none)
   }
@@ -373,7 +378,7 @@ fn place_in_turn(edit board: Board, ids: [Size], had_lanes: LanesById, now: Time
 
     invariant board.has_same_past(old board, now) and board.has_retimed_only_before(now)
     invariant every other in 0..board.items.size {
-      board.is_cut_only_for_urgent(old board, other, now)
+      board.is_same_or_cut_for_urgent(old board, other, now)
     }
 
     // A later item only cuts what the earlier ones didn't wait for, so each earlier choice is still

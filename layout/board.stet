@@ -103,7 +103,7 @@ pub fn Board.place(edit self, id: Size, had_lane: Size?, now: Time) {
         and (old self).needs_cut(other, @items[id], slot.lane, slot.enters.micros()) {
       may_cut(@screen, @items[id], @items[other])
         and place is some(was)
-        and @is_cut_for(other, was, visit(@items[id], slot))
+        and @is_cut_just_in_time(other, was, visit(@items[id], slot))
     } else {
       other == id or @slots[other] == place
     }
@@ -178,7 +178,7 @@ pub fn Board.add_bands(edit self, bands: [Band]) {
   proved require every band in bands { @has_only_entered(band.from) }
   claim @screen == old @screen and @items == old @items and @is_taken_down == old @is_taken_down
   claim @closures.bands == old @closures.bands + bands
-  claim @is_cut_only_by(old self, bands)
+  claim @has_cuts_only_for_bands(old self, bands)
 
   for at, band in bands {
     invariant every id in 0..@items.size {

@@ -157,7 +157,7 @@ fn Board.prolong(edit self, id: Size, held: Slot, now: Time) {
 
   prove every other in 0..@items.size { not @runs_into(id, held, other) } by {
     runs_into_followers(self, id, slot, held.leaves)
-    prove not (@reaches(other, @items[id], slot) is some(time) and time < held.leaves)
+    prove not (@reach_time(other, @items[id], slot) is some(time) and time < held.leaves)
   }
 
   @retime(id, held, now)
@@ -166,9 +166,9 @@ fn Board.prolong(edit self, id: Size, held: Slot, now: Time) {
 // Lists the followers of a stationary item in its slot. A tall one may be listed more than once.
 fn Board.followers(self, item: Item, slot: Slot) -> List<Follower> {
   require slot.lane + @screen.lanes_for(item) <= @screen.lanes_with_strip()
-  claim every follower in result { @reaches(follower.id, item, slot) == follower.reaches }
+  claim every follower in result { @reach_time(follower.id, item, slot) == follower.reaches }
   claim every id in 0..@items.size {
-    if @reaches(id, item, slot) is not none {
+    if @reach_time(id, item, slot) is not none {
       any follower in result { follower.id == id }
     }
   }
@@ -176,7 +176,7 @@ fn Board.followers(self, item: Item, slot: Slot) -> List<Follower> {
   var followers = List<Follower>()
   for lane in slot.lane..slot.lane + @screen.lanes_for(item) {
     invariant every id, place in @slots {
-      if @reaches(id, item, slot) is not none
+      if @reach_time(id, item, slot) is not none
           and place is some(theirs)
           and max(slot.lane, theirs.lane) < lane {
         any follower in followers { follower.id == id }
@@ -186,11 +186,11 @@ fn Board.followers(self, item: Item, slot: Slot) -> List<Follower> {
     traffic = @traffic[lane]
     for at in traffic.first_unfinished(slot.leaves)..traffic.spans.size {
       invariant every follower in followers {
-        @reaches(follower.id, item, slot) == follower.reaches
+        @reach_time(follower.id, item, slot) == follower.reaches
       }
 
       invariant every i in 0..at {
-        if @reaches(traffic.spans[i].id, item, slot) is not none {
+        if @reach_time(traffic.spans[i].id, item, slot) is not none {
           any follower in followers { follower.id == traffic.spans[i].id }
         }
       }

@@ -14,7 +14,7 @@ fn Board.find_slot(self, item: Item, earliest: Duration) -> Slot? {
     earliest <= slot.enters <= item.deadline()
       and not is_retimed(item, slot)
       and fits(@screen, item, slot.lane)
-      and not @is_blocked(item, slot.lane, slot.enters.micros())
+      and not @is_blocked_at_turn(item, slot.lane, slot.enters.micros())
   }
 
   claim if result is some(slot) { @blocks_better_lanes(item, slot) }
@@ -61,7 +61,7 @@ fn Board.search_lanes(self, item: Item, earliest: Duration, latest: Duration) ->
     :found(slot) => earliest <= slot.enters <= latest
       and not is_retimed(item, slot)
       and fits(@screen, item, slot.lane)
-      and not @is_blocked(item, slot.lane, slot.enters.micros())
+      and not @is_blocked_at_turn(item, slot.lane, slot.enters.micros())
       and @blocks_better_lanes(item, slot)
       and @blocks_every_lane(item, earliest.micros(), slot.enters.micros())
     :none_before(time) =>
@@ -75,7 +75,7 @@ fn Board.search_lanes(self, item: Item, earliest: Duration, latest: Duration) ->
     invariant if best is some(slot) { slot.enters == soonest <= latest } else { soonest > latest }
     invariant every lane in 0..choices {
       if (if item.motion == :bottom { lane >= choices - choice } else { lane < choice }) {
-        every time in earliest.micros()..soonest.micros() { @is_blocked(item, lane, time) }
+        every time in earliest.micros()..soonest.micros() { @is_blocked_at_turn(item, lane, time) }
       }
     }
 
@@ -98,7 +98,7 @@ fn Board.search_lanes(self, item: Item, earliest: Duration, latest: Duration) ->
 fn Board.is_safe_at(self, item: Item, lane: Size, enters: Duration) -> Bool {
   require lane + @screen.lanes_for(item) <= @screen.lanes_with_strip(), enters <= item.deadline()
   proved require @has_retimed_only_before(enters)
-  claim result == not @is_blocked(item, lane, enters.micros())
+  claim result == not @is_blocked_at_turn(item, lane, enters.micros())
 
   @search_lane(item, lane, enters, enters) is :found(_)
 }
@@ -121,11 +121,14 @@ inline fn Board.search_lane(
   }
 
   claim end >= earliest and (end <= latest) == (result is :found(_))
-  claim every time in earliest.micros()..end.micros() { @is_blocked(item, first_lane, time) }
+  claim every time in earliest.micros()..end.micros() {
+    @is_blocked_at_turn(item, first_lane, time)
+  }
+
   claim if result is :found(slot) {
     slot.lane == first_lane
       and not is_retimed(item, slot)
-      and not @is_blocked(item, first_lane, end.micros())
+      and not @is_blocked_at_turn(item, first_lane, end.micros())
   }
 
   var time = earliest

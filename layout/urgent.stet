@@ -25,7 +25,7 @@ fn Board.make_room(edit self, item: Item, first: Slot, had_lane: Size?) -> Size 
   proved require if had_lane is some(lane) { fits(@screen, item, lane) }
   proved require fits(@screen, item, first.lane) and first.enters <= item.deadline()
   proved require @has_retimed_only_before(first.enters) and @blocks_better_lanes(item, first)
-  proved require not @is_blocked(item, first.lane, first.enters.micros())
+  proved require not @is_blocked_at_turn(item, first.lane, first.enters.micros())
   proved require every id, place in @slots {
     if place is some(slot) and may_cut(@screen, item, @items[id]) { slot.enters < first.enters }
   }
@@ -33,11 +33,11 @@ fn Board.make_room(edit self, item: Item, first: Slot, had_lane: Size?) -> Size 
   spec enters = first.enters.micros()
   claim @screen == old @screen and @closures.bands == old @closures.bands and @items == old @items
   claim @is_taken_down == old @is_taken_down
-  claim fits(@screen, item, result) and not (old self).is_blocked(item, result, enters)
+  claim fits(@screen, item, result) and not (old self).is_blocked_at_turn(item, result, enters)
   claim (old self).is_right_lane(item, result, had_lane, enters)
   claim every id, place in old @slots {
     if (old self).needs_cut(id, item, result, enters) {
-      place is some(was) and @is_cut_for(id, was, uncut(item, enters))
+      place is some(was) and @is_cut_just_in_time(id, was, uncut(item, enters))
     } else {
       @slots[id] == place
     }
@@ -65,7 +65,7 @@ fn Board.make_room(edit self, item: Item, first: Slot, had_lane: Size?) -> Size 
   }
 
   prove every id in ids {
-    (old @slots)[id] is some(was) and @is_cut_for(id, was, uncut(item, enters))
+    (old @slots)[id] is some(was) and @is_cut_just_in_time(id, was, uncut(item, enters))
   } by {
     if (old @slots)[id] is some(was) {
       cuts_just_in_time(@screen, @items[id], was, item, first.enters)
@@ -84,17 +84,17 @@ fn cut_time(screen: Screen, item: Item, urgent: Item, enters: Duration) -> Durat
 fn Board.gentlest_lane(self, item: Item, first: Slot) -> Size {
   proved require fits(@screen, item, first.lane) and first.enters <= item.deadline()
   proved require @has_retimed_only_before(first.enters) and @blocks_better_lanes(item, first)
-  proved require not @is_blocked(item, first.lane, first.enters.micros())
+  proved require not @is_blocked_at_turn(item, first.lane, first.enters.micros())
   spec enters = first.enters.micros()
   claim @is_first_choice(item, result, enters)
 
   choices = @screen.choices_for(item)
   var best = first.lane, least = @harm_of(item, first.lane, first.enters)
   for choice in 0..choices {
-    invariant fits(@screen, item, best) and not @is_blocked(item, best, enters)
+    invariant fits(@screen, item, best) and not @is_blocked_at_turn(item, best, enters)
     invariant @is_harm(least, item, best, enters)
     invariant every lane in 0..choices {
-      if not @is_blocked(item, lane, enters) {
+      if not @is_blocked_at_turn(item, lane, enters) {
         if (if item.motion == :bottom { lane >= choices - choice } else { lane < choice }) {
           not @would_rather(item, lane, best, enters)
         } else {

@@ -45,7 +45,7 @@ proof fn safe_in_each_lane(board: Board, item: Item, first_lane: Int, enters: In
       and not board.meets_traffic(item, lane, enters)
   }
 
-  claim not board.is_blocked(item, first_lane, enters)
+  claim not board.is_blocked_at_turn(item, first_lane, enters)
 
   prove every band in board.closures.bands {
     if covers(board.screen, band, item, first_lane) { not is_up_during(band, uncut(item, enters)) }
@@ -95,7 +95,7 @@ proof fn runs_into_followers(board: Board, id: Size, slot: Slot, leaves: Duratio
   spec item = board.items[id]
   claim every other, place in board.slots {
     board.runs_into(id, Slot { ..slot, leaves }, other)
-      == (board.reaches(other, item, slot) is some(time) and time < leaves)
+      == (board.reach_time(other, item, slot) is some(time) and time < leaves)
   } by {
     if place is some(theirs)
         and not collide(board.screen, visit(board.items[other], theirs), visit(item, slot)) {
@@ -154,7 +154,7 @@ proof fn was_to_be_reached(
   if board.slots[id] is some(slot) and before.slots[id] is some(was) {
     runs_into_followers(board, id, slot, time)
     runs_into_followers(board, id, slot, time + 1us)
-    prove before.reaches(other, before.items[id], was) == time
+    prove before.reach_time(other, before.items[id], was) == time
     runs_into_followers(before, id, was, time)
     runs_into_followers(before, id, was, time + 1us)
   }

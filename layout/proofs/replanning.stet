@@ -86,7 +86,9 @@ pub proof fn chooses_as_before(
   prove before.waits_only_as_needed(id, now) and before.has_best_lane(id, now)
   prove every lane: Int {
     every time: Int {
-      if before.is_kept_out(id, lane, time, now) { board.is_blocked(item, lane, time) }
+      if before.is_blocked_in_plan(id, lane, time, now) {
+        board.is_blocked_at_turn(item, lane, time)
+      }
     }
   }
 

@@ -1,6 +1,11 @@
 // What a cut does to a slot, and why an item may be cut.
+//
+// Apart from being taken down, there are three causes, and each has a definition which says that an
+// item was cut for it: `is_cut_for_band`, `is_cut_for_urgent` and `is_cut_for_hold`. To say that
+// there was no other cause, use `has_cuts_only_for_bands` or `is_same_or_cut_for_urgent`.
 part of board
 
+// A slot as it is after a cut at a time, which does nothing if it was to end by then anyway.
 pub spec fn cut_at(place: Slot?, time: Duration) -> Slot? {
   if place is some(slot) and time < slot.leaves {
     Slot { ..slot, leaves: time, is_cut: true }
@@ -42,7 +47,7 @@ pub spec fn Board.is_covered(self, id: Int, band: Band) -> Bool {
 }
 
 // Whether an item leaves just as one of these bands begins to count, which would have covered it.
-pub spec fn Board.is_cut_by_band(self, before: Board, id: Int, bands: [Band], now: Time) -> Bool {
+pub spec fn Board.is_cut_for_band(self, before: Board, id: Int, bands: [Band], now: Time) -> Bool {
   0 <= id < @slots.size and @slots[id] is some(slot) and any band in bands {
     before.is_covered(id, counted_from(band, now)) and slot.leaves == max(band.from, now)
   }
@@ -50,7 +55,7 @@ pub spec fn Board.is_cut_by_band(self, before: Board, id: Int, bands: [Band], no
 
 // Whether each item is as it was, or has been cut as one of these bands begins, which would cover
 // it.
-spec fn Board.is_cut_only_by(self, before: Board, bands: [Band]) -> Bool {
+spec fn Board.has_cuts_only_for_bands(self, before: Board, bands: [Band]) -> Bool {
   @slots.size == before.slots.size and every id, place in before.slots {
     @slots[id] == place or any band in bands {
       before.is_covered(id, band) and @slots[id] == cut_at(place, band.from)
@@ -70,8 +75,9 @@ spec fn leaves_just_in_time(screen: Screen, cut: Visit, urgent: Visit) -> Bool {
     }
 }
 
-// Whether an item that had the slot `was` has been cut just in time for an urgent one.
-spec fn Board.is_cut_for(self, id: Int, was: Slot, urgent: Visit) -> Bool {
+// Whether an item that had the slot `was` has been cut just in time for this urgent one. That says
+// when it leaves, and not that the cut was allowed.
+spec fn Board.is_cut_just_in_time(self, id: Int, was: Slot, urgent: Visit) -> Bool {
   0 <= id < @items.size
     and @slots[id] is some(slot)
     and slot.leaves < was.leaves
@@ -81,7 +87,7 @@ spec fn Board.is_cut_for(self, id: Int, was: Slot, urgent: Visit) -> Bool {
 
 // Whether an item that had the slot `was` has been cut for a more important, urgent one that enters
 // at `now` or later, and would have been in that one's way.
-pub spec fn Board.made_way(self, id: Int, was: Slot, now: Duration) -> Bool {
+pub spec fn Board.is_cut_for_urgent(self, id: Int, was: Slot, now: Duration) -> Bool {
   0 <= id < @items.size and @slots[id] is some(slot) and any other, place in @slots {
     place is some(urgent)
       and may_cut(@screen, @items[other], @items[id])
@@ -92,10 +98,10 @@ pub spec fn Board.made_way(self, id: Int, was: Slot, now: Duration) -> Bool {
 }
 
 // Whether an item that had entered before `now` is as it was, unless it made way for an urgent one.
-pub spec fn Board.is_cut_only_for_urgent(self, before: Board, id: Int, now: Duration) -> Bool {
+pub spec fn Board.is_same_or_cut_for_urgent(self, before: Board, id: Int, now: Duration) -> Bool {
   0 <= id < before.slots.size <= @slots.size
     and if if_entered(before.slots[id], now) is some(was) {
-      @slots[id] == was or @made_way(id, was, now)
+      @slots[id] == was or @is_cut_for_urgent(id, was, now)
     } else {
       true
     }

@@ -10,9 +10,9 @@ pub spec fn Board.can_hold(self, id: Int, until: Duration, now: Duration) -> Boo
     and slot.enters < now < slot.leaves < until
 }
 
-// Whether an item with this slot would meet a band, or a gliding item that entered before `now` and
-// that it may not cut.
-spec fn Board.is_obstructed(self, id: Int, slot: Slot, now: Duration) -> Bool {
+// Whether a notice that was held to the end of this slot would meet a band, or a gliding item that
+// entered before `now` and that it may not cut.
+spec fn Board.is_hold_blocked(self, id: Int, slot: Slot, now: Duration) -> Bool {
   0 <= id < @items.size
     and (meets_band(@screen, @closures.bands, visit(@items[id], slot), slot.lane)
       or any other, place in @slots {
@@ -36,23 +36,29 @@ pub spec fn Board.is_longest_hold(
     and @slots[id] is some(slot)
     and held == Slot { ..slot, leaves: held.leaves }
     and slot.leaves <= held.leaves <= until
-    and not @is_obstructed(id, held, now)
+    and not @is_hold_blocked(id, held, now)
     and (held.leaves == until
-      or @is_obstructed(id, Slot { ..slot, leaves: held.leaves + 1us }, now))
+      or @is_hold_blocked(id, Slot { ..slot, leaves: held.leaves + 1us }, now))
 }
 
 // Whether an item has been held for as long as it could be, or else made way for an urgent one.
-pub spec fn Board.is_held(self, before: Board, id: Int, until: Duration, now: Duration) -> Bool {
+pub spec fn Board.is_held_or_cut_for_urgent(
+  self,
+  before: Board,
+  id: Int,
+  until: Duration,
+  now: Duration,
+) -> Bool {
   if not (0 <= id < before.slots.size <= @slots.size) { return false }
   slot = @slots[id] else return false
   was = before.slots[id] else return false
   asked = Slot { ..was, leaves: until }
   before.is_longest_hold(id, slot, until, now)
-    or (is_at_most_cut(slot, asked, now) and @made_way(id, asked, now))
+    or (is_at_most_cut(slot, asked, now) and @is_cut_for_urgent(id, asked, now))
 }
 
 // If `other` is a follower of a stationary item in this slot, returns when it gets there.
-spec fn Board.reaches(self, other: Int, item: Item, slot: Slot) -> Duration? {
+spec fn Board.reach_time(self, other: Int, item: Item, slot: Slot) -> Duration? {
   if not (0 <= other < @items.size) or @items[other].motion != :glide { return none }
   theirs = @slots[other] else return none
   time = theirs.enters + motion.time_to_reach(@screen, @items[other], item)
@@ -85,5 +91,5 @@ spec fn Board.hold_cuts(
     and may_cut(@screen, @items[notice], @items[id])
     and time < until
     and @slots[notice] is some(slot)
-    and not @is_obstructed(notice, Slot { ..slot, leaves: time + 1us }, now)
+    and not @is_hold_blocked(notice, Slot { ..slot, leaves: time + 1us }, now)
 }

@@ -59,9 +59,9 @@ spec fn Board.would_rather(self, item: Item, lane: Int, other: Int, enters: Int)
 // that is.
 spec fn Board.is_first_choice(self, item: Item, chosen: Int, enters: Int) -> Bool {
   fits(@screen, item, chosen)
-    and not @is_blocked(item, chosen, enters)
+    and not @is_blocked_at_turn(item, chosen, enters)
     and every lane in 0..@screen.lane_count() {
-      if fits(@screen, item, lane) and not @is_blocked(item, lane, enters) {
+      if fits(@screen, item, lane) and not @is_blocked_at_turn(item, lane, enters) {
         not @would_rather(item, lane, chosen, enters)
       }
     }
@@ -73,13 +73,14 @@ spec fn Board.lane_to_keep(self, id: Size, now: Duration) -> Size? {
   if @slots[id] is some(slot) and slot.enters >= now { slot.lane } else { none }
 }
 
+// Whether an item is urgent and fits in a lane, as it does in any that `lane_to_keep` gives.
 pub spec fn Board.could_keep(self, id: Size, lane: Size) -> Bool {
   id < @items.size and counts_as_urgent(@screen, @items[id]) and fits(@screen, @items[id], lane)
 }
 
 // Whether an item can enter a lane at a time with no cut.
 spec fn Board.is_free(self, item: Item, lane: Int, enters: Int) -> Bool {
-  not @is_blocked(item, lane, enters) and @cut_count(item, lane, enters) == 0
+  not @is_blocked_at_turn(item, lane, enters) and @cut_count(item, lane, enters) == 0
 }
 
 // Whether an item has kept the lane that it had, if that's free, and else has its first choice.

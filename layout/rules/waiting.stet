@@ -1,4 +1,8 @@
 // Which item chooses first, when it has to wait, and which lane it takes.
+//
+// A lane can be blocked in two senses. While an item is being placed, every slot on the board
+// counts, so the search claims `is_blocked_at_turn`. A finished plan also has the slots of items
+// that chose later, which are no excuse, so a schedule claims `is_blocked_in_plan`.
 part of board
 
 // Whether item `a` chooses before item `b`: by priority, then by arrival, and then by id.
@@ -24,7 +28,7 @@ spec fn prefers(item: Item, lane: Int, other: Int) -> Bool {
 
 // Whether a band, or an item that has been placed and that it may not cut, keeps an item from
 // entering a lane at a time.
-spec fn Board.is_blocked(self, item: Item, lane: Int, enters: Int) -> Bool {
+spec fn Board.is_blocked_at_turn(self, item: Item, lane: Int, enters: Int) -> Bool {
   meets_band(@screen, @closures.bands, uncut(item, enters), lane) or any id, place in @slots {
     place is some(slot)
       and not may_cut(@screen, item, @items[id])
@@ -46,7 +50,7 @@ spec fn Board.meets_traffic(self, item: Item, lane: Int, enters: Int) -> Bool {
 spec fn Board.blocks_every_lane(self, item: Item, from: Int, until: Int) -> Bool {
   every lane in 0..@screen.lane_count() {
     if fits(@screen, item, lane) {
-      every time in from..until { @is_blocked(item, lane, time) }
+      every time in from..until { @is_blocked_at_turn(item, lane, time) }
     }
   }
 }
@@ -55,7 +59,7 @@ spec fn Board.blocks_every_lane(self, item: Item, from: Int, until: Int) -> Bool
 spec fn Board.blocks_better_lanes(self, item: Item, slot: Slot) -> Bool {
   every lane in 0..@screen.lane_count() {
     if fits(@screen, item, lane) and prefers(item, lane, slot.lane) {
-      @is_blocked(item, lane, slot.enters.micros())
+      @is_blocked_at_turn(item, lane, slot.enters.micros())
     }
   }
 }
@@ -72,7 +76,7 @@ spec fn Board.yields_to(self, id: Int, other: Int, now: Duration) -> Bool {
 }
 
 // Whether a band, or an item that it yields to, keeps an item from entering a lane at a time.
-spec fn Board.is_kept_out(self, id: Int, lane: Int, enters: Int, now: Duration) -> Bool {
+spec fn Board.is_blocked_in_plan(self, id: Int, lane: Int, enters: Int, now: Duration) -> Bool {
   0 <= id < @items.size
     and (meets_band(@screen, @closures.bands, uncut(@items[id], enters), lane)
       or any other, place in @slots {
@@ -82,7 +86,7 @@ spec fn Board.is_kept_out(self, id: Int, lane: Int, enters: Int, now: Duration) 
       })
 }
 
-// Whether an item is kept out of every lane from when it arrives, or from `now` if that's later,
+// Whether every lane is blocked for an item from when it arrives, or from `now` if that's later,
 // until it enters. If it never does, that has to hold right up to its deadline, unless it has been
 // taken down.
 pub spec fn Board.waits_only_as_needed(self, id: Int, now: Duration) -> Bool {
@@ -97,12 +101,12 @@ pub spec fn Board.waits_only_as_needed(self, id: Int, now: Duration) -> Bool {
 
   every time in max(item.arrival, now).micros()..end {
     every lane in 0..@screen.lane_count() {
-      if fits(@screen, item, lane) { @is_kept_out(id, lane, time, now) }
+      if fits(@screen, item, lane) { @is_blocked_in_plan(id, lane, time, now) }
     }
   }
 }
 
-// Whether an item that enters at `now` or later is kept out of every lane that it would rather
+// Whether an item that enters at `now` or later is blocked from every lane that it would rather
 // have. This says nothing about an urgent item, whose choice `is_right_lane` covers.
 pub spec fn Board.has_best_lane(self, id: Int, now: Duration) -> Bool {
   if id < 0 or id >= @items.size { return false }
@@ -110,7 +114,7 @@ pub spec fn Board.has_best_lane(self, id: Int, now: Duration) -> Bool {
   slot = @slots[id] else return true
   slot.enters < now or every lane in 0..@screen.lane_count() {
     if fits(@screen, @items[id], lane) and prefers(@items[id], lane, slot.lane) {
-      @is_kept_out(id, lane, slot.enters.micros(), now)
+      @is_blocked_in_plan(id, lane, slot.enters.micros(), now)
     }
   }
 }
