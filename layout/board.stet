@@ -157,19 +157,29 @@ pub fn Board.place(edit self, id: Size, had_lane: Size?, now: Time) {
   }
 }
 
-// Takes an item off the screen at `now`, and keeps it from being placed again. Whatever hasn't
+// Takes items off the screen at `now`, and keeps them from being placed again. Whatever hasn't
 // entered has to have been withdrawn.
-pub fn Board.take_down(edit self, id: Size, now: Time) {
-  require id < @items.size
+pub fn Board.take_down(edit self, ids: [Size], now: Time) {
+  require every id in ids { id < @items.size }
   proved require @has_only_entered(now)
   claim @screen == old @screen and @closures.bands == old @closures.bands and @items == old @items
-  claim @is_taken_down == (old @is_taken_down).with_item_at(id, true)
-  claim every other, place in old @slots {
-    @slots[other] == if other == id { cut_at(place, now) } else { place }
+  claim every id, was_down in old @is_taken_down { @is_taken_down[id] == (was_down or ids.has(id)) }
+  claim every id, place in old @slots {
+    @slots[id] == if ids.has(id) { cut_at(place, now) } else { place }
   }
 
-  @is_taken_down[id] = true
-  @cut(id, now)
+  for at, id in ids {
+    invariant every other, was_down in old @is_taken_down {
+      @is_taken_down[other] == (was_down or ids[..at].has(other))
+    }
+
+    invariant every other, place in old @slots {
+      @slots[other] == if ids[..at].has(other) { cut_at(place, now) } else { place }
+    }
+
+    @is_taken_down[id] = true
+    @cut(id, now)
+  }
 }
 
 // Adds bands, and cuts the items that each would cover when it begins. They all have to have
