@@ -8,7 +8,7 @@ must only panic explicitly
 import ./layout/board { Board, cut_at, if_entered }
 import ./layout/closures { counted_from }
 import ./layout/input
-import ./layout/planner { are_distinct, place_undecided }
+import ./layout/planner { Change, are_distinct, replan }
 
 pub type Screen = input.Screen
 pub type Band = input.Band
@@ -70,7 +70,7 @@ pub fn plan(screen: Screen, items: [Item], bands: [Band] = []) -> Schedule {
   claim every is_down in result.board.is_taken_down { not is_down }
 
   var schedule = Schedule { board: Board.new(screen, bands), now: -longest_time, undecided: [] }
-  schedule.replan(items, -longest_time)
+  replan(edit schedule.board, edit schedule.undecided, :add(items), schedule.now)
   schedule
 }
 
@@ -100,11 +100,7 @@ pub fn Schedule.add(edit self, items: [Item], now: Time) fails ClockWentBack {
   // Every earlier frame shows the same items in the same places as it did.
   claim @board.has_same_frames(old @board, now)
 
-  // Going back could change what has already been shown.
-  if now < @now { fail ClockWentBack { from: @now, to: now } }
-
-  // With nothing new, the plan stands.
-  if items.is_empty() { @now = now } else { @replan(items, now) }
+  @apply(:add(items), now)
 }
 
 // Removes items for good. One that's on screen leaves at `now`, one that hasn't entered is dropped,
@@ -145,17 +141,7 @@ pub fn Schedule.take_down(edit self, ids: [Size], now: Time) fails ClockWentBack
 
   claim if is_idle { @board.slots == old @board.slots }
 
-  if now < @now { fail ClockWentBack { from: @now, to: now } }
-  @now = now
-  if ids.is_empty() { return }
-
-  had_lanes = @board.withdraw(now)
-  @board.take_down(ids, now)
-  prove if is_idle {
-    @board.is_only_withdrawn(old @board, @undecided, had_lanes, now)
-  }
-
-  place_undecided(edit @board, edit @undecided, had_lanes, now)
+  @apply(:take_down(ids), now)
 }
 
 // Adds bands, which count from their start or from `now`, whichever is later. An item that has
@@ -192,17 +178,7 @@ pub fn Schedule.add_bands(edit self, bands: [Band], now: Time) fails ClockWentBa
 
   claim if is_idle { @board.slots == old @board.slots }
 
-  if now < @now { fail ClockWentBack { from: @now, to: now } }
-  @now = now
-  if bands.is_empty() { return }
-
-  had_lanes = @board.withdraw(now)
-  @board.add_bands(bands.map(band => counted_from(band, now)))
-  prove if is_idle {
-    @board.is_only_withdrawn(old @board, @undecided, had_lanes, now)
-  }
-
-  place_undecided(edit @board, edit @undecided, had_lanes, now)
+  @apply(:add_bands(bands), now)
 }
 
 // Keeps stationary items that are showing where they are until just before `until`. One stops short
@@ -245,46 +221,7 @@ pub fn Schedule.hold(edit self, ids: [Size], until: Time, now: Time) fails Clock
     }
   }
 
-  if now < @now { fail ClockWentBack { from: @now, to: now } }
-  @now = now
-  if ids.is_empty() { return }
-
-  had_lanes = @board.withdraw(now)
-  @board.hold(ids, until, now)
-
-  // A hold is judged by what has entered, so withdrawing the rest made no difference to it.
-  prove every id, place in old @board.slots {
-    if ids.has(id) and (old @board).can_hold(id, until, now) {
-      @board.slots[id] is some(held) and (old @board).is_longest_hold(id, held, until, now)
-    } else {
-      @board.slots[id] == if_entered(place, now)
-        or @board.is_cut_for_hold(old @board, id, ids, until, now)
-    }
-  }
-
-  prove if is_idle {
-    @board.is_only_withdrawn(old @board, @undecided, had_lanes, now)
-  }
-
-  place_undecided(edit @board, edit @undecided, had_lanes, now)
-}
-
-fn Schedule.replan(edit self, newcomers: [Item], now: Time) {
-  require now >= @now
-  claim every id in 0..old @board.items.size {
-    @board.is_same_or_cut_for_urgent(old @board, id, now)
-  }
-
-  claim @board.has_same_past(old @board, now)
-  claim @now == now and @board.items == old @board.items + newcomers
-  claim @board.is_taken_down == old @board.is_taken_down + newcomers.map(_ => false)
-  claim @board.screen == old @board.screen and @board.closures.bands == old @board.closures.bands
-
-  @now = now
-  had_lanes = @board.withdraw(now)
-  for item in newcomers { @undecided.push(@board.add(item)) }
-
-  place_undecided(edit @board, edit @undecided, had_lanes, now)
+  @apply(:hold(ids, until), now)
 }
 
 // The number of items, including those that were dropped.
@@ -371,4 +308,16 @@ pub fn Schedule.position(self, id: Size, time: Duration) -> Position? {
   claim if result is some(position) { position.id == id and @board.is_true_to_slot(position, time) }
 
   @board.position(id, time)
+}
+
+// Every live call goes through here.
+fn Schedule.apply(edit self, change: Change, now: Time) fails ClockWentBack {
+  proved require change.has_ids_below(@board.items.size)
+
+  // Going back could change what has already been shown.
+  if now < @now { fail ClockWentBack { from: @now, to: now } }
+  @now = now
+
+  // With nothing new, the plan stands.
+  if not change.is_empty() { replan(edit @board, edit @undecided, change, now) }
 }

@@ -1,14 +1,47 @@
-// Plans whatever hasn't entered, one item at a time, in the order in which they choose.
+// Makes a change to a plan, and then plans again whatever hasn't entered, one item at a time.
 import ./board { Board, LanesById, chooses_as_before, goes_before }
-import ./input { Item, Time }
+import ./closures { counted_from }
+import ./input { Band, Item, Time }
+
+// What a live call asks for. A first plan is an `add` to an empty board.
+pub type Change = add([Item]) | take_down([Size]) | add_bands([Band]) | hold([Size], Time)
+
+pub fn Change.is_empty(self) -> Bool {
+  match self {
+    :add(items) => items.is_empty()
+    :take_down(ids) | :hold(ids, _) => ids.is_empty()
+    :add_bands(bands) => bands.is_empty()
+  }
+}
+
+pub spec fn Change.has_ids_below(self, size: Int) -> Bool {
+  match self {
+    :take_down(ids) | :hold(ids, _) => every id in ids { id < size }
+    :add(_) | :add_bands(_) => true
+  }
+}
+
+// Withdraws what hasn't entered before `now`, makes the change, and places the undecided items
+// again.
+pub fn replan(edit board: Board, edit undecided: List<Size>, change: Change, now: Time) {
+  proved require change.has_ids_below(board.items.size)
+  proved require are_distinct(undecided) and every id in undecided { id < board.items.size }
+  proved require every id in 0..board.items.size { undecided.has(id) or board.is_decided(id, now) }
+  proved require board.hides_taken_down(now)
+
+  had_lanes = board.withdraw(now)
+  match change {
+    :add(items) => for item in items { undecided.push(board.add(item)) }
+    :take_down(ids) => board.take_down(ids, now)
+    :add_bands(bands) => board.add_bands(bands.map(band => counted_from(band, now)))
+    :hold(ids, until) => board.hold(ids, until, now)
+  }
+
+  place_undecided(edit board, edit undecided, had_lanes, now)
+}
 
 // Plans the items that it isn't too late for, on a board that holds only what has entered.
-pub fn place_undecided(
-  edit board: Board,
-  edit undecided: List<Size>,
-  had_lanes: LanesById,
-  now: Time,
-) {
+fn place_undecided(edit board: Board, edit undecided: List<Size>, had_lanes: LanesById, now: Time) {
   proved require every id, lane in had_lanes { board.could_keep(id, lane) }
   proved require are_distinct(undecided) and every id in undecided { id < board.items.size }
   proved require every id in 0..board.items.size { undecided.has(id) or board.is_decided(id, now) }
