@@ -160,7 +160,7 @@ pub fn Board.place(edit self, id: Size, had_lane: Size?, now: Time) {
 // Takes items off the screen at `now`, and keeps them from being placed again. Whatever hasn't
 // entered has to have been withdrawn.
 pub fn Board.take_down(edit self, ids: [Size], now: Time) {
-  require every id in ids { id < @items.size }
+  proved require every id in ids { id < @items.size }
   proved require @has_only_entered(now)
   claim @screen == old @screen and @closures.bands == old @closures.bands and @items == old @items
   claim every id, was_down in old @is_taken_down { @is_taken_down[id] == (was_down or ids.has(id)) }

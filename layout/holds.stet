@@ -8,7 +8,7 @@ data Follower { id: Size, reaches: Duration }
 // safe. An urgent one cuts the lesser items that would run into it. A cut is never put off.
 // Whatever hasn't entered has to have been withdrawn.
 pub fn Board.hold(edit self, ids: [Size], until: Time, now: Time) {
-  require every id in ids { id < @items.size }
+  proved require every id in ids { id < @items.size }
   proved require @has_only_entered(now)
   claim @screen == old @screen and @closures.bands == old @closures.bands and @items == old @items
   claim @is_taken_down == old @is_taken_down
@@ -50,8 +50,7 @@ pub fn Board.hold(edit self, ids: [Size], until: Time, now: Time) {
 
 // Returns the slot that a hold would give an item, or none if the item can't be held.
 fn Board.longest_hold(self, id: Size, until: Time, now: Time) -> Slot? {
-  require id < @items.size
-  proved require @has_only_entered(now)
+  proved require id < @items.size and @has_only_entered(now)
   claim (result is not none) == @can_hold(id, until, now)
   claim if result is some(held) { @is_longest_hold(id, held, until, now) }
 

@@ -61,8 +61,8 @@ internal fn Item.lane_of_choice(self, choice: Size, choices: Size) -> Size {
 
 // Whether a band would cover any of an item whose top is at `y`, if both were there at once. An
 // item may not fill its last lane, and then it can pass above a band that's in it.
-internal inline fn Band.would_cover(self, item: Item, y: Int) -> Bool {
-  @top < y + item.height and y < @top + @height
+internal fn Band.would_cover(self, item: Item, y: Int) -> Bool {
+  @top - item.height < y < @top + @height
 }
 
 // Whether an item can be on screen for so long. A stationary one can outlast its duration, and at

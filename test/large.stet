@@ -148,7 +148,7 @@ fn Pair.add(edit self, items: [Item], now: Time) {
 }
 
 fn Pair.take_down(edit self, ids: [Size], now: Time) {
-  @schedule.take_down(ids, now)
+  @schedule.take_down(ids, now)  // allow(slow-guard): the list is short.
   @reference.take_down(ids, now)
 }
 
@@ -158,7 +158,7 @@ fn Pair.add_bands(edit self, bands: [Band], now: Time) {
 }
 
 fn Pair.hold(edit self, ids: [Size], until: Time, now: Time) {
-  @schedule.hold(ids, until, now)
+  @schedule.hold(ids, until, now)  // allow(slow-guard): the list is short.
   @reference.hold(ids, until, now)
 }
 
