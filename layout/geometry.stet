@@ -2,7 +2,7 @@
 // and know nothing of how the package works that out. Times here are in microseconds.
 import ./input { Band, Item, Screen }
 
-// One item's time on screen. It stays for its whole duration, unless it's cut short.
+// One item's time on screen. It stays for its whole duration, unless it's cut short or held.
 pub spec data Visit { item: Item, enters: Int, leaves: Int }
 
 pub spec fn uncut(item: Item, enters: Int) -> Visit {

@@ -20,7 +20,7 @@ pub data Screen {
   lane_height: Length,
   gap: Distance = 0,  // The least space between two items in one lane.
   // Items of this priority or higher are urgent, and cut short any lesser item that has entered and
-  // is in their way. By default, no item is urgent.
+  // is in their way, whether they're entering or being held. By default, no item is urgent.
   urgent_priority: Int? = none,
 }
 
@@ -43,7 +43,8 @@ pub data Item {
   height: Length,
   priority: Int = 0,  // A higher number is more important.
   motion: Motion = :glide,
-  // How long it's on screen. Of two gliding items with the same duration, the wider is the faster.
+  // How long it's on screen, unless it's cut or held. Of two gliding items with the same duration,
+  // the wider is the faster.
   duration: Lifetime = 8s,
   max_delay: Delay = 2s,
 }

@@ -1,4 +1,4 @@
-// The other tests spell out most fields. These leave them out, and expect what README.md says.
+// These leave out every field that has a default, and expect what README.md says.
 import captions { Band, Item, Placement, Screen, longest_time, plan }
 import ./helpers { lanes, stays }
 

@@ -178,7 +178,7 @@ test "a hold doesn't put off a cut, even if its cause has gone" {
   expect stays(schedule) == ["0: 0s to 3s", "dropped"]
 }
 
-test "nor does it put off a held notice's cut, which may come after its duration" {
+test "a second hold doesn't put off a held notice's cut, even one that comes after its duration" {
   cut = each(3s, 4s, 6s)
   var schedule = plan(urgent_lanes(1), [notice(0s)])
   schedule.hold([0], until: 10s, now: 1s)

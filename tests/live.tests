@@ -63,7 +63,7 @@ test "an add with no items stays cheap, however much the schedule holds" {
   expect stays(schedule) == before
 }
 
-test "taking down nothing, adding no bands and holding nothing stay cheap too" {
+test "taking down nothing, adding no bands and holding nothing stay cheap" {
   many = 100_000
   var schedule = plan(lanes(many), List.filled_by(many, at => headline(1h + at * 2s)))
   before = stays(schedule)

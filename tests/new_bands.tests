@@ -44,7 +44,7 @@ test "an item that was to enter at now is moved, and not cut" {
   expect stays(schedule) == ["1: 3s to 11s"]
 }
 
-test "giving no bands only moves the clock, and a band from the past changes nothing" {
+test "giving no bands only moves the clock, and a call whose clock goes back adds no band" {
   var schedule = plan(lanes(1), [comment(0s), comment(5s)])
   schedule.add_bands([], now: 3s)
   expect schedule.add_bands([top_lane(0s, 1h)], now: 2s) fails ClockWentBack { from: 3s, to: 2s }

@@ -19,6 +19,10 @@ pub proof fn never_overlap(board: Board, a: Position, b: Position, time: Duratio
 }
 
 // Counting in whole lanes keeps no two items apart that could have passed above one another.
+//
+// This backs NOTES.md's rule 4, that a lane is judged safe by an item's own height. The claims on
+// waiting excuse a wait by `is_in_the_way`, which counts whole lanes, and this shows that the
+// items' own heights give the same answer. It's a result in itself, so no other proof calls it.
 pub proof fn lanes_are_exact(screen: Screen, a: Item, of_a: Slot, b: Item, of_b: Slot) {
   spec a_top = of_a.lane * screen.lane_height
   spec b_top = of_b.lane * screen.lane_height
