@@ -108,8 +108,7 @@ fn Board.uncovered_until(self, item: Item, slot: Slot, until: Time) -> Duration 
 // Gives a stationary item a longer slot, and cuts each item that would run into it as that gets
 // there.
 fn Board.prolong(edit self, id: Size, held: Slot, now: Time) {
-  require id < @items.size
-  proved require @has_only_entered(now) and @items[id].motion != :glide
+  proved require id < @items.size and @has_only_entered(now) and @items[id].motion != :glide
   proved require @slots[id] is some(was)
     and held == Slot { ..was, leaves: held.leaves }
     and now < was.leaves <= held.leaves
