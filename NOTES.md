@@ -24,7 +24,6 @@ README.md explains the words that these use.
 - An item that's taller than the screen is dropped, and so is every item on a screen that's lower than one lane. A stationary one that's wider than the screen is shown, and sticks out on both sides.
 - An item is on screen, and a band is up, from its start until just before its end. So one can begin at the microsecond when another ends.
 - A band that's given live cuts nothing if it's already over, or lasts no time.
-- Planning again gives a crowded-out item another chance if its limit hasn't passed, so `placement` can change until an item has entered or timed out.
 - A hold that stops short isn't a cut, and doesn't grow longer by itself if what stopped it goes away.
 - A hold's cuts stay, even if the same call then has a more important, urgent item cut the notice before they're due.
 - An urgent item that's dropped has no lane to keep if it gets another chance.
