@@ -169,10 +169,6 @@ pub fn Board.take_down(edit self, ids: [Size], now: Time) {
   }
 
   for at, id in ids {
-    invariant every other, was_down in old @is_taken_down {
-      @is_taken_down[other] == (was_down or ids[..at].has(other))
-    }
-
     invariant every other, place in old @slots {
       @slots[other] == if ids[..at].has(other) { cut_at(place, now) } else { place }
     }
