@@ -52,6 +52,11 @@ placement_is_refused() {
     fail "That program was refused for the wrong reason."
 }
 
+sed 's,^import captions,import you/captions,' "$package/test/callers/any_schedule.stet" \
+  > src/any_schedule.stet
+stet prove src/any_schedule.stet
+rm src/any_schedule.stet
+
 program 'id = schedule.size()' "$add" "$(print_placement id)"
 releases_and_prints '1 1s 9s'
 
@@ -74,3 +79,10 @@ program "$add" \
   '  }' \
   '}'
 releases_and_prints '0 0s 4s' '1 1s 9s'
+
+# An add that may have failed, or added nothing, gives no new id.
+program 'schedule.add([], now: Random.below(3) * 1s)' "$add catch _ {}" "$(print_placement 1)"
+placement_is_refused
+
+program 'schedule.add(List.filled(Random.below(2), notice), now: 1s)' "$(print_placement 1)"
+placement_is_refused
