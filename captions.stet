@@ -65,6 +65,7 @@ ClockWentBack is Shown {
 pub fn plan(screen: Screen, items: [Item], bands: [Band] = []) -> Schedule {
   claim terminates
   claim never panics
+  claim result.size() == items.size  // A user's program needs this to use the items' ids.
   claim result.board.screen == screen and result.board.closures.bands == bands
   claim result.board.items == items and result.now == -longest_time
   claim every is_down in result.board.is_taken_down { not is_down }
@@ -310,8 +311,9 @@ pub fn Schedule.position(self, id: Size, time: Duration) -> Position? {
   @board.position(id, time)
 }
 
-// Every live call goes through here.
-fn Schedule.apply(edit self, change: Change, now: Time) fails ClockWentBack {
+// Every live call goes through here. It's inline because a user's program only learns those of a
+// call's claims that are quick to prove, and the ones about the size and the clock need this body.
+inline fn Schedule.apply(edit self, change: Change, now: Time) fails ClockWentBack {
   proved require change.has_ids_below(@board.items.size)
 
   // Going back could change what has already been shown.

@@ -31,6 +31,10 @@ pub fn replan(edit board: Board, edit undecided: List<Size>, change: Change, now
   claim every id in 0..board.items.size { board.waits_only_as_needed(id, now) }
   claim every id in 0..board.items.size { board.has_best_lane(id, now) }
 
+  // `is_recorded` implies this, but a user's program only learns the size from a short claim.
+  claim board.items.size
+    == old board.items.size + if change is :add(items) { items.size } else { 0 }
+
   // The change is made, and does no more than its call in captions.stet says.
   claim change.is_recorded(board, old board, now)
   claim if change is not :hold(_, _) { board.has_same_past(old board, now) }
