@@ -17,6 +17,7 @@ README.md explains the words that these use.
 9. A hold keeps a notice that's showing, and hasn't been cut, until the time that's asked for, or for as long as rules 1 and 2 allow among the bands and the items that have entered, as they were placed before the call. An urgent notice doesn't stop for lesser items.
 10. An item that's taken down is never on screen from then on.
 11. A call that plans again with nothing new, at the same time or later, changes no placement.
+12. A program that imports the package can prove what `size()` is after a plan or a live call, and so use the ids of the new and the earlier items under `must only panic explicitly`. It's refused if an id may not be below `size()`.
 
 ## Other rules
 - An item is at the top of its first lane.

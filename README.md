@@ -115,7 +115,7 @@ A notice may leave before `until`, so read `placement(id)` to see when:
 ## Limits
 - **A crowded live screen can shed important items that aren't urgent,** because they have to wait for whatever has entered. At 50 comments a second on 27 lanes, 1 of 200 important notices was shown. All of them were shown when they were urgent, or had a limit of 5 s.
 - **In a live crowd, a long limit falls behind the video,** because each call plans all the waiting items again. A minute at 100 comments a second took 114 s with a limit of 30 s, and 5 s with a limit of 2 s. Speed, below, has the other costs.
-- **A caller under `must only panic explicitly` has to test a frame's id** before it asks for that `placement`, as in `if position.id < schedule.size() { … }`. The test always passes, but Stet's prover doesn't find that by itself.
+- **A caller under `must only panic explicitly` has to test a frame's id** before it asks for that `placement`, as in `if position.id < schedule.size() { … }`. The test always passes, but Stet's prover doesn't find that by itself. It does know what `size()` is after a plan and after each live call, so the ids of the items that you've just given need no test.
 
 ## What's proved
 Stet's prover has checked the following for every screen, list of items and list of bands, and after any number of live calls.
@@ -143,6 +143,7 @@ The proofs stop here:
 - A call with an empty list stays cheap, however many lanes and items there are, and a lasting item doesn't slow later frames once it's taken down.
 - A long limit costs about what a short one does, where items wait briefly or not at all, or can never fit. Bands cost about the same in any order. test/speed.stet times those.
 - The example above prints what's shown. test/readme.sh runs it from this file, in a project of its own.
+- A caller under `must only panic explicitly` can use ids as Limits says, and is refused if one may not be below `size()`. test/callers.sh proves and releases such callers, in a project of their own.
 - The proofs' definitions say what this page does. In tiny worlds, the package is compared with a model that tries every lane at every microsecond, and with a player that moves items step by step. At real sizes, it's compared with a plain scheduler that finds each wait by bisection. test/large.stet does that for a plan of 200,000 items, for about 50,000 that are added live, and for about 17,000 with all three kinds of cut, and again with holds.
 
 ## Speed
