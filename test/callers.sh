@@ -52,6 +52,13 @@ placement_is_refused() {
     fail "That program was refused for the wrong reason."
 }
 
+# The same, where a release would search at length before it gave up.
+placement_is_unproved() {
+  if stet prove > "$work/log" 2>&1; then fail "That program shouldn't be proved."; fi
+  grep -q '^src/main.stet:.* warning: unproved: .*`schedule.placement`' "$work/log" ||
+    fail "That program was refused for the wrong reason."
+}
+
 sed 's,^import captions,import you/captions,' "$package/test/callers/any_schedule.stet" \
   > src/any_schedule.stet
 stet prove src/any_schedule.stet
@@ -82,7 +89,7 @@ releases_and_prints '0 0s 4s' '1 1s 9s'
 
 # An add that may have failed, or added nothing, gives no new id.
 program 'schedule.add([], now: Random.below(3) * 1s)' "$add catch _ {}" "$(print_placement 1)"
-placement_is_refused
+placement_is_unproved
 
 program 'schedule.add(List.filled(Random.below(2), notice), now: 1s)' "$(print_placement 1)"
-placement_is_refused
+placement_is_unproved
